@@ -1,0 +1,15 @@
+# Notes
+
+## Open questions
+- **Should an empty oven cool?** If every session closes and no piece was declared, it stays at the soak, so that opening and closing a session can't lock everyone out.
+- **Does time count while the server is down?** It doesn't, since a power cut may have stopped the oven too. So an outage makes a soak longer. The server can't see the temperature, and doesn't start a soak again from zero.
+- **When does the next cycle begin?** SPEC.md gives no cooling time, so it begins when a steward says that the oven is unloaded and back at the soak.
+- **What about a piece that's thicker than the table's last row?** It's refused, since any soak for it would be a guess.
+
+## Rules that must always hold
+1. The oven never starts to cool while somebody may still be loading.
+2. The oven never starts to cool before every piece has had its whole soak, counted from its own entry.
+3. Once everyone has finished and every piece has soaked, the oven does start to cool.
+4. Once the oven is cooling, nothing gets in, and it keeps cooling until a steward starts the next cycle.
+5. My session ends only when somebody closes it on purpose. A dropped connection, a long silence or a restart never does.
+6. A piece that the server has accepted is never forgotten before the oven is unloaded, even after a power cut.
