@@ -1,0 +1,25 @@
+// Parses a line into a request. README.md lists the commands.
+must not panic
+
+import ./refusal { Refusal }
+import ./soak_table { Millimeters }
+
+pub type Request = soak(thickness: Millimeters)
+
+type Verb = soak
+
+pub fn parse(line: [u8]) -> Request fails Refusal {
+  words = (line.utf8() else fail Refusal.unknown).words().list()
+  first = words.first() else fail Refusal.unknown
+  verb = Verb.from_name(first.lower_ascii()) else fail Refusal.unknown
+  match (verb, words[1..]) {
+    (:soak, [thickness]) => :soak(parse_thickness(thickness))
+    else => fail Refusal.usage
+  }
+}
+
+fn parse_thickness(word: Str) -> Millimeters {
+  number = word.parse_digits(10) else fail Refusal.bad_thickness
+  if number > soak_table.max_thickness_mm { fail Refusal.too_thick }
+  Millimeters.of(number) else fail Refusal.bad_thickness
+}

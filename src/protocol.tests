@@ -1,0 +1,16 @@
+test "a command's case and spacing don't matter" {
+  expect parse(each("SOAK 12", "soak 12", " Soak \t 012 ")) == :soak(12)
+}
+
+test "a line that isn't a request says why" {
+  expect parse("") fails :unknown
+  expect parse("BAKE 12") fails :unknown
+  expect parse([0xff]) fails :unknown
+  expect parse("SOAK") fails :usage
+  expect parse("SOAK 1 2") fails :usage
+  expect parse("SOAK 10001") fails :too_thick
+}
+
+test "a thickness is a whole, positive number" {
+  expect parse("SOAK {each("0", "-3", "6.5", "6mm", "99999999999999999999")}") fails :bad_thickness
+}

@@ -1,0 +1,7 @@
+// Why a request was refused. The client gets "ERR", the case's name and its message.
+pub table Refusal | message: Str {
+  unknown         | "that isn't a command"
+  usage           | "that command takes other arguments"
+  bad_thickness   | "a thickness is a whole number of millimeters, rounded up"
+  too_thick       | "the soak table has no row for glass that thick"
+}

@@ -1,0 +1,83 @@
+// The studio's table, which gives a piece's soak from its thickness.
+must not panic
+
+pub const max_thickness_mm = 10_000
+const max_soak_minutes = 1_000_000  // Nearly two years. Thick castings do soak for weeks.
+
+pub type Millimeters = Int where 1 <= it <= max_thickness_mm
+type Minutes = Int where 1 <= it <= max_soak_minutes
+
+// A piece that is at most this thick needs this soak.
+pub data Row { up_to: Millimeters, soak: Duration }
+
+pub type SoakTable { pub readonly rows: List<Row> }
+  // Each row is thicker than those above it, and soaks at least as long.
+  claim every later in 0..@rows.size {
+    every earlier in 0..later {
+      @rows[earlier].up_to < @rows[later].up_to and @rows[earlier].soak <= @rows[later].soak
+    }
+  }
+
+pub type InvalidTable = no_rows | bad_row(line: Int) | not_thicker(line: Int) | shorter(line: Int)
+
+pub InvalidTable is Shown {
+  fn text(self) -> LogLine {
+    match self {
+      :no_rows => "it has no rows"
+      :bad_row(line) => "line {line} isn't millimeters (1 to {max_thickness_mm}) and minutes (1 to {max_soak_minutes})"
+      :not_thicker(line) => "line {line} isn't thicker than the row above it"
+      :shorter(line) => "line {line} has a shorter soak than the row above it"
+    }
+  }
+}
+
+// Each line has a thickness and its minutes of soak. A # begins a comment.
+pub fn parse(text: Str) -> SoakTable fails InvalidTable {
+  var soaks = SoakTable { rows: [] }
+  for index, line in text.lines() {
+    (content, _) = line.cut('#')
+    if content.is_blank() { continue }
+    row = parse_row(content) else fail InvalidTable.bad_row(index + 1)
+    soaks.add_row(row, index + 1)
+  }
+
+  if soaks.rows.is_empty() { fail InvalidTable.no_rows }
+  soaks
+}
+
+fn parse_row(content: Str) -> Row? {
+  [thickness, soak] = content.words().list() else return none
+  minutes = try Minutes.of(try soak.parse_digits(10))
+  Row { up_to: try Millimeters.of(try thickness.parse_digits(10)), soak: 1m * minutes }
+}
+
+// A row that's out of order is probably a typing slip, and could cut a soak short.
+fn SoakTable.add_row(edit self, row: Row, line: Int) {
+  if @rows.last() is some(above) {
+    if row.up_to <= above.up_to { fail InvalidTable.not_thicker(line) }
+    if row.soak < above.soak { fail InvalidTable.shorter(line) }
+  }
+
+  @rows.push(row)
+}
+
+// A thickness between two rows gets the thicker row's soak. One beyond the last row gets none.
+pub fn SoakTable.soak_for(self, thickness: Millimeters) -> Duration? {
+  claim (result is none) == every row in @rows { row.up_to < thickness }
+
+  // It's the shortest soak that the studio gives for glass at least this thick.
+  claim if result is some(soak) {
+    (any row in @rows { row.up_to >= thickness and row.soak == soak }) and every row in @rows {
+      if row.up_to >= thickness { soak <= row.soak }
+    }
+  }
+
+  // No piece gets less than the studio asks for glass as thin or thinner.
+  claim if result is some(soak) {
+    every row in @rows {
+      if row.up_to <= thickness { soak >= row.soak }
+    }
+  }
+
+  @rows.first_where(row => row.up_to >= thickness)?.soak
+}

@@ -1,0 +1,21 @@
+test "a thickness between two rows gets the thicker row's soak" {
+  soaks = parse("# mm minutes\r\n6 30\r\n\r\n12\t60  # most cups\r\n13 60\r\n25 120")
+  expect soaks.soak_for(1) == 30m
+  expect soaks.soak_for(6) == 30m
+  expect soaks.soak_for(7) == 1h
+  expect soaks.soak_for(25) == 2h
+  expect soaks.soak_for(26) is none
+}
+
+test "a table with a slip in it is refused" {
+  expect parse(each("", "# nothing\n")) fails :no_rows
+  expect parse("6 30\n6 40") fails :not_thicker(2)
+  expect parse("12 60\n\n6 90") fails :not_thicker(3)
+  expect parse("6 30\n12 29") fails :shorter(2)
+}
+
+test "a row is two whole numbers in range" {
+  row = each("6", "6 30 1", "0 30", "6 0", "-6 30", "6.5 30", "6 1h", "10001 30", "6 1000001")
+  expect parse(row) fails :bad_row(1)
+  expect parse("10000 1000000").soak_for(10_000) == 1m * 1_000_000
+}
