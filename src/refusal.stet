@@ -4,4 +4,8 @@ pub table Refusal | message: Str {
   usage           | "that command takes other arguments"
   bad_thickness   | "a thickness is a whole number of millimeters, rounded up"
   too_thick       | "the soak table has no row for glass that thick"
+  cooling         | "the oven is cooling, so wait for the next cycle"
+  already_open    | "that name already has an open session"
+  no_session      | "no open session has that key"
+  full            | "the oven has as many of those as the server can track"
 }

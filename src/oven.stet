@@ -1,0 +1,163 @@
+// The oven, and every rule for changing it. Nothing here waits or reads a clock.
+//
+// Times are on the oven's own clock, which starts at zero and never goes back.
+must only panic explicitly
+
+import ./refusal { Refusal }
+import ./session_key { KeyHash }
+import ./soak_table { Millimeters, SoakTable }
+
+// Each change saves the whole oven, so it has to stay small. No real one holds this much.
+pub const max_sessions = 200
+pub const max_pieces = 2_000
+
+// A person's name or a piece's label. Other people's terminals show it, as one word of a line.
+pub type Name = Text where is_name(it)
+
+fn is_name(text: Str) -> Bool {
+  1 <= text.size <= 40 and text.chars.all(c => not c.is_space() and not c.is_unsafe_to_print())
+}
+
+pub data Session { owner: Name, key: KeyHash, last_used: Duration }
+
+pub data Piece {
+  owner: Name,
+  label: Name,
+  thickness: Millimeters,
+  entered: Duration,
+  soak: Duration,
+}
+
+pub type Oven {
+  pub readonly now: Duration = 0s,
+  pub readonly sessions: List<Session> = [],  // only the open ones
+  pub readonly pieces: List<Piece> = [],      // in the order that they entered
+}
+  claim @now >= 0s and every piece in @pieces { 0s <= piece.entered <= @now }
+  claim @sessions.size <= max_sessions and @pieces.size <= max_pieces
+  claim every method { @now >= old @now }
+
+  // **Cooling is final,** and nothing gets in.
+  claim every method {
+    if (old self).is_cooling() { @is_cooling() and @pieces == old @pieces }
+  }
+
+  // **No piece is forgotten,** and its entry and its soak never change.
+  claim every method {
+    @pieces.size >= old @pieces.size and @pieces[..old @pieces.size] == old @pieces
+  }
+
+  // **Only closing ends a session.**
+  claim every method except [close] {
+    every session in old @sessions { @has_session_for(session.owner) }
+  }
+
+pub fn Oven.new() -> Oven { Oven {} }
+
+// ## Soaking and cooling
+
+// It's zero once the piece has finished its soak.
+pub fn Oven.soak_left(self, piece: Piece) -> Duration {
+  max(piece.soak - (@now - piece.entered), 0s)
+}
+
+pub fn Oven.has_piece_soaking(self) -> Bool { @pieces.any(piece => @soak_left(piece) > 0s) }
+
+// The phase isn't stored, so it can't disagree with the sessions and the pieces.
+pub fn Oven.is_cooling(self) -> Bool {
+  // **Nobody is still loading.**
+  claim if result { @sessions.size == 0 }
+
+  // **Every piece has had its whole soak,** from its own entry.
+  claim if result {
+    every piece in @pieces {
+      @now.micros() >= piece.entered.micros() + piece.soak.micros()
+    }
+  }
+
+  // **The oven waits for nothing else,** unless it's empty.
+  claim result
+    or @sessions.size > 0
+    or @pieces.size == 0
+    or any piece in @pieces { @now.micros() < piece.entered.micros() + piece.soak.micros() }
+
+  @sessions.is_empty() and not @pieces.is_empty() and not @has_piece_soaking()
+}
+
+pub fn Oven.advance_to(edit self, time: Duration) {
+  claim identical(self, Oven { ..old self, now: max(old @now, time) })
+
+  @now = max(@now, time)
+}
+
+// ## Sessions
+
+pub fn Oven.has_session_for(self, owner: Name) -> Bool {
+  @sessions.any(session => session.owner == owner)
+}
+
+spec fn Oven.accepts(self, key: KeyHash) -> Bool {
+  any session in @sessions { session.key == key }
+}
+
+pub fn Oven.open(edit self, owner: Name, key: KeyHash) {
+  claim succeeds
+    == (not (old self).is_cooling()
+      and not (old self).has_session_for(owner)
+      and old @sessions.size < max_sessions)
+  claim if succeeds { @has_session_for(owner) and @accepts(key) }
+  claim if fails { identical(self, old self) }
+
+  if @is_cooling() { fail Refusal.cooling }
+  if @has_session_for(owner) { fail Refusal.already_open }
+  if @sessions.size >= max_sessions { fail Refusal.full }
+  @sessions.push(Session { owner, key, last_used: @now })
+}
+
+// Returns the soak that the piece needs, which starts now.
+pub fn Oven.add_piece(
+  edit self,
+  key: KeyHash,
+  label: Name,
+  thickness: Millimeters,
+  soaks: SoakTable,
+) -> Duration {
+  claim succeeds
+    == ((old self).accepts(key)
+      and soaks.soak_for(thickness) is not none
+      and old @pieces.size < max_pieces)
+  claim if succeeds {
+    @pieces.size == old @pieces.size + 1
+      and @pieces.last() is some(piece)
+      and piece.thickness == thickness
+      and piece.entered == @now
+      and piece.soak == result
+      and soaks.soak_for(thickness) == result
+  }
+
+  claim if fails { identical(self, old self) }
+
+  if @is_cooling() { fail Refusal.cooling }
+  index = @find_session(key)
+  soak = soaks.soak_for(thickness) else fail Refusal.too_thick
+  if @pieces.size >= max_pieces { fail Refusal.full }
+  @pieces.push(Piece { owner: @sessions[index].owner, label, thickness, entered: @now, soak })
+  @sessions[index].last_used = @now
+  soak
+}
+
+pub fn Oven.close(edit self, key: KeyHash) {
+  claim succeeds == (old self).accepts(key)
+  claim if succeeds { @sessions.size == old @sessions.size - 1 }
+  claim if fails { identical(self, old self) }
+
+  // A key can't close anyone else's session.
+  claim every session in old @sessions { session.key == key or @sessions.has(session) }
+
+  index = @find_session(key)
+  _ = @sessions.remove(index)
+}
+
+fn Oven.find_session(self, key: KeyHash) -> Size {
+  @sessions.find_where(session => session.key == key) else fail Refusal.no_session
+}

@@ -1,0 +1,75 @@
+fn soaks() -> SoakTable { soak_table.parse("6 30\n12 60\n25 120") }
+
+fn key_of(owner: Str) -> KeyHash { session_key.hash(owner) }
+
+// Opens a session, puts one piece in, and closes it.
+fn Oven.load(edit self, owner: Name, thickness: Millimeters) {
+  @open(owner, key_of(owner))
+  _ = @add_piece(key_of(owner), "cup", thickness, soaks())
+  @close(key_of(owner))
+}
+
+test "cooling starts at the moment that the thickest piece has soaked" {
+  var oven = Oven()
+  oven.load("ann", 25)
+  oven.load("bo", 6)
+  oven.advance_to(2h - 1us)
+  expect not oven.is_cooling()
+  oven.advance_to(2h)
+  expect oven.is_cooling()
+}
+
+test "a thin latecomer holds up a thick piece that has finished" {
+  var oven = Oven()
+  oven.load("ann", 25)
+  oven.advance_to(119m)
+  oven.load("bo", 1)
+  oven.advance_to(149m - 1us)
+  expect not oven.is_cooling()
+  oven.advance_to(149m)
+  expect oven.is_cooling()
+}
+
+test "an open session holds up the oven for as long as it's open" {
+  var oven = Oven()
+  oven.load("ann", 6)
+  oven.open("bo", key_of("bo"))
+  oven.advance_to(24h * 3650)
+  expect not oven.is_cooling()
+  expect oven.close(key_of("ann")) fails :no_session
+  oven.close(key_of("bo"))
+  expect oven.is_cooling()
+}
+
+test "an empty oven doesn't cool" {
+  var oven = Oven()
+  oven.open("ann", key_of("ann"))
+  oven.close(key_of("ann"))
+  oven.advance_to(24h)
+  expect not oven.is_cooling()
+}
+
+test "a cooling oven refuses sessions and pieces, even if it's given an earlier time" {
+  var oven = Oven()
+  oven.load("ann", 6)
+  oven.advance_to(30m)
+  oven.advance_to(0s)
+  expect oven.open("bo", key_of("bo")) fails :cooling
+  expect oven.add_piece(key_of("ann"), "cup", 6, soaks()) fails :cooling
+}
+
+test "a full oven refuses more" {
+  var oven = Oven()
+  for i in 0..200 { oven.open("p{i}", key_of("p{i}")) }
+  expect oven.open("late", key_of("late")) fails :full
+
+  key = key_of("p0")
+  table = soaks()
+  for _ in 0..2_000 { _ = oven.add_piece(key, "bead", 3, table) }
+  expect oven.add_piece(key, "bead", 3, table) fails :full
+}
+
+test "a name is one word that's safe to show" {
+  expect is_name("José") and is_name("a".repeat(40))
+  expect not is_name(each("", "a b", "a\u{a0}b", "\u{1b}[2J", "a\u{202e}b", "a".repeat(41)))
+}
