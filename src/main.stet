@@ -1,4 +1,4 @@
-// annealer --listen HOST:PORT --soak-table FILE
+// [DATA=FOLDER] annealer --listen HOST:PORT --soak-table FILE
 //
 // Coordinates the people who load a shared annealing oven. README.md has the protocol.
 import cli
@@ -8,7 +8,11 @@ import system
 import tasks
 import server/config
 import server/listener
+import server/saved_state
+import ./commands { Studio }
+import ./oven_clock
 import ./soak_table { SoakTable }
+import ./state { database }
 import ./talk
 
 data Options is cli.Cli {
@@ -26,18 +30,26 @@ fn load_soak_table(file: cli.File) -> SoakTable {
   }
 }
 
-// The exit code is 2 for a bad setting, and 1 for any other failure.
+fn serve(address: net.Address, studio: Studio) {
+  has_listened = listener.serve(
+    address.host,
+    address.port,
+    talk.options,
+    port => Console.line("listening on {address.line_with_port(port)}"),
+    connection => talk.handle_connection(edit connection, studio),
+    talk.send_goodbye,
+  )
+  if not has_listened { tasks.quit(1) }
+}
+
+// The exit code is 2 for a bad setting, 3 if the data is in use, 4 if it's damaged, and 1 for any
+// other failure.
 fn main() {
   system.private_file_modes()  // so that this machine's other users can't read what it saves
   options = cli.read<Options>("annealer")
   soaks = load_soak_table(options.soak_table)
-  has_listened = listener.serve(
-    options.listen.host,
-    options.listen.port,
-    talk.options,
-    port => Console.line("listening on {options.listen.line_with_port(port)}"),
-    connection => talk.handle_connection(edit connection, soaks),
-    talk.send_goodbye,
-  )
-  if not has_listened { tasks.quit(1) }
+  with saved_state.Store = database.open() {
+    studio = Studio { soaks, clock: oven_clock.resume(database.state().oven) }
+    database.upkeep().run(() => serve(options.listen, studio))
+  }
 }

@@ -1,5 +1,9 @@
 // These tests run the real main on a simulated network, disk and clock.
-import server/scenarios { checkpoint, run_command, send_sigterm, write_bytes }
+import tasks
+import server/scenarios {
+  checkpoint, close, count_writes_containing, power_loss, run_command, send_sigterm, set_disk_fault,
+  start, wait, write_bytes,
+}
 
 with scenarios
 
@@ -25,6 +29,20 @@ fn refusal(connection: Str, request: Str) -> Text {
   reply = send(connection, request)
   ["ERR", reason, ..] = reply.words().list() else return reply
   reason
+}
+
+// The connection is named after the person. Returns the session's key.
+fn open(owner: Str) -> Text { key_in(send(owner, "OPEN {owner}")) }
+
+fn key_in(reply: Str) -> Text {
+  reply.strip_prefix("OK key=") else panic("no key in {reply}")
+}
+
+// Opens a session, puts one piece in, and closes it.
+fn load(owner: Str, thickness: Int) {
+  key = open(owner)
+  expect send(owner, "PIECE {key} {thickness} cup").starts_with("OK soak=")
+  expect send(owner, "CLOSE {key}") == "OK"
 }
 
 // ## Starting, stopping and connections
@@ -60,5 +78,70 @@ test "a shutdown doesn't wait for an idle client" {
     send_sigterm()
     expect since.exit_codes() == [0]
     expect checkpoint().at - since.at < 1000
+  })
+}
+
+// ## Loading
+
+test "a session takes pieces until it's closed, and only with its own key" {
+  with_server(() => {
+    key = open("ann")
+    expect refusal("bo", "OPEN ann") == "already_open"
+    expect refusal("bo", "CLOSE ann") == "no_session"
+    expect send("ann", "PIECE {key} 7 vase") == "OK soak=120"
+    expect refusal("ann", "PIECE {key} 26 slab") == "too_thick"
+    expect send("ann", "CLOSE {key}") == "OK"
+    expect refusal("ann", "PIECE {key} 7 vase") == "no_session"
+
+    // A late repeat of the CLOSE doesn't end her next session.
+    expect open("ann") != key
+    expect refusal("ann", "CLOSE {key}") == "no_session"
+    expect count_writes_containing(key) == 0
+  })
+}
+
+test "once cooling has started, sessions and pieces are refused, even after a power cut" {
+  with_server(() => {
+    load("ann", 6)
+    wait(60s)
+    expect refusal("bo", "OPEN bo") == "cooling"
+    power_loss()
+    start([])
+    expect refusal("cy", "OPEN cy") == "cooling"
+    expect refusal("cy", "PIECE key 6 cup") == "cooling"
+  })
+}
+
+test "a session outlasts a dropped connection, half a CLOSE, a long silence and a power cut" {
+  with_server(() => {
+    key = open("ann")
+    expect send("ann", "PIECE {key} 6 cup") == "OK soak=60"
+    _ = write_bytes("ann", "CLOSE {key}", 1s)
+    close("ann")
+    wait(48h, jumps: 10)
+    power_loss()
+    start([])
+    expect send("ann again", "PIECE {key} 6 saucer") == "OK soak=60"
+  })
+}
+
+test "a CLOSE doesn't run behind a PIECE that couldn't be saved" {
+  with_server(() => {
+    key = open("ann")
+    set_disk_fault(:full)
+    reply = write_bytes("ann", "PIECE {key} 25 vase\nCLOSE {key}\n", 10s)
+    expect reply.bytes() == "ERR down that may not have been saved, so check the status\n"
+    expect reply.is_closed()
+
+    set_disk_fault(:ok)
+    expect send("ann again", "PIECE {key} 25 vase") == "OK soak=300"
+  })
+}
+
+test "when several people open the same name at once, one of them gets it" {
+  with_server(() => {
+    replies = simulate(only: [], () => tasks.map_index(3, i => refusal("client-{i}", "OPEN ann")))
+    expect replies.count(reply => reply.starts_with("OK key=")) == 1
+    expect replies.count(reply => reply == "already_open") == 2
   })
 }

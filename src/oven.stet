@@ -3,6 +3,7 @@
 // Times are on the oven's own clock, which starts at zero and never goes back.
 must only panic explicitly
 
+import server/store
 import ./refusal { Refusal }
 import ./session_key { KeyHash }
 import ./soak_table { Millimeters, SoakTable }
@@ -51,6 +52,8 @@ pub type Oven {
   claim every method except [close] {
     every session in old @sessions { @has_session_for(session.owner) }
   }
+
+pub Oven is store.Row
 
 pub fn Oven.new() -> Oven { Oven {} }
 

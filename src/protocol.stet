@@ -1,12 +1,18 @@
 // Parses a line into a request. README.md lists the commands.
 must not panic
 
+import ./oven { Name }
 import ./refusal { Refusal }
+import ./session_key { KeyHash }
 import ./soak_table { Millimeters }
 
-pub type Request = soak(thickness: Millimeters)
+pub type Request =
+  | soak(thickness: Millimeters)
+  | open(owner: Name)
+  | piece(key: KeyHash, thickness: Millimeters, label: Name)
+  | close(key: KeyHash)
 
-type Verb = soak
+type Verb = soak | open | piece | close
 
 pub fn parse(line: [u8]) -> Request fails Refusal {
   words = (line.utf8() else fail Refusal.unknown).words().list()
@@ -14,6 +20,10 @@ pub fn parse(line: [u8]) -> Request fails Refusal {
   verb = Verb.from_name(first.lower_ascii()) else fail Refusal.unknown
   match (verb, words[1..]) {
     (:soak, [thickness]) => :soak(parse_thickness(thickness))
+    (:open, [owner]) => :open(parse_name(owner))
+    (:piece, [key, thickness, label]) =>
+      :piece(session_key.hash(key), parse_thickness(thickness), parse_name(label))
+    (:close, [key]) => :close(session_key.hash(key))
     else => fail Refusal.usage
   }
 }
@@ -23,3 +33,5 @@ fn parse_thickness(word: Str) -> Millimeters {
   if number > soak_table.max_thickness_mm { fail Refusal.too_thick }
   Millimeters.of(number) else fail Refusal.bad_thickness
 }
+
+fn parse_name(word: Str) -> Name { Name.of(word) else fail Refusal.bad_name }

@@ -14,3 +14,9 @@ test "a line that isn't a request says why" {
 test "a thickness is a whole, positive number" {
   expect parse("SOAK {each("0", "-3", "6.5", "6mm", "99999999999999999999")}") fails :bad_thickness
 }
+
+test "names and labels are checked" {
+  expect parse("PIECE k 12 vase") == :piece(session_key.hash("k"), 12, "vase")
+  expect parse("OPEN \u{1b}[2J") fails :bad_name
+  expect parse("PIECE k 12 {"a".repeat(41)}") fails :bad_name
+}

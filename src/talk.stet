@@ -1,22 +1,33 @@
 // Handles one connection: it reads each line, and sends the reply.
+//
+// A connection holds no session, since each command carries its key. So its end changes nothing.
+import error
 import net
 import server/listener
+import ./commands { Studio }
 import ./protocol
 import ./refusal { Refusal }
-import ./soak_table { SoakTable }
 
 const max_line_size = 1_024
 
 pub const options: listener.Options = listener.Options { idle_timeout: 1h, shutdown_timeout: 4s }
 
-pub fn handle_connection(edit connection: listener.Connection, soaks: SoakTable) {
+pub fn handle_connection(edit connection: listener.Connection, studio: Studio) {
   loop {
     connection.mark_idle()  // A shutdown doesn't wait for a connection that is between requests.
     line = connection.read_line(max_line_size)
-    reply = respond(line, soaks) catch reason {
-      // The client may be speaking another protocol, so its later lines mustn't run as commands.
-      if reason is :unknown { return connection.send("{error_line(reason)}\n") }
-      error_line(reason)
+    reply = commands.run(protocol.parse(line), studio) catch e {
+      match e {
+        // The client may be speaking another protocol, so its later lines mustn't run as commands.
+        Refusal(:unknown) => return connection.send("{error_line(:unknown)}\n")
+        Refusal(reason) => error_line(reason)
+
+        // A CLOSE that was sent behind a lost PIECE mustn't run, or that piece would miss its soak.
+        error.Error(failure) => {
+          Log.line("can't save a change: {failure}")
+          return connection.send("ERR down that may not have been saved, so check the status\n")
+        }
+      }
     }
 
     connection.send("{reply}\n")
@@ -24,15 +35,6 @@ pub fn handle_connection(edit connection: listener.Connection, soaks: SoakTable)
 }
 
 fn error_line(reason: Refusal) -> Text { "ERR {reason.name} {reason.message}" }
-
-fn respond(line: [u8], soaks: SoakTable) -> Text {
-  match protocol.parse(line) {
-    :soak(thickness) => {
-      soak = soaks.soak_for(thickness) else fail Refusal.too_thick
-      "OK soak={soak.seconds()}"
-    }
-  }
-}
 
 pub fn send_goodbye(socket: net.Conn, reason: listener.EndReason) {
   match reason {

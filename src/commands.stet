@@ -1,0 +1,32 @@
+// Carries out a request, and words its reply. A change gets its reply only once it's on disk.
+import ./oven_clock { OvenClock }
+import ./protocol { Request }
+import ./refusal { Refusal }
+import ./session_key
+import ./soak_table { SoakTable }
+import ./state
+
+// What the server was started with.
+pub data Studio { soaks: SoakTable, clock: OvenClock }
+
+pub fn run(request: Request, studio: Studio) -> Text {
+  match request {
+    :soak(thickness) => {
+      soak = studio.soaks.soak_for(thickness) else fail Refusal.too_thick
+      "OK soak={soak.seconds()}"
+    }
+    :open(owner) => {
+      key = session_key.generate()
+      state.change(studio.clock, oven => oven.open(owner, session_key.hash(key)))
+      "OK key={key}"
+    }
+    :piece(key, thickness, label) => {
+      soak = state.change(studio.clock, oven => oven.add_piece(key, label, thickness, studio.soaks))
+      "OK soak={soak.seconds()}"
+    }
+    :close(key) => {
+      state.change(studio.clock, oven => oven.close(key))
+      "OK"
+    }
+  }
+}
