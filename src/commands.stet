@@ -4,13 +4,15 @@ import ./protocol { Request }
 import ./refusal { Refusal }
 import ./session_key
 import ./soak_table { SoakTable }
-import ./state
+import ./state { database }
+import ./status
 
 // What the server was started with.
 pub data Studio { soaks: SoakTable, clock: OvenClock }
 
 pub fn run(request: Request, studio: Studio) -> Text {
   match request {
+    :status => status.report(database.state().oven, studio.clock.now())
     :soak(thickness) => {
       soak = studio.soaks.soak_for(thickness) else fail Refusal.too_thick
       "OK soak={soak.seconds()}"

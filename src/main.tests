@@ -145,3 +145,20 @@ test "when several people open the same name at once, one of them gets it" {
     expect replies.count(reply => reply == "already_open") == 2
   })
 }
+
+// ## Status
+
+test "anyone can ask what the oven is waiting for, even when the disk is full" {
+  with_server(() => {
+    key = open("ann")
+    expect send("ann", "PIECE {key} 7 vase") == "OK soak=120"
+    wait(20s)
+    set_disk_fault(:full)
+    expect refusal("ann", "CLOSE {key}") == "down"
+    expect send("bo", "STATUS") == """
+      OK phase=soaking pieces=1 soak_left=100 waiting=2
+      session owner=ann quiet=20
+      piece owner=ann label=vase mm=7 left=100
+      """
+  })
+}

@@ -7,18 +7,20 @@ import ./session_key { KeyHash }
 import ./soak_table { Millimeters }
 
 pub type Request =
+  | status
   | soak(thickness: Millimeters)
   | open(owner: Name)
   | piece(key: KeyHash, thickness: Millimeters, label: Name)
   | close(key: KeyHash)
 
-type Verb = soak | open | piece | close
+type Verb = status | soak | open | piece | close
 
 pub fn parse(line: [u8]) -> Request fails Refusal {
   words = (line.utf8() else fail Refusal.unknown).words().list()
   first = words.first() else fail Refusal.unknown
   verb = Verb.from_name(first.lower_ascii()) else fail Refusal.unknown
   match (verb, words[1..]) {
+    (:status, []) => :status
     (:soak, [thickness]) => :soak(parse_thickness(thickness))
     (:open, [owner]) => :open(parse_name(owner))
     (:piece, [key, thickness, label]) =>
