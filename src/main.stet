@@ -14,6 +14,7 @@ import ./oven_clock
 import ./soak_table { SoakTable }
 import ./state { database }
 import ./talk
+import ./timekeeper
 
 data Options is cli.Cli {
   listen: net.Address,   // where clients connect
@@ -38,6 +39,7 @@ fn serve(address: net.Address, studio: Studio) {
     port => Console.line("listening on {address.line_with_port(port)}"),
     connection => talk.handle_connection(edit connection, studio),
     talk.send_goodbye,
+    background: () => timekeeper.run(studio.clock),
   )
   if not has_listened { tasks.quit(1) }
 }

@@ -1,8 +1,8 @@
 // These tests run the real main on a simulated network, disk and clock.
 import tasks
 import server/scenarios {
-  checkpoint, close, count_writes_containing, power_loss, run_command, send_sigterm, set_disk_fault,
-  start, wait, write_bytes,
+  becomes_true, checkpoint, close, count_writes_containing, move_clock, power_loss, run_command,
+  send_sigterm, set_disk_fault, start, wait, write_bytes,
 }
 
 with scenarios
@@ -43,6 +43,12 @@ fn load(owner: Str, thickness: Int) {
   key = open(owner)
   expect send(owner, "PIECE {key} {thickness} cup").starts_with("OK soak=")
   expect send(owner, "CLOSE {key}") == "OK"
+}
+
+// Returns a number or a word from the first line of the status.
+fn status(field: Str) -> Text {
+  reply = send("onlooker", "STATUS")
+  reply.words().filter_map(word => word.strip_prefix("{field}=")).first() else panic("got {reply}")
 }
 
 // ## Starting, stopping and connections
@@ -160,5 +166,70 @@ test "anyone can ask what the oven is waiting for, even when the disk is full" {
       session owner=ann quiet=20
       piece owner=ann label=vase mm=7 left=100
       """
+  })
+}
+
+// ## Time
+
+test "cooling starts by itself, once a thin latecomer has soaked too" {
+  with_server(() => {
+    since = checkpoint()
+    load("ann", 12)
+    wait(100s)
+    load("bo", 6)
+    wait(59s)
+    expect status("phase") == "soaking" and not since.was_logged("cooling has started")
+    wait(2s)
+    expect since.was_logged("cooling has started") and status("phase") == "cooling"
+  })
+}
+
+test "setting the machine's date changes no soak" {
+  with_server(() => {
+    load("ann", 6)
+    move_clock(each(24h, -24h))
+    wait(58s)
+    expect status("phase") == "soaking"
+    wait(3s)
+    expect status("phase") == "cooling"
+  })
+}
+
+test "a soak goes on from where it was saved, and an outage doesn't count toward it" {
+  with_server(() => {
+    load("ann", 12)
+    wait(65s)
+    power_loss()
+    wait(5h)
+    start([])
+    expect status("soak_left").to_int() is some(left) and 55 <= left <= 65
+    wait(66s)
+    expect status("phase") == "cooling"
+  })
+}
+
+test "cooling waits until it can be saved" {
+  with_server(() => {
+    load("ann", 6)
+    set_disk_fault(:full)
+    wait(90s)
+    expect send("bo", "STATUS") == "OK phase=soaking pieces=1 soak_left=0 waiting=1\nsaving"
+    set_disk_fault(:ok)
+    expect becomes_true(5s, () => status("phase") == "cooling")
+  })
+}
+
+test "when one person closes the last session as another opens, only one of them wins" {
+  with_server(() => {
+    key = open("ann")
+    expect send("ann", "PIECE {key} 6 cup") == "OK soak=60"
+    wait(61s)
+    (closed, opened) = simulate(
+      only: [],
+      () => tasks.all(() => send("ann", "CLOSE {key}"), () => refusal("bo", "OPEN bo")),
+    )
+    expect closed == "OK"
+    expect opened == "cooling" or opened.starts_with("OK key=")
+    expect status("phase") == if opened == "cooling" { "cooling" } else { "soaking" }
   })
 }

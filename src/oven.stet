@@ -93,6 +93,13 @@ pub fn Oven.advance_to(edit self, time: Duration) {
   @now = max(@now, time)
 }
 
+// Returns the oven as it will be at that time, if nobody touches it.
+pub fn Oven.at(self, time: Duration) -> Oven {
+  var later = copy self
+  later.advance_to(time)
+  later
+}
+
 // ## Sessions
 
 pub fn Oven.has_session_for(self, owner: Name) -> Bool {

@@ -5,8 +5,7 @@ import ./oven { Oven }
 //
 // The phase comes from the saved oven, so that a restart can't take back a report of cooling.
 pub fn report(saved: Oven, now: Duration) -> Text {
-  var current = copy saved
-  current.advance_to(now)
+  current = saved.at(now)
   waits = if saved.is_cooling() { ["unloading"] } else { waits_before_cooling(current) }
   phase = if saved.is_cooling() { "cooling" } else { "soaking" }
   soak_left = current.pieces.map(piece => current.soak_left(piece)).max() else 0s

@@ -1,0 +1,28 @@
+// Saves the passing of time, so that cooling starts without anyone asking.
+import tasks
+import ./oven { Oven }
+import ./oven_clock { OvenClock }
+import ./state { database }
+
+const check_interval = 1s
+const save_interval = 10s  // A crash loses up to this much of a soak, which is then done again.
+
+// Time is only worth saving while it brings a soak nearer to its end.
+fn needs_saving(saved: Oven, now: Duration) -> Bool {
+  saved.has_piece_soaking() and (now - saved.now >= save_interval or saved.at(now).is_cooling())
+}
+
+// Runs until the server stops. If the disk fails, the oven stays at the soak while this retries.
+pub fn run(clock: OvenClock) {
+  var is_failing = false
+  while tasks.sleep(check_interval) is :woke {
+    if not needs_saving(database.state().oven, clock.now()) { continue }
+    state.change(clock, _ => {}) catch e {
+      if not is_failing { Log.line("can't save the oven's time: {e}") }
+      is_failing = true
+      continue
+    }
+
+    is_failing = false
+  }
+}
