@@ -1,6 +1,9 @@
 // Carries out a request, and words its reply. A change gets its reply only once it's on disk.
+import net
+import server/auth_throttle
+import server/config
 import ./oven_clock { OvenClock }
-import ./protocol { Request }
+import ./protocol { Request, StewardCommand }
 import ./refusal { Refusal }
 import ./session_key
 import ./soak_table { SoakTable }
@@ -8,9 +11,9 @@ import ./state { database }
 import ./status
 
 // What the server was started with.
-pub data Studio { soaks: SoakTable, clock: OvenClock }
+pub data Studio { soaks: SoakTable, clock: OvenClock, stewards: config.Tokens }
 
-pub fn run(request: Request, studio: Studio) -> Text {
+pub fn run(request: Request, studio: Studio, socket: net.Conn) -> Text {
   match request {
     :status => status.report(database.state().oven, studio.clock.now())
     :soak(thickness) => {
@@ -29,6 +32,24 @@ pub fn run(request: Request, studio: Studio) -> Text {
     :close(key) => {
       state.change(studio.clock, oven => oven.close(key))
       "OK"
+    }
+    :steward(token, command) => match auth_throttle.verify_token_text(
+      socket, token, studio.stewards,
+    ) {
+      :valid(steward) => run_as_steward(steward, command, studio.clock)
+      :invalid => fail Refusal.denied
+      :try_later => fail Refusal.throttled
+    }
+  }
+}
+
+fn run_as_steward(steward: Str, command: StewardCommand, clock: OvenClock) -> Text {
+  match command {
+    :take_over(owner) => {
+      key = session_key.generate()
+      state.change(clock, oven => oven.take_over(owner, session_key.hash(key)))
+      Log.line("steward {steward} took over the session of {owner}")
+      "OK key={key}"
     }
   }
 }

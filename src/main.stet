@@ -1,4 +1,4 @@
-// [DATA=FOLDER] annealer --listen HOST:PORT --soak-table FILE
+// STEWARDS=NAME:TOKEN,… [DATA=FOLDER] annealer --listen HOST:PORT --soak-table FILE
 //
 // Coordinates the people who load a shared annealing oven. README.md has the protocol.
 import cli
@@ -50,8 +50,9 @@ fn main() {
   system.private_file_modes()  // so that this machine's other users can't read what it saves
   options = cli.read<Options>("annealer")
   soaks = load_soak_table(options.soak_table)
+  stewards = config.tokens_from_env("STEWARDS")
   with saved_state.Store = database.open() {
-    studio = Studio { soaks, clock: oven_clock.resume(database.state().oven) }
+    studio = Studio { soaks, clock: oven_clock.resume(database.state().oven), stewards }
     database.upkeep().run(() => serve(options.listen, studio))
   }
 }

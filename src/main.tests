@@ -7,12 +7,12 @@ import server/scenarios {
 
 with scenarios
 
-const arguments: List<Text> = ["--listen", "127.0.0.1:8090", "--soak-table", "soak.txt"]
+const token = "6f1c0d7e94b2a3588c07d1e2f3a4b5c6"  // Sam's, who is a steward.
 
 fn with_server(scene: fn()) {
   scenarios.run(
     main,
-    settings: arguments.map(argument => argument[..]),
+    settings: ["STEWARDS=sam:{token}", "--listen", "127.0.0.1:8090", "--soak-table", "soak.txt"],
     files: [("soak.txt", "6 1\n12 2\n25 5\n")],
     scene,
   )
@@ -231,5 +231,52 @@ test "when one person closes the last session as another opens, only one of them
     expect closed == "OK"
     expect opened == "cooling" or opened.starts_with("OK key=")
     expect status("phase") == if opened == "cooling" { "cooling" } else { "soaking" }
+  })
+}
+
+// ## Stewards
+
+test "a steward takes over an abandoned session, declares what was left in it, and closes it" {
+  with_server(() => {
+    since = checkpoint()
+    load("bo", 6)
+    old_key = open("ann")
+    close("ann")
+    wait(3h, jumps: 10)
+
+    new_key = key_in(send("sam", "TAKEOVER {token} ann"))
+    expect status("phase") == "soaking"
+    expect refusal("ann", "CLOSE {old_key}") == "no_session"
+    expect send("sam", "PIECE {new_key} 12 undeclared") == "OK soak=120"
+    expect send("sam", "CLOSE {new_key}") == "OK"
+    expect status("soak_left") == "120"
+    expect refusal("sam", "TAKEOVER {token} ann") == "not_open"
+
+    expect since.places_reached("steward sam took over the session of ann") == [:log]
+    for secret in [token, old_key, new_key] { expect since.places_reached(secret) == [] }
+  })
+}
+
+test "only a steward can take over a session" {
+  with_server(() => {
+    key = open("ann")
+    reply = write_bytes("bo", "TAKEOVER {each("guess", key)} ann\nSTATUS\n", 1s)
+    expect reply.bytes() == "ERR denied that isn't a steward's token\n" and reply.is_closed()
+    expect send("ann", "CLOSE {key}") == "OK"
+  })
+}
+
+test "when a session is closed and taken over at once, only one of those happens" {
+  with_server(() => {
+    key = open("ann")
+    (closed, taken) = simulate(
+      only: [],
+      () => tasks.all(
+        () => refusal("ann", "CLOSE {key}"),
+        () => refusal("sam", "TAKEOVER {token} ann"),
+      ),
+    )
+    expect (closed == "OK" and taken == "not_open")
+      or (closed == "no_session" and taken.starts_with("OK key="))
   })
 }

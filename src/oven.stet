@@ -168,6 +168,21 @@ pub fn Oven.close(edit self, key: KeyHash) {
   _ = @sessions.remove(index)
 }
 
+// Gives an abandoned session a new key. It stays open, since its owner may have put in a piece
+// without declaring it. Whoever holds the new key can look, declare that piece, and then close.
+pub fn Oven.take_over(edit self, owner: Name, key: KeyHash) {
+  claim succeeds == (old self).has_session_for(owner)
+  claim if succeeds {
+    any session in @sessions { session.owner == owner and session.key == key }
+  }
+
+  claim every session in old @sessions { session.owner == owner or @sessions.has(session) }
+  claim if fails { identical(self, old self) }
+
+  index = @sessions.find_where(session => session.owner == owner) else fail Refusal.not_open
+  @sessions[index] = Session { owner, key, last_used: @now }
+}
+
 fn Oven.find_session(self, key: KeyHash) -> Size {
   @sessions.find_where(session => session.key == key) else fail Refusal.no_session
 }

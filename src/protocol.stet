@@ -12,8 +12,11 @@ pub type Request =
   | open(owner: Name)
   | piece(key: KeyHash, thickness: Millimeters, label: Name)
   | close(key: KeyHash)
+  | steward(token: Text, command: StewardCommand)
 
-type Verb = status | soak | open | piece | close
+pub type StewardCommand = take_over(owner: Name)
+
+type Verb = status | soak | open | piece | close | takeover
 
 pub fn parse(line: [u8]) -> Request fails Refusal {
   words = (line.utf8() else fail Refusal.unknown).words().list()
@@ -26,6 +29,7 @@ pub fn parse(line: [u8]) -> Request fails Refusal {
     (:piece, [key, thickness, label]) =>
       :piece(session_key.hash(key), parse_thickness(thickness), parse_name(label))
     (:close, [key]) => :close(session_key.hash(key))
+    (:takeover, [token, owner]) => :steward(token, :take_over(parse_name(owner)))
     else => fail Refusal.usage
   }
 }

@@ -9,4 +9,10 @@ pub table Refusal | message: Str {
   already_open    | "that name already has an open session"
   no_session      | "no open session has that key"
   full            | "the oven has as many of those as the server can track"
+  denied          | "that isn't a steward's token"
+  throttled       | "too many wrong tokens came from your address, so try later"
+  not_open        | "that name has no open session"
 }
+
+// The client may be guessing tokens, or speaking another protocol whose lines mustn't run.
+pub fn Refusal.ends_connection(self) -> Bool { self is :unknown | :denied | :throttled }

@@ -16,10 +16,10 @@ pub fn handle_connection(edit connection: listener.Connection, studio: Studio) {
   loop {
     connection.mark_idle()  // A shutdown doesn't wait for a connection that is between requests.
     line = connection.read_line(max_line_size)
-    reply = commands.run(protocol.parse(line), studio) catch e {
+    reply = commands.run(protocol.parse(line), studio, connection.socket) catch e {
       match e {
-        // The client may be speaking another protocol, so its later lines mustn't run as commands.
-        Refusal(:unknown) => return connection.send("{error_line(:unknown)}\n")
+        Refusal(reason) if reason.ends_connection() =>
+          return connection.send("{error_line(reason)}\n")
         Refusal(reason) => error_line(reason)
 
         // A CLOSE that was sent behind a lost PIECE mustn't run, or that piece would miss its soak.
