@@ -51,5 +51,14 @@ fn run_as_steward(steward: Str, command: StewardCommand, clock: OvenClock) -> Te
       Log.line("steward {steward} took over the session of {owner}")
       "OK key={key}"
     }
+    :next_cycle(finished) => {
+      cycle = state.change(clock, oven => {
+        oven.start_next_cycle(finished)
+        oven.cycle
+      })
+
+      Log.line("steward {steward} started cycle {cycle}")
+      "OK cycle={cycle}"
+    }
   }
 }

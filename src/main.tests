@@ -162,7 +162,7 @@ test "anyone can ask what the oven is waiting for, even when the disk is full" {
     set_disk_fault(:full)
     expect refusal("ann", "CLOSE {key}") == "down"
     expect send("bo", "STATUS") == """
-      OK phase=soaking pieces=1 soak_left=100 waiting=2
+      OK cycle=1 phase=soaking pieces=1 soak_left=100 waiting=2
       session owner=ann quiet=20
       piece owner=ann label=vase mm=7 left=100
       """
@@ -213,7 +213,7 @@ test "cooling waits until it can be saved" {
     load("ann", 6)
     set_disk_fault(:full)
     wait(90s)
-    expect send("bo", "STATUS") == "OK phase=soaking pieces=1 soak_left=0 waiting=1\nsaving"
+    expect send("bo", "STATUS") == "OK cycle=1 phase=soaking pieces=1 soak_left=0 waiting=1\nsaving"
     set_disk_fault(:ok)
     expect becomes_true(5s, () => status("phase") == "cooling")
   })
@@ -278,5 +278,23 @@ test "when a session is closed and taken over at once, only one of those happens
     )
     expect (closed == "OK" and taken == "not_open")
       or (closed == "no_session" and taken.starts_with("OK key="))
+  })
+}
+
+test "a steward starts the next cycle, and a repeat of that doesn't end it" {
+  with_server(() => {
+    load("ann", 6)
+    expect refusal("sam", "NEXT {token} 1") == "not_cooling"
+    wait(61s)
+    expect refusal("bo", "NEXT guess 1") == "denied"
+    expect refusal("sam", "NEXT {token} one") == "wrong_cycle"
+    expect send("sam", "NEXT {token} 1") == "OK cycle=2"
+    expect send("sam", "STATUS")
+      == "OK cycle=2 phase=soaking pieces=0 soak_left=0 waiting=1\nfirst_piece"
+
+    load("ann", 6)
+    wait(61s)
+    expect refusal("sam", "NEXT {token} 1") == "wrong_cycle"
+    expect status("phase") == "cooling"
   })
 }

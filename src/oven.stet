@@ -30,6 +30,7 @@ pub data Piece {
 }
 
 pub type Oven {
+  pub readonly cycle: Int = 1,
   pub readonly now: Duration = 0s,
   pub readonly sessions: List<Session> = [],  // only the open ones
   pub readonly pieces: List<Piece> = [],      // in the order that they entered
@@ -38,13 +39,13 @@ pub type Oven {
   claim @sessions.size <= max_sessions and @pieces.size <= max_pieces
   claim every method { @now >= old @now }
 
-  // **Cooling is final,** and nothing gets in.
-  claim every method {
+  // **Cooling lasts until the next cycle,** and nothing gets in.
+  claim every method except [start_next_cycle] {
     if (old self).is_cooling() { @is_cooling() and @pieces == old @pieces }
   }
 
   // **No piece is forgotten,** and its entry and its soak never change.
-  claim every method {
+  claim every method except [start_next_cycle] {
     @pieces.size >= old @pieces.size and @pieces[..old @pieces.size] == old @pieces
   }
 
@@ -98,6 +99,22 @@ pub fn Oven.at(self, time: Duration) -> Oven {
   var later = copy self
   later.advance_to(time)
   later
+}
+
+// Empties the oven. The caller names the cycle that has finished, so that a repeat can't end
+// another.
+pub fn Oven.start_next_cycle(edit self, finished: Int) {
+  claim succeeds == ((old self).is_cooling() and finished == old @cycle)
+  claim if succeeds {
+    @cycle == finished + 1 and @pieces.size == 0 and not @is_cooling()
+  }
+
+  claim if fails { identical(self, old self) }
+
+  if finished != @cycle { fail Refusal.wrong_cycle }
+  if not @is_cooling() { fail Refusal.not_cooling }
+  @cycle += 1
+  @pieces.clear()
 }
 
 // ## Sessions

@@ -14,9 +14,9 @@ pub type Request =
   | close(key: KeyHash)
   | steward(token: Text, command: StewardCommand)
 
-pub type StewardCommand = take_over(owner: Name)
+pub type StewardCommand = take_over(owner: Name) | next_cycle(finished: Int)
 
-type Verb = status | soak | open | piece | close | takeover
+type Verb = status | soak | open | piece | close | takeover | next
 
 pub fn parse(line: [u8]) -> Request fails Refusal {
   words = (line.utf8() else fail Refusal.unknown).words().list()
@@ -30,6 +30,8 @@ pub fn parse(line: [u8]) -> Request fails Refusal {
       :piece(session_key.hash(key), parse_thickness(thickness), parse_name(label))
     (:close, [key]) => :close(session_key.hash(key))
     (:takeover, [token, owner]) => :steward(token, :take_over(parse_name(owner)))
+    (:next, [token, cycle]) =>
+      :steward(token, :next_cycle(cycle.parse_digits(10) else fail Refusal.wrong_cycle))
     else => fail Refusal.usage
   }
 }

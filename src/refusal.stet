@@ -12,6 +12,8 @@ pub table Refusal | message: Str {
   denied          | "that isn't a steward's token"
   throttled       | "too many wrong tokens came from your address, so try later"
   not_open        | "that name has no open session"
+  not_cooling     | "the oven hasn't started cooling"
+  wrong_cycle     | "that isn't the current cycle's number"
 }
 
 // The client may be guessing tokens, or speaking another protocol whose lines mustn't run.

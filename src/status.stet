@@ -9,8 +9,8 @@ pub fn report(saved: Oven, now: Duration) -> Text {
   waits = if saved.is_cooling() { ["unloading"] } else { waits_before_cooling(current) }
   phase = if saved.is_cooling() { "cooling" } else { "soaking" }
   soak_left = current.pieces.map(piece => current.soak_left(piece)).max() else 0s
-  summary = "OK phase={phase} pieces={current.pieces.size} soak_left={seconds_up(soak_left)}"
-  (["{summary} waiting={waits.size}"] + waits).join("\n")
+  summary = "OK cycle={saved.cycle} phase={phase} pieces={saved.pieces.size}"
+  (["{summary} soak_left={seconds_up(soak_left)} waiting={waits.size}"] + waits).join("\n")
 }
 
 fn waits_before_cooling(oven: Oven) -> List<Text> {

@@ -14,12 +14,13 @@ fn loaded_oven() -> Oven {
 }
 
 test "an empty oven waits for its first piece" {
-  expect report(Oven(), 5h) == "OK phase=soaking pieces=0 soak_left=0 waiting=1\nfirst_piece"
+  expect report(Oven(), 5h)
+    == "OK cycle=1 phase=soaking pieces=0 soak_left=0 waiting=1\nfirst_piece"
 }
 
 test "every open session and every unfinished soak is listed" {
   expect report(loaded_oven(), 45m) == """
-    OK phase=soaking pieces=2 soak_left=1500 waiting=4
+    OK cycle=1 phase=soaking pieces=2 soak_left=1500 waiting=4
     session owner=ann quiet=2700
     session owner=bo quiet=300
     piece owner=ann label=vase mm=12 left=900
@@ -31,9 +32,9 @@ test "cooling is reported only once it has been saved" {
   var oven = loaded_oven()
   for owner in ["ann", "bo"] { oven.close(session_key.hash(owner)) }
   expect report(oven, 70m - 1us)
-    == "OK phase=soaking pieces=2 soak_left=1 waiting=1\npiece owner=bo label=bead mm=3 left=1"
-  expect report(oven, 70m) == "OK phase=soaking pieces=2 soak_left=0 waiting=1\nsaving"
+    == "OK cycle=1 phase=soaking pieces=2 soak_left=1 waiting=1\npiece owner=bo label=bead mm=3 left=1"
+  expect report(oven, 70m) == "OK cycle=1 phase=soaking pieces=2 soak_left=0 waiting=1\nsaving"
 
   oven.advance_to(70m)
-  expect report(oven, 70m) == "OK phase=cooling pieces=2 soak_left=0 waiting=1\nunloading"
+  expect report(oven, 70m) == "OK cycle=1 phase=cooling pieces=2 soak_left=0 waiting=1\nunloading"
 }
