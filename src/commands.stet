@@ -15,7 +15,10 @@ pub data Studio { soaks: SoakTable, clock: OvenClock, stewards: config.Tokens }
 
 pub fn run(request: Request, studio: Studio, socket: net.Conn) -> Text {
   match request {
-    :status => status.report(database.state().oven, studio.clock.now())
+    :status => {
+      saved = database.state()
+      status.report(saved.oven, studio.clock.now(saved.oven))
+    }
     :soak(thickness) => {
       soak = studio.soaks.soak_for(thickness) else fail Refusal.too_thick
       "OK soak={soak.seconds()}"
@@ -31,6 +34,10 @@ pub fn run(request: Request, studio: Studio, socket: net.Conn) -> Text {
     }
     :close(key) => {
       state.change(studio.clock, oven => oven.close(key))
+      "OK"
+    }
+    :advance(time) => {
+      state.change(studio.clock, oven => studio.clock.skip(edit oven, time))
       "OK"
     }
     :steward(token, command) => match auth_throttle.verify_token_text(

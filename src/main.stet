@@ -1,4 +1,4 @@
-// STEWARDS=NAME:TOKEN,… [DATA=FOLDER] annealer --listen HOST:PORT --soak-table FILE
+// STEWARDS=NAME:TOKEN,… [DATA=FOLDER] annealer --listen HOST:PORT --soak-table FILE [--test-clock]
 //
 // Coordinates the people who load a shared annealing oven. README.md has the protocol.
 import cli
@@ -10,7 +10,6 @@ import server/config
 import server/listener
 import server/saved_state
 import ./commands { Studio }
-import ./oven_clock
 import ./soak_table { SoakTable }
 import ./state { database }
 import ./talk
@@ -19,6 +18,7 @@ import ./timekeeper
 data Options is cli.Cli {
   listen: net.Address,   // where clients connect
   soak_table: cli.File,  // the studio's table, with millimeters and minutes on each line
+  test_clock: Bool,      // stop time, except when a client sends ADVANCE
 }
 
 fn load_soak_table(file: cli.File) -> SoakTable {
@@ -52,7 +52,9 @@ fn main() {
   soaks = load_soak_table(options.soak_table)
   stewards = config.tokens_from_env("STEWARDS")
   with saved_state.Store = database.open() {
-    studio = Studio { soaks, clock: oven_clock.resume(database.state().oven), stewards }
+    clock = state.resume_clock(if options.test_clock { :manual } else { :real })
+      else fail config.exit_error(2, "a data folder is used always with --test-clock, or never")
+    studio = Studio { soaks, clock, stewards }
     database.upkeep().run(() => serve(options.listen, studio))
   }
 }

@@ -9,13 +9,16 @@ with scenarios
 
 const token = "6f1c0d7e94b2a3588c07d1e2f3a4b5c6"  // Sam's, who is a steward.
 
-fn with_server(scene: fn()) {
-  scenarios.run(
-    main,
-    settings: ["STEWARDS=sam:{token}", "--listen", "127.0.0.1:8090", "--soak-table", "soak.txt"],
-    files: [("soak.txt", "6 1\n12 2\n25 5\n")],
-    scene,
-  )
+const settings: List<Str> = [
+  "STEWARDS=sam:{token}",
+  "--listen",
+  "127.0.0.1:8090",
+  "--soak-table",
+  "soak.txt",
+]
+
+fn with_server(flags: List<Str> = [], scene: fn()) {
+  scenarios.run(main, settings: settings + flags, files: [("soak.txt", "6 1\n12 2\n25 5\n")], scene)
 }
 
 // Sends a request on the named connection, which stays open. Returns the reply, which is empty if
@@ -296,5 +299,43 @@ test "a steward starts the next cycle, and a repeat of that doesn't end it" {
     wait(61s)
     expect refusal("sam", "NEXT {token} 1") == "wrong_cycle"
     expect status("phase") == "cooling"
+  })
+}
+
+// ## The test clock
+
+test "the test clock moves only when it's told to, and is saved" {
+  with_server(flags: ["--test-clock"], () => {
+    load("ann", 6)
+    wait(2m)
+    expect send("test", "ADVANCE 59") == "OK"
+    power_loss()
+    start([])
+    expect status("soak_left") == "1"
+    expect send("test again", "ADVANCE 1") == "OK"
+    expect status("phase") == "cooling"
+  })
+}
+
+test "the test clock doesn't go back or run out" {
+  with_server(flags: ["--test-clock"], () => {
+    for time in ["-1", "1.5", "31536000001", "9223372036854775807"] {
+      expect refusal("test", "ADVANCE {time}") == "bad_time"
+    }
+
+    expect send("test", "ADVANCE 31536000000") == "OK"
+    expect refusal("test", "ADVANCE 1") == "bad_time"
+  })
+}
+
+test "a real oven can't be hurried, even by starting it again with the test clock" {
+  with_server(() => {
+    load("ann", 6)
+    expect refusal("bo", "ADVANCE 60") == "real_clock"
+    expect status("phase") == "soaking"
+
+    send_sigterm()
+    attempt = run_command("--listen 127.0.0.1:8090 --soak-table soak.txt --test-clock")
+    expect attempt.exit_code == 2 and attempt.stderr.contains("always with --test-clock, or never")
   })
 }

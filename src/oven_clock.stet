@@ -1,13 +1,37 @@
 // The oven's time, by which soaks are measured.
-//
-// It's built on the machine's steady clock, so setting the date can't cut a soak short. After a
-// restart it goes on from the last time that was saved, since the oven may have been off as well.
 import ./oven { Oven }
+import ./refusal { Refusal }
 
-pub type OvenClock { started: MonotonicTime, time_at_start: Duration }
+const max_test_time = 24h * 365 * 1_000  // This is far short of where a Duration stops growing.
 
-pub fn resume(saved: Oven) -> OvenClock {
-  OvenClock { started: Clock.monotonic(), time_at_start: saved.now }
+pub type ClockKind = real | manual
+
+// The real clock is built on the machine's steady clock, so setting the date can't cut a soak
+// short. After a restart it goes on from the last time that was saved, since the oven may have been
+// off too.
+//
+// The manual clock is for tests. It's the saved time itself, and only `skip` moves it.
+pub type OvenClock = real(started: MonotonicTime, time_at_start: Duration) | manual
+
+pub fn resume(kind: ClockKind, saved: Oven) -> OvenClock {
+  match kind {
+    :real => :real(Clock.monotonic(), saved.now)
+    :manual => :manual
+  }
 }
 
-pub fn OvenClock.now(self) -> Duration { @time_at_start + (Clock.monotonic() - @started) }
+pub fn OvenClock.now(self, oven: Oven) -> Duration {
+  match self {
+    :real(started, time_at_start) => time_at_start + (Clock.monotonic() - started)
+    :manual => oven.now
+  }
+}
+
+pub fn OvenClock.skip(self, edit oven: Oven, time: Duration) {
+  // No client can hurry a real oven.
+  claim if self is not :manual { fails and identical(oven, old oven) }
+
+  if self is not :manual { fail Refusal.real_clock }
+  if time > max_test_time - oven.now { fail Refusal.bad_time }
+  oven.advance_to(oven.now + time)
+}

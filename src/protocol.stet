@@ -12,11 +12,12 @@ pub type Request =
   | open(owner: Name)
   | piece(key: KeyHash, thickness: Millimeters, label: Name)
   | close(key: KeyHash)
+  | advance(time: Duration)
   | steward(token: Text, command: StewardCommand)
 
 pub type StewardCommand = take_over(owner: Name) | next_cycle(finished: Int)
 
-type Verb = status | soak | open | piece | close | takeover | next
+type Verb = status | soak | open | piece | close | advance | takeover | next
 
 pub fn parse(line: [u8]) -> Request fails Refusal {
   words = (line.utf8() else fail Refusal.unknown).words().list()
@@ -29,6 +30,8 @@ pub fn parse(line: [u8]) -> Request fails Refusal {
     (:piece, [key, thickness, label]) =>
       :piece(session_key.hash(key), parse_thickness(thickness), parse_name(label))
     (:close, [key]) => :close(session_key.hash(key))
+    (:advance, [seconds]) =>
+      :advance(Duration.from_seconds(seconds.parse_digits(10) else fail Refusal.bad_time))
     (:takeover, [token, owner]) => :steward(token, :take_over(parse_name(owner)))
     (:next, [token, cycle]) =>
       :steward(token, :next_cycle(cycle.parse_digits(10) else fail Refusal.wrong_cycle))

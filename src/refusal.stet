@@ -14,6 +14,8 @@ pub table Refusal | message: Str {
   not_open        | "that name has no open session"
   not_cooling     | "the oven hasn't started cooling"
   wrong_cycle     | "that isn't the current cycle's number"
+  real_clock      | "the server wasn't started with --test-clock"
+  bad_time        | "that takes whole seconds, up to 1,000 years in all"
 }
 
 // The client may be guessing tokens, or speaking another protocol whose lines mustn't run.

@@ -3,10 +3,14 @@ import server/rules
 import server/saved_state
 import server/store
 import ./oven { Oven }
-import ./oven_clock { OvenClock }
+import ./oven_clock { ClockKind, OvenClock }
 import ./refusal { Refusal }
 
-pub type State { pub readonly oven: Oven = Oven() }
+pub type State {
+  pub readonly oven: Oven = Oven(),
+  clock_kind: ClockKind? = none,  // the kind that this data was first used with
+}
+
 pub State is store.Tables
 
 pub State is saved_state.Stored {
@@ -17,6 +21,16 @@ pub State is saved_state.Stored {
 }
 
 pub const database = saved_state.Database<State>.new()
+
+// Returns none if the data belongs to the other kind of clock, so a test can't hurry a real oven.
+pub fn resume_clock(kind: ClockKind) -> OvenClock? {
+  if database.state().clock_kind is none {
+    database.change(rules.no_caller(), (state, _) => { state.clock_kind = kind })
+  }
+
+  saved = database.state()
+  if saved.clock_kind == kind { oven_clock.resume(kind, saved.oven) } else { none }
+}
 
 type Outcome<T: Copy + Owned> = accepted(T) | refused(Refusal)
 
@@ -30,7 +44,7 @@ pub fn change<T: Copy + Owned>(
 ) -> T {
   outcome = database.change(rules.no_caller(), (state, tx) => {
     was_cooling = state.oven.is_cooling()
-    state.oven.advance_to(clock.now())
+    state.oven.advance_to(clock.now(state.oven))
     outcome = Outcome<T>.accepted(apply(edit state.oven)) catch reason {
       Outcome<T>.refused(reason)
     }

@@ -8,7 +8,8 @@ const check_interval = 1s
 const save_interval = 10s  // A crash loses up to this much of a soak, which is then done again.
 
 // Time is only worth saving while it brings a soak nearer to its end.
-fn needs_saving(saved: Oven, now: Duration) -> Bool {
+fn needs_saving(saved: Oven, clock: OvenClock) -> Bool {
+  now = clock.now(saved)
   saved.has_piece_soaking() and (now - saved.now >= save_interval or saved.at(now).is_cooling())
 }
 
@@ -16,7 +17,7 @@ fn needs_saving(saved: Oven, now: Duration) -> Bool {
 pub fn run(clock: OvenClock) {
   var is_failing = false
   while tasks.sleep(check_interval) is :woke {
-    if not needs_saving(database.state().oven, clock.now()) { continue }
+    if not needs_saving(database.state().oven, clock) { continue }
     state.change(clock, _ => {}) catch e {
       if not is_failing { Log.line("can't save the oven's time: {e}") }
       is_failing = true
