@@ -339,3 +339,57 @@ test "a real oven can't be hurried, even by starting it again with the test cloc
     expect attempt.exit_code == 2 and attempt.stderr.contains("always with --test-clock, or never")
   })
 }
+
+// ## Failures
+// Each of these runs many times, with a crash, a power loss, a full disk or a failed sync at each
+// write in turn.
+
+test "whatever fails, a piece that was accepted holds up the oven" {
+  with_server(flags: ["--test-clock"], () => {
+    load("bo", 6)
+    key = open("ann")
+    reply = simulate(() => send("ann", "PIECE {key} 25 vase"))
+
+    expect send("ann again", "CLOSE {key}") == "OK"
+    power_loss()
+    start([])
+    left = status("soak_left")
+    expect left == "300" or (left == "60" and reply != "OK soak=300")
+  })
+}
+
+test "whatever fails, a session that was opened holds up the oven" {
+  with_server(flags: ["--test-clock"], () => {
+    load("bo", 6)
+    reply = simulate(() => send("ann", "OPEN ann"))
+
+    expect send("test", "ADVANCE 60") == "OK"
+    if reply.starts_with("OK") {
+      expect status("phase") == "soaking"
+      expect send("ann again", "CLOSE {key_in(reply)}") == "OK"
+    } else if status("phase") == "soaking" {
+      // It was saved, but Ann never got her key.
+      key = key_in(send("sam", "TAKEOVER {token} ann"))
+      expect send("sam", "CLOSE {key}") == "OK"
+    }
+
+    expect status("phase") == "cooling"
+  })
+}
+
+test "whatever fails, cooling does start, and isn't taken back once it has been reported" {
+  with_server(() => {
+    load("ann", 6)
+    wait(59s)
+    report = simulate(() => {
+      wait(2s)
+      send("bo", "STATUS")
+    })
+
+    power_loss()
+    start([])
+    if report.contains("phase=cooling") { expect status("phase") == "cooling" }
+    wait(12s)
+    expect status("phase") == "cooling"
+  })
+}
