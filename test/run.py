@@ -1,0 +1,89 @@
+#!/usr/bin/env python3
+"""Runs the built server at its largest size, over real sockets, and through a kill.
+
+The test runner starts this in an empty folder, and sets PROGRAM and PORT.
+"""
+import os
+import socket
+import subprocess
+import time
+from concurrent.futures import ThreadPoolExecutor
+
+PORT = int(os.environ["PORT"])
+TOKEN = os.urandom(16).hex()
+MAX_SESSIONS, MAX_PIECES = 200, 2000
+
+
+def start_server():
+    server = subprocess.Popen(
+        [os.environ["PROGRAM"], "--listen", f"127.0.0.1:{PORT}", "--soak-table", "soak.txt", "--test-clock"],
+        env={**os.environ, "STEWARDS": f"sam:{TOKEN}", "DATA": "data"},
+        stdout=subprocess.PIPE,
+    )
+    assert server.stdout.readline().startswith(b"listening on"), "the server didn't start"
+    return server
+
+
+class Client:
+    def __init__(self):
+        self.stream = socket.create_connection(("127.0.0.1", PORT), timeout=60).makefile("rw")
+
+    def send(self, request):
+        print(request, file=self.stream, flush=True)
+        return self.stream.readline().rstrip("\n")
+
+    def expect(self, request, beginning):
+        """Returns the rest of the reply."""
+        reply = self.send(request)
+        assert reply.startswith(beginning), f"{request} gave {reply!r}"
+        return reply[len(beginning):]
+
+    def expect_status(self, summary):
+        count = int(self.expect("STATUS", f"OK {summary} waiting="))
+        return [self.stream.readline() for _ in range(count)]
+
+
+def load(person):
+    """Leaves the session open, and returns its key."""
+    client = Client()
+    key = client.expect(f"OPEN {person:040}", "OK key=")
+    for piece in range(MAX_PIECES // MAX_SESSIONS):
+        client.expect(f"PIECE {key} 10000 {piece:040}", "OK soak=3600")
+    return key
+
+
+with open("soak.txt", "w") as table:
+    table.write("6 30\n10000 60\n")
+
+server = start_server()
+try:
+    started = time.monotonic()
+    with ThreadPoolExecutor(MAX_SESSIONS) as pool:
+        keys = list(pool.map(load, range(MAX_SESSIONS)))
+    print(f"filled the oven in {time.monotonic() - started:.1f} s")
+
+    server.kill()
+    server.wait()
+    server = start_server()
+
+    client = Client()
+    waits = client.expect_status("cycle=1 phase=soaking pieces=2000 soak_left=3600")
+    assert len(waits) == MAX_SESSIONS + MAX_PIECES
+    client.expect("OPEN late", "ERR full")
+    client.expect(f"PIECE {keys[0]} 6 late", "ERR full")
+
+    keys[0] = client.expect(f"TAKEOVER {TOKEN} {0:040}", "OK key=")
+    with ThreadPoolExecutor(MAX_SESSIONS) as pool:
+        list(pool.map(lambda key: Client().expect(f"CLOSE {key}", "OK"), keys))
+
+    client.expect("ADVANCE 3599", "OK")
+    assert len(client.expect_status("cycle=1 phase=soaking pieces=2000 soak_left=1")) == MAX_PIECES
+    client.expect("ADVANCE 1", "OK")
+    assert client.expect_status("cycle=1 phase=cooling pieces=2000 soak_left=0") == ["unloading\n"]
+    client.expect("OPEN late", "ERR cooling")
+    client.expect(f"NEXT {TOKEN} 1", "OK cycle=2")
+
+    server.terminate()
+    assert server.wait(10) == 0, "the server didn't stop cleanly"
+finally:
+    server.kill()
