@@ -38,6 +38,7 @@ pub type Oven {
   claim @now >= 0s and every piece in @pieces { 0s <= piece.entered <= @now }
   claim @sessions.size <= max_sessions and @pieces.size <= max_pieces
   claim every method { @now >= old @now }
+  claim every method except [advance_to] { @now == old @now }
 
   // **Cooling lasts until the next cycle,** and nothing gets in.
   claim every method except [start_next_cycle] {
@@ -71,6 +72,7 @@ pub fn Oven.has_piece_soaking(self) -> Bool { @pieces.any(piece => @soak_left(pi
 pub fn Oven.is_cooling(self) -> Bool {
   // **Nobody is still loading.**
   claim if result { @sessions.size == 0 }
+  claim if result { @pieces.size > 0 }
 
   // **Every piece has had its whole soak,** from its own entry.
   claim if result {

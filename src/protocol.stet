@@ -1,5 +1,5 @@
 // Parses a line into a request. README.md lists the commands.
-must not panic
+must only panic explicitly
 
 import ./oven { Name }
 import ./refusal { Refusal }
