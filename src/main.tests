@@ -21,10 +21,12 @@ fn with_server(flags: List<Str> = [], scene: fn()) {
   scenarios.run(main, settings: settings + flags, files: [("soak.txt", "6 1\n12 2\n25 5\n")], scene)
 }
 
-// Sends a request on the named connection, which stays open. Returns the reply, which is empty if
-// there wasn't one.
+// Sends a request on the named connection, and opens that if it has to. Returns the reply, which is
+// empty if there wasn't one.
 fn send(connection: Str, request: Str) -> Text {
-  write_bytes(connection, "{request}\n", 10s).bytes().utf8_lossy().trim_end()
+  reply = write_bytes(connection, "{request}\n", 10s)
+  if reply.is_closed() { close(connection) }
+  reply.bytes().utf8_lossy().trim_end()
 }
 
 // Returns the word that says why a request was refused, or else the whole reply.
@@ -131,6 +133,16 @@ test "a session outlasts a dropped connection, half a CLOSE, a long silence and 
     power_loss()
     start([])
     expect send("ann again", "PIECE {key} 6 saucer") == "OK soak=60"
+  })
+}
+
+test "a CLOSE doesn't run behind a PIECE that was refused" {
+  with_server(() => {
+    key = open("ann")
+    piece = each("26 slab", "6.5 cup", "25 blue vase")
+    reply = write_bytes("ann", "PIECE {key} {piece}\nCLOSE {key}\n", 10s)
+    expect reply.bytes().starts_with("ERR ") and reply.is_closed()
+    expect send("ann again", "PIECE {key} 25 vase") == "OK soak=300"
   })
 }
 

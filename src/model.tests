@@ -1,6 +1,6 @@
 // Compares the whole server with a model that's written from SPEC.md and README.md. The model calls
 // none of the server's code, and counts each soak down where the server keeps times of entry.
-import server/scenarios { power_loss, start, write_bytes }
+import server/scenarios { close, power_loss, start, write_bytes }
 import ./main
 
 type Person = ann | bo
@@ -76,15 +76,18 @@ fn Model.summary(self) -> Text {
 const token = "0a1b2c3d4e5f60718293a4b5c6d7e8f9"
 
 // Each person's latest key.
-data Client { keys: [Text; 2] = ["none", "none"], restarts: Int = 0 }
+data Client { keys: [Text; 2] = ["none", "none"] }
 
-fn Client.send(self, request: Str) -> Text {
-  write_bytes("client-{@restarts}", "{request}\n", 10s).bytes().utf8_lossy()
+// Each request has a connection of its own, which is then dropped.
+fn send(request: Str) -> Text {
+  reply = write_bytes("client", "{request}\n", 10s)
+  close("client")
+  reply.bytes().utf8_lossy()
 }
 
 // Takes the step on the real server, and answers as Model.run does.
 fn Client.run(edit self, step: Step, cycle: Int) -> Text {
-  reply = @send(match step {
+  reply = send(match step {
     :open(person) => "OPEN {person.name}"
     :piece(person, glass) => "PIECE {@keys[Int(person)]} {glass.mm} {glass.name}"
     :close(person) => "CLOSE {@keys[Int(person)]}"
@@ -94,7 +97,6 @@ fn Client.run(edit self, step: Step, cycle: Int) -> Text {
     :power_cut => {
       power_loss()
       start([])
-      @restarts += 1
       return "OK"
     }
   })
@@ -134,7 +136,7 @@ test "the server agrees with the model" (first: Round, second: Round) with scena
       for step in opening + first + ending + second + ending {
         outcome = client.run(step, model.cycle)
         expect outcome == model.run(step)
-        expect client.send("STATUS").lines().first() == model.summary()
+        expect send("STATUS").lines().first() == model.summary()
       }
     },
   )

@@ -17,6 +17,3 @@ pub table Refusal | message: Str {
   real_clock      | "the server wasn't started with --test-clock"
   bad_time        | "that takes whole seconds, up to 1,000 years in all"
 }
-
-// The client may be guessing tokens, or speaking another protocol whose lines mustn't run.
-pub fn Refusal.ends_connection(self) -> Bool { self is :unknown | :denied | :throttled }

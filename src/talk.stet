@@ -16,25 +16,24 @@ pub fn handle_connection(edit connection: listener.Connection, studio: Studio) {
   loop {
     connection.mark_idle()  // A shutdown doesn't wait for a connection that is between requests.
     line = connection.read_line(max_line_size)
+
+    // Any error ends the connection, so the lines that were sent behind it don't run. A CLOSE
+    // behind a PIECE that wasn't recorded would let the oven cool before that piece had soaked.
     reply = commands.run(protocol.parse(line), studio, connection.socket) catch e {
       match e {
-        Refusal(reason) if reason.ends_connection() =>
-          return connection.send("{error_line(reason)}\n")
-        Refusal(reason) => error_line(reason)
-
-        // A CLOSE that was sent behind a lost PIECE mustn't run, or that piece would miss its soak.
+        Refusal(reason) => connection.send("ERR {reason.name} {reason.message}\n")
         error.Error(failure) => {
           Log.line("can't save a change: {failure}")
-          return connection.send("ERR down that may not have been saved, so check the status\n")
+          connection.send("ERR down that may not have been saved, so check the status\n")
         }
       }
+
+      return
     }
 
     connection.send("{reply}\n")
   }
 }
-
-fn error_line(reason: Refusal) -> Text { "ERR {reason.name} {reason.message}" }
 
 pub fn send_goodbye(socket: net.Conn, reason: listener.EndReason) {
   match reason {

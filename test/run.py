@@ -69,8 +69,8 @@ try:
     client = Client()
     waits = client.expect_status("cycle=1 phase=soaking pieces=2000 soak_left=3600")
     assert len(waits) == MAX_SESSIONS + MAX_PIECES
-    client.expect("OPEN late", "ERR full")
-    client.expect(f"PIECE {keys[0]} 6 late", "ERR full")
+    Client().expect("OPEN late", "ERR full")
+    Client().expect(f"PIECE {keys[0]} 6 late", "ERR full")
 
     keys[0] = client.expect(f"TAKEOVER {TOKEN} {0:040}", "OK key=")
     with ThreadPoolExecutor(MAX_SESSIONS) as pool:
@@ -80,7 +80,7 @@ try:
     assert len(client.expect_status("cycle=1 phase=soaking pieces=2000 soak_left=1")) == MAX_PIECES
     client.expect("ADVANCE 1", "OK")
     assert client.expect_status("cycle=1 phase=cooling pieces=2000 soak_left=0") == ["unloading\n"]
-    client.expect("OPEN late", "ERR cooling")
+    Client().expect("OPEN late", "ERR cooling")
     client.expect(f"NEXT {TOKEN} 1", "OK cycle=2")
 
     server.terminate()
