@@ -13,3 +13,14 @@
 4. Once the oven is cooling, nothing gets in, and it keeps cooling until a steward starts the next cycle.
 5. My session ends only when somebody closes it on purpose. A dropped connection, a long silence or a restart never does.
 6. A piece that the server has accepted is never forgotten before the oven is unloaded, even after a power cut.
+
+## Other rules
+- A name has one open session at a time, and may open another after closing it.
+- A name or a label is one printable word of at most 40 bytes. Its case matters, though a command's doesn't. Labels may repeat.
+- A piece can't be withdrawn or corrected. If it was declared too thin, declare it again.
+- A piece keeps the soak that it was given, even if the server restarts with another table.
+- The server doesn't start if the table is empty or out of order, or if a thicker row has a shorter soak. A row may have up to 10,000 mm and 1,000,000 minutes.
+- The oven tracks up to 200 open sessions, and 2,000 pieces in a cycle. More get `ERR full`.
+- Setting the machine's date changes no soak. A restart can add about 10 seconds to one, besides the time that the server was down.
+- While the disk can't be written, changes get `ERR down`, `STATUS` still works, and cooling doesn't start.
+- A connection that's silent for an hour is closed, which doesn't affect any session.
