@@ -37,8 +37,19 @@ pub type Oven {
 }
   claim @now >= 0s and every piece in @pieces { 0s <= piece.entered <= @now }
   claim @sessions.size <= max_sessions and @pieces.size <= max_pieces
+
+  // **A name has one open session, and a key opens one session.**
+  // allow(slow-guard): it runs only as the saved oven is read, which has at most 200 sessions.
+  claim every i in 0..@sessions.size {
+    every j in 0..i {
+      @sessions[i].owner != @sessions[j].owner and @sessions[i].key != @sessions[j].key
+    }
+  }
+
   claim every method { @now >= old @now }
   claim every method except [advance_to] { @now == old @now }
+  claim every method except [start_next_cycle] { @cycle == old @cycle }
+  claim every method except [add_piece, start_next_cycle] { @pieces == old @pieces }
 
   // **Cooling lasts until the next cycle,** and nothing gets in.
   claim every method except [start_next_cycle] {
@@ -108,7 +119,7 @@ pub fn Oven.at(self, time: Duration) -> Oven {
 pub fn Oven.start_next_cycle(edit self, finished: Int) {
   claim succeeds == ((old self).is_cooling() and finished == old @cycle)
   claim if succeeds {
-    @cycle == finished + 1 and @pieces.size == 0 and not @is_cooling()
+    @cycle == finished + 1 and @pieces.size == 0 and @sessions.size == 0 and not @is_cooling()
   }
 
   claim if fails { identical(self, old self) }
@@ -122,6 +133,8 @@ pub fn Oven.start_next_cycle(edit self, finished: Int) {
 // ## Sessions
 
 pub fn Oven.has_session_for(self, owner: Name) -> Bool {
+  claim result == any session in @sessions { session.owner == owner }
+
   @sessions.any(session => session.owner == owner)
 }
 
@@ -134,12 +147,16 @@ pub fn Oven.open(edit self, owner: Name, key: KeyHash) {
     == (not (old self).is_cooling()
       and not (old self).has_session_for(owner)
       and old @sessions.size < max_sessions)
-  claim if succeeds { @has_session_for(owner) and @accepts(key) }
+  claim if succeeds {
+    @sessions == old @sessions + [Session { owner, key, last_used: @now }]
+  }
+
   claim if fails { identical(self, old self) }
 
   if @is_cooling() { fail Refusal.cooling }
   if @has_session_for(owner) { fail Refusal.already_open }
   if @sessions.size >= max_sessions { fail Refusal.full }
+  @require_unused(key)
   @sessions.push(Session { owner, key, last_used: @now })
 }
 
@@ -158,10 +175,20 @@ pub fn Oven.add_piece(
   claim if succeeds {
     @pieces.size == old @pieces.size + 1
       and @pieces.last() is some(piece)
+      and piece.label == label
       and piece.thickness == thickness
       and piece.entered == @now
       and piece.soak == result
       and soaks.soak_for(thickness) == result
+      and any session in old @sessions { session.key == key and session.owner == piece.owner }
+  }
+
+  // Every session keeps its owner and its key, and only this key's counts as used.
+  claim if succeeds {
+    @sessions.size == old @sessions.size and every i, session in old @sessions {
+      @sessions[i]
+        == if session.key == key { Session { ..session, last_used: @now } } else { session }
+    }
   }
 
   claim if fails { identical(self, old self) }
@@ -177,11 +204,15 @@ pub fn Oven.add_piece(
 
 pub fn Oven.close(edit self, key: KeyHash) {
   claim succeeds == (old self).accepts(key)
-  claim if succeeds { @sessions.size == old @sessions.size - 1 }
+  claim if succeeds {
+    @sessions.size == old @sessions.size - 1 and not @accepts(key)
+  }
+
   claim if fails { identical(self, old self) }
 
   // A key can't close anyone else's session.
   claim every session in old @sessions { session.key == key or @sessions.has(session) }
+  claim every session in @sessions { (old @sessions).has(session) }
 
   index = @find_session(key)
   _ = @sessions.remove(index)
@@ -195,11 +226,25 @@ pub fn Oven.take_over(edit self, owner: Name, key: KeyHash) {
     any session in @sessions { session.owner == owner and session.key == key }
   }
 
+  // **The old key stops working.**
+  claim if succeeds {
+    every session in old @sessions {
+      if session.owner == owner { not @accepts(session.key) }
+    }
+  }
+
+  claim @sessions.size == old @sessions.size
   claim every session in old @sessions { session.owner == owner or @sessions.has(session) }
   claim if fails { identical(self, old self) }
 
   index = @sessions.find_where(session => session.owner == owner) else fail Refusal.not_open
+  @require_unused(key)
   @sessions[index] = Session { owner, key, last_used: @now }
+}
+
+// A new key has 128 random bits, so only a bug can repeat one.
+fn Oven.require_unused(self, key: KeyHash) {
+  if @sessions.any(session => session.key == key) { panic("a new key is already in use") }
 }
 
 fn Oven.find_session(self, key: KeyHash) -> Size {

@@ -1,3 +1,6 @@
+import sim
+import tasks
+
 fn soaks() -> SoakTable { soak_table.parse("6 30\n12 60\n25 120") }
 
 fn key_of(owner: Str) -> KeyHash { session_key.hash(owner) }
@@ -56,6 +59,23 @@ test "a cooling oven refuses sessions and pieces, even if it's given an earlier 
   oven.advance_to(0s)
   expect oven.open("bo", key_of("bo")) fails :cooling
   expect oven.add_piece(key_of("ann"), "cup", 6, soaks()) fails :cooling
+}
+
+test "a key that's in use is never given out again" {
+  var oven = Oven()
+  oven.open("ann", key_of("ann"))
+  oven.open("bo", key_of("bo"))
+
+  sim.allow_panics(1)
+  owner: Name = each("ann", "bo", "cy")
+  expect tasks.isolated(() => {
+    var draft = copy oven
+    if owner == "cy" {
+      draft.open(owner, key_of("ann"))
+    } else {
+      draft.take_over(owner, key_of("ann"))
+    }
+  }) fails tasks.StopReport { .. }
 }
 
 test "a full oven refuses more" {
