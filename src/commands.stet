@@ -6,7 +6,7 @@ import ./oven_clock { OvenClock }
 import ./protocol { Request, StewardCommand }
 import ./refusal { Refusal }
 import ./session_key
-import ./soak_table { SoakTable }
+import ./soak_table { Millimeters, SoakTable }
 import ./state { database }
 import ./status
 
@@ -19,25 +19,22 @@ pub fn run(request: Request, studio: Studio, socket: net.Conn) -> Text {
       saved = database.state()
       status.report(saved.oven, studio.clock.now(saved.oven))
     }
-    :soak(thickness) => {
-      soak = studio.soaks.soak_for(thickness) else fail Refusal.too_thick
-      "OK soak={soak.seconds()}"
-    }
+    :soak(thickness) => soak_reply(studio.soaks, thickness)
     :open(owner) => {
       key = session_key.generate()
-      state.change(studio.clock, oven => oven.open(owner, session_key.hash(key)))
+      state.save(:open(owner, session_key.hash(key)), studio.clock)
       "OK key={key}"
     }
     :piece(key, thickness, label) => {
-      soak = state.change(studio.clock, oven => oven.add_piece(key, label, thickness, studio.soaks))
-      "OK soak={soak.seconds()}"
+      state.save(:add_piece(key, label, thickness, studio.soaks), studio.clock)
+      soak_reply(studio.soaks, thickness)
     }
     :close(key) => {
-      state.change(studio.clock, oven => oven.close(key))
+      state.save(:close(key), studio.clock)
       "OK"
     }
     :advance(time) => {
-      state.change(studio.clock, oven => studio.clock.skip(edit oven, time))
+      state.save(:skip(time), studio.clock)
       "OK"
     }
     :steward(token, command) => match auth_throttle.verify_token_text(
@@ -50,20 +47,22 @@ pub fn run(request: Request, studio: Studio, socket: net.Conn) -> Text {
   }
 }
 
+fn soak_reply(soaks: SoakTable, thickness: Millimeters) -> Text {
+  soak = soaks.soak_for(thickness) else fail Refusal.too_thick
+  "OK soak={soak.seconds()}"
+}
+
 fn run_as_steward(steward: Str, command: StewardCommand, clock: OvenClock) -> Text {
   match command {
     :take_over(owner) => {
       key = session_key.generate()
-      state.change(clock, oven => oven.take_over(owner, session_key.hash(key)))
+      state.save(:take_over(owner, session_key.hash(key)), clock)
       Log.line("steward {steward} took over the session of {owner}")
       "OK key={key}"
     }
     :next_cycle(finished) => {
-      cycle = state.change(clock, oven => {
-        oven.start_next_cycle(finished)
-        oven.cycle
-      })
-
+      state.save(:next_cycle(finished), clock)
+      cycle = finished + 1
       Log.line("steward {steward} started cycle {cycle}")
       "OK cycle={cycle}"
     }

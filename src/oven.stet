@@ -109,6 +109,8 @@ pub fn Oven.advance_to(edit self, time: Duration) {
 
 // Returns the oven as it will be at that time, if nobody touches it.
 pub fn Oven.at(self, time: Duration) -> Oven {
+  claim identical(result, Oven { ..self, now: max(@now, time) })
+
   var later = copy self
   later.advance_to(time)
   later
@@ -138,7 +140,7 @@ pub fn Oven.has_session_for(self, owner: Name) -> Bool {
   @sessions.any(session => session.owner == owner)
 }
 
-spec fn Oven.accepts(self, key: KeyHash) -> Bool {
+pub spec fn Oven.accepts(self, key: KeyHash) -> Bool {
   any session in @sessions { session.key == key }
 }
 

@@ -2,7 +2,7 @@
 import ./oven { Oven }
 import ./refusal { Refusal }
 
-const max_test_time = 24h * 365 * 1_000  // This is far short of where a Duration stops growing.
+pub const max_test_time = 24h * 365 * 1_000  // This is far short of where a Duration stops growing.
 
 pub type ClockKind = real | manual
 

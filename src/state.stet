@@ -2,6 +2,7 @@
 import server/rules
 import server/saved_state
 import server/store
+import ./change { Change }
 import ./oven { Oven }
 import ./oven_clock { ClockKind, OvenClock }
 import ./refusal { Refusal }
@@ -32,29 +33,27 @@ pub fn resume_clock(kind: ClockKind) -> OvenClock? {
   if saved.clock_kind == kind { oven_clock.resume(kind, saved.oven) } else { none }
 }
 
-type Outcome<T: Copy + Owned> = accepted(T) | refused(Refusal)
-
-// Brings the oven up to the present, runs `apply` on it, and waits until it's on disk.
+// Brings the oven up to the present, makes the change, and waits until it's on disk.
 //
-// The new time is saved even if `apply` is refused. Otherwise a client could be told that the oven
-// is cooling, and a restart could take that back.
-pub fn change<T: Copy + Owned>(
-  clock: OvenClock,
-  apply: pure fn(edit Oven) -> T fails Refusal uses nothing,
-) -> T {
-  outcome = database.change(rules.no_caller(), (state, tx) => {
-    was_cooling = state.oven.is_cooling()
-    state.oven.advance_to(clock.now(state.oven))
-    outcome = Outcome<T>.accepted(apply(edit state.oven)) catch reason {
-      Outcome<T>.refused(reason)
-    }
+// The new time is saved even if the change is refused. Otherwise a client could be told that the
+// oven is cooling, and a restart could take that back.
+pub fn save(change: Change, clock: OvenClock) {
+  claim before Change.apply(applied, _, its_clock, now) {
+    identical(applied, change) and its_clock == clock and OvenClock.now(clock, _) returned now
+  }
 
+  // It returns only once the change has been accepted and the store has saved it.
+  claim if succeeds {
+    saved_state.Database.change returned _ and Change.apply returned _
+  }
+
+  refusal = database.change(rules.no_caller(), (state, tx) => {
+    was_cooling = state.oven.is_cooling()
+    var outcome: Refusal? = none
+    change.apply(edit state.oven, clock, clock.now(state.oven)) catch reason { outcome = reason }
     if state.oven.is_cooling() and not was_cooling { tx.log_after_commit("cooling has started") }
     outcome
   })
 
-  match outcome {
-    :accepted(value) => value
-    :refused(reason) => fail reason
-  }
+  if refusal is some(reason) { fail reason }
 }

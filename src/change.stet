@@ -1,0 +1,100 @@
+// What can be asked of the saved oven. A command names a change and never holds the oven itself, so
+// the claims here cover every command.
+must only panic explicitly
+
+import ./oven { Name, Oven, max_pieces, max_sessions }
+import ./oven_clock { OvenClock, max_test_time }
+import ./refusal { Refusal }
+import ./session_key { KeyHash }
+import ./soak_table { Millimeters, SoakTable }
+
+pub type Change =
+  | wait  // Only time passes.
+  | open(owner: Name, key: KeyHash)
+  | add_piece(key: KeyHash, label: Name, thickness: Millimeters, soaks: SoakTable)
+  | close(key: KeyHash)
+  | take_over(owner: Name, key: KeyHash)
+  | next_cycle(finished: Int)
+  | skip(time: Duration)
+
+// Brings the oven up to `now`, and then makes the change. A refusal leaves it at the new time.
+pub fn Change.apply(self, edit oven: Oven, clock: OvenClock, now: Duration) fails Refusal {
+  spec present = (old oven).at(now)
+
+  // **A session ends only by a close with its key,** and only a takeover gives it another key.
+  claim every session in old oven.sessions {
+    (any kept in oven.sessions { kept.owner == session.owner and kept.key == session.key })
+      or (self is :close(key) and key == session.key)
+      or (self is :take_over(owner, _) and owner == session.owner and oven.has_session_for(owner))
+  }
+
+  // **A key works only for the name that it was given to.**
+  claim every session in oven.sessions {
+    (any was in old oven.sessions { was.owner == session.owner and was.key == session.key })
+      or (self is :open(owner, key) | :take_over(owner, key)
+        and owner == session.owner
+        and key == session.key)
+  }
+
+  // **Only the next cycle takes pieces out or ends cooling.**
+  claim if self is not :next_cycle(_) {
+    (old oven.pieces).is_prefix_of(oven.pieces) and oven.cycle == old oven.cycle
+  }
+
+  claim if self is not :next_cycle(_) and present.is_cooling() {
+    oven.is_cooling() and oven.pieces == old oven.pieces
+  }
+
+  claim if self is not :add_piece(_, _, _, _) | :next_cycle(_) { oven.pieces == old oven.pieces }
+
+  // **No request hurries a real oven.**
+  claim oven.now == present.now or (self is :skip(_) and clock is :manual)
+
+  // A change is refused only for the reasons that README.md and NOTES.md give.
+  claim succeeds == match self {
+    :wait => true
+    :open(owner, _) => not present.is_cooling()
+      and not (old oven).has_session_for(owner)
+      and old oven.sessions.size < max_sessions
+    :add_piece(key, _, thickness, soaks) => (old oven).accepts(key)
+      and soaks.soak_for(thickness) is not none
+      and old oven.pieces.size < max_pieces
+    :close(key) => (old oven).accepts(key)
+    :take_over(owner, _) => (old oven).has_session_for(owner)
+    :next_cycle(finished) => present.is_cooling() and finished == old oven.cycle
+    :skip(time) => clock is :manual and time <= max_test_time - present.now
+  }
+
+  claim if fails { identical(oven, present) }
+
+  // A change that's accepted has been made.
+  claim if succeeds {
+    match self {
+      :wait => identical(oven, present)
+      :open(owner, key) | :take_over(owner, key) => any session in oven.sessions {
+        session.owner == owner and session.key == key
+      }
+      :add_piece(key, label, thickness, soaks) => oven.pieces.size == old oven.pieces.size + 1
+        and oven.pieces.last() is some(piece)
+        and piece.label == label
+        and piece.thickness == thickness
+        and piece.entered == oven.now
+        and soaks.soak_for(thickness) == piece.soak
+        and any session in oven.sessions { session.key == key and session.owner == piece.owner }
+      :close(key) => not oven.accepts(key)
+      :next_cycle(finished) => oven.cycle == finished + 1 and oven.pieces.size == 0
+      :skip(time) => oven.now == present.now + max(time, 0s)
+    }
+  }
+
+  oven.advance_to(now)
+  match self {
+    :wait => {}
+    :open(owner, key) => oven.open(owner, key)
+    :add_piece(key, label, thickness, soaks) => _ = oven.add_piece(key, label, thickness, soaks)
+    :close(key) => oven.close(key)
+    :take_over(owner, key) => oven.take_over(owner, key)
+    :next_cycle(finished) => oven.start_next_cycle(finished)
+    :skip(time) => clock.skip(edit oven, time)
+  }
+}
