@@ -85,4 +85,4 @@ The store also checks on every change that the oven's time doesn't go back.
 The rest is only tested: reading the table and the requests, that each command calls the right rule, the text of `STATUS`, stewards' tokens, measuring real time, starting to cool without a request, and that dropped connections, crashes and disk faults lose nothing that was confirmed. The tests run the real `main` on a simulated network, disk and clock, and compare it with a plain model. test/run.py fills the built server from 200 clients at once.
 
 ## The code
-In src/, talk.stet reads each line, protocol.stet parses it, and commands.stet carries it out. The rules are in oven.stet, change.stet lists the changes that a command can ask for, and state.stet saves each one. timekeeper.stet starts cooling when nobody is asking. refusal.stet lists the reasons for refusing a request.
+In src/, talk.stet reads each line, protocol.stet parses it, and commands.stet carries it out. The rules are in oven.stet, change.stet lists the changes that a command can ask for, and state.stet saves each one, under the rules in saved_rules.stet. timekeeper.stet starts cooling when nobody is asking. refusal.stet lists the reasons for refusing a request.

@@ -6,6 +6,7 @@ import ./change { Change }
 import ./oven { Oven }
 import ./oven_clock { ClockKind, OvenClock }
 import ./refusal { Refusal }
+import ./saved_rules
 
 pub type State {
   pub readonly oven: Oven = Oven(),
@@ -15,9 +16,46 @@ pub type State {
 pub State is store.Tables
 
 pub State is saved_state.Stored {
-  // Oven's claims cover its methods. This also stops a change from swapping in an older oven.
+  // These are proved of every change, and the store also refuses one that breaks them.
   fn rules(before: State, after: State, edit tx: saved_state.Tx) {
-    tx.guard_rule("the oven's time never goes back", after.oven.now >= before.oven.now)
+    kept_time = tx.keeps_rule("the oven's time never goes back", after.oven.now >= before.oven.now)
+    proved require kept_time
+
+    kept_pieces = tx.keeps_rule(
+      "no piece is forgotten during its cycle",
+      saved_rules.keeps_pieces(before.oven, after.oven),
+    )
+    proved require kept_pieces
+
+    kept_entries = tx.keeps_rule(
+      "a soak starts as its piece is saved",
+      saved_rules.dates_new_pieces_now(before.oven, after.oven),
+    )
+    proved require kept_entries
+
+    kept_cooling = tx.keeps_rule(
+      "nothing gets into a cooling oven",
+      saved_rules.keeps_cooling(before.oven, after.oven),
+    )
+    proved require kept_cooling
+
+    kept_cycle = tx.keeps_rule(
+      "the next cycle starts empty, and only from cooling",
+      saved_rules.changes_cycle_after_cooling(before.oven, after.oven),
+    )
+    proved require kept_cycle
+
+    kept_sessions = tx.keeps_rule(
+      "a change ends or edits one session at most",
+      saved_rules.keeps_other_sessions(before.oven.sessions, after.oven.sessions),
+    )
+    proved require kept_sessions
+
+    kept_clock = tx.keeps_rule(
+      "the kind of clock never changes",
+      before.clock_kind is none or after.clock_kind == before.clock_kind,
+    )
+    proved require kept_clock
   }
 }
 
@@ -26,7 +64,9 @@ pub const database = saved_state.Database<State>.new()
 // Returns none if the data belongs to the other kind of clock, so a test can't hurry a real oven.
 pub fn resume_clock(kind: ClockKind) -> OvenClock? {
   if database.state().clock_kind is none {
-    database.change(rules.no_caller(), (state, _) => { state.clock_kind = kind })
+    database.change(rules.no_caller(), (state, _) => {
+      state.clock_kind = state.clock_kind else kind
+    })
   }
 
   saved = database.state()
@@ -48,6 +88,19 @@ pub fn save(change: Change, clock: OvenClock) {
   }
 
   refusal = database.change(rules.no_caller(), (state, tx) => {
+    // The store's rules can't see the change or the clock, so these say what they leave open.
+    claim every session in old state.oven.sessions {
+      state.oven.has_session_for(session.owner) or (change is :close(key) and key == session.key)
+    }
+
+    claim if result is none and change is :open(owner, _) { state.oven.has_session_for(owner) }
+    claim if result is none and change is :add_piece(_, _, _, _) {
+      state.oven.pieces.size > old state.oven.pieces.size
+    }
+
+    claim clock is :manual
+      or any OvenClock.now returned now { state.oven.now == max(old state.oven.now, now) }
+
     was_cooling = state.oven.is_cooling()
     var outcome: Refusal? = none
     change.apply(edit state.oven, clock, clock.now(state.oven)) catch reason { outcome = reason }

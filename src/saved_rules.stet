@@ -1,0 +1,48 @@
+// How one saved oven may follow another, whatever made the change. state.stet gives these to the
+// store. They call none of the oven's methods, so that a slip there isn't repeated here.
+must only panic explicitly
+
+import ./oven { Oven, Session }
+
+// True if the oven, left alone, is cooling at that time.
+fn cools_by(oven: Oven, time: Duration) -> Bool {
+  oven.sessions.is_empty()
+    and not oven.pieces.is_empty()
+    and oven.pieces.all(piece => time - piece.entered >= piece.soak)
+}
+
+pub fn keeps_pieces(before: Oven, after: Oven) -> Bool {
+  after.cycle != before.cycle or after.pieces.first_items(before.pieces.size) == before.pieces
+}
+
+pub fn dates_new_pieces_now(before: Oven, after: Oven) -> Bool {
+  every i in before.pieces.size..after.pieces.size { after.pieces[i].entered == after.now }
+}
+
+pub fn keeps_cooling(before: Oven, after: Oven) -> Bool {
+  after.cycle != before.cycle
+    or not cools_by(before, after.now)
+    or (after.sessions.is_empty() and after.pieces.size == before.pieces.size)
+}
+
+pub fn changes_cycle_after_cooling(before: Oven, after: Oven) -> Bool {
+  after.cycle == before.cycle
+    or (after.cycle.checked_sub(1) == before.cycle
+      and cools_by(before, after.now)
+      and after.pieces.is_empty())
+}
+
+// A change may end or edit one session. Those that were opened before it and after it stay as they
+// were, in their order.
+pub fn keeps_other_sessions(before: [Session], after: [Session]) -> Bool {
+  for at, session in before {
+    if after.get(at) == session { continue }
+    if at < after.size and after[at].owner == session.owner {
+      return after[at + 1..] == before[at + 1..]
+    }
+
+    return at <= after.size and after[at..] == before[at + 1..]
+  }
+
+  true
+}

@@ -1,0 +1,100 @@
+// A rule that allows too much is proved too, so these show that each one refuses a bad change.
+import ./oven { Name }
+import ./session_key
+import ./soak_table
+
+fn broken_rule(before: State, after: State) -> Text? {
+  var tx = saved_state.fake_tx("", Moment.epoch())
+  saved_state.run_rules(before, after, edit tx)
+  (tx.broken_rule?.text()).map(line => copy Str(line))
+}
+
+// Each person opens a session, and each label goes in at time zero for a soak of 30 minutes.
+fn saved(loading: [Name] = [], labels: [Name] = [], now: Duration = 0s, cycle: Int = 1) -> State {
+  var oven = Oven()
+  while oven.cycle < cycle {
+    oven.load(["earlier"])
+    oven.advance_to(oven.now + 30m)
+    oven.start_next_cycle(oven.cycle)
+  }
+
+  oven.load(labels)
+  for owner in loading { oven.open(owner, session_key.hash(owner)) }
+  oven.advance_to(now)
+  State { oven }
+}
+
+fn Oven.load(edit self, labels: [Name]) {
+  key = session_key.hash("loader")
+  @open("loader", key)
+  for label in labels { _ = @add_piece(key, label, 6, soak_table.parse("6 30")) }
+  @close(key)
+}
+
+test "time can't go back" {
+  expect broken_rule(saved(now: 2us), saved(now: 1us)) == "the oven's time never goes back"
+}
+
+test "a piece can't be dropped, swapped or reordered" {
+  labels: List<Name> = each([], ["cup"], ["vase"], ["cup", "bowl"], ["vase", "cup"])
+  expect broken_rule(saved(labels: ["cup", "vase"]), saved(labels: labels))
+    == "no piece is forgotten during its cycle"
+}
+
+test "a piece can't be given a head start" {
+  expect broken_rule(saved(labels: ["cup"]), saved(labels: ["cup", "vase"])) is none
+  expect broken_rule(saved(labels: ["cup"]), saved(labels: ["cup", "vase"], now: 1us))
+    == "a soak starts as its piece is saved"
+}
+
+test "a session can't open once the last soak has ended, even if that hadn't been saved" {
+  before = saved(labels: ["cup"])
+  expect broken_rule(before, saved(["ann"], ["cup"], now: 30m - 1us)) is none
+  expect broken_rule(before, saved(["ann"], ["cup"], now: 30m))
+    == "nothing gets into a cooling oven"
+}
+
+test "a piece can't get into a cooling oven" {
+  var after = saved(["ann"], ["cup"], now: 30m)
+  _ = after.oven.add_piece(session_key.hash("ann"), "late", 6, soak_table.parse("6 30"))
+  after.oven.close(session_key.hash("ann"))
+  expect broken_rule(saved(labels: ["cup"], now: 30m), after) == "nothing gets into a cooling oven"
+}
+
+test "the next cycle can't start early, or be skipped" {
+  next = saved(now: 30m, cycle: 2)
+  expect broken_rule(saved(labels: ["cup"]), next) is none
+
+  var unsoaked = saved(now: 1us)
+  unsoaked.oven.load(["cup"])
+  rule = "the next cycle starts empty, and only from cooling"
+  for before in [saved(), saved(["ann"], ["cup"]), unsoaked] {
+    expect broken_rule(before, next) == rule
+  }
+
+  expect broken_rule(saved(labels: ["cup"]), saved(cycle: 3)) == rule
+  expect broken_rule(saved(labels: ["cup"]), saved(labels: ["cup"], cycle: 2)) == rule
+}
+
+test "one session may end, but not two" {
+  before = saved(["ann", "bo", "cy"])
+  expect broken_rule(before, saved(each(["bo", "cy"], ["ann", "cy"], ["ann", "bo"]))) is none
+
+  rest: List<Name> = each([], ["ann"], ["bo"], ["cy"], ["ann", "di", "ed"], ["di", "bo", "ed"])
+  expect broken_rule(before, saved(rest)) == "a change ends or edits one session at most"
+}
+
+test "one session may get a new key, but not two" {
+  before = saved(["ann", "bo", "cy"])
+  var after = copy before
+  after.oven.take_over("ann", session_key.hash("first"))
+  expect broken_rule(before, after) is none
+  after.oven.take_over(each("bo", "cy"), session_key.hash("second"))
+  expect broken_rule(before, after) == "a change ends or edits one session at most"
+}
+
+test "a real oven's data can't be given to the test clock" {
+  expect broken_rule(State {}, State { clock_kind: :real }) is none
+  expect broken_rule(State { clock_kind: :real }, each(State {}, State { clock_kind: :manual }))
+    == "the kind of clock never changes"
+}
