@@ -2,6 +2,7 @@
 import net
 import server/auth_throttle
 import server/config
+import ./change { Change }
 import ./oven_clock { OvenClock }
 import ./protocol { Request, StewardCommand }
 import ./refusal { Refusal }
@@ -14,6 +15,24 @@ import ./status
 pub data Studio { soaks: SoakTable, clock: OvenClock, stewards: config.Tokens }
 
 pub fn run(request: Request, studio: Studio, socket: net.Conn) -> Text {
+  // **It saves only the change that was asked for,** and at most once.
+  claim before state.save(change, clock) {
+    asks_for(request, change, studio.soaks) and clock == studio.clock
+  }
+
+  claim state.save.calls.size <= 1
+
+  // **Only a steward takes over a session or starts the next cycle.**
+  claim before state.save(change, _) {
+    if change is :take_over(_, _) | :next_cycle(_) {
+      request is :steward(token, _)
+        and auth_throttle.verify_token_text(socket, token, studio.stewards) returned :valid(_)
+    }
+  }
+
+  // **A change gets OK only once it has been saved.**
+  claim if succeeds and request is not :status | :soak(_) { state.save returned _ }
+
   match request {
     :status => {
       saved = database.state()
@@ -44,6 +63,18 @@ pub fn run(request: Request, studio: Studio, socket: net.Conn) -> Text {
       :invalid => fail Refusal.denied
       :try_later => fail Refusal.throttled
     }
+  }
+}
+
+spec fn asks_for(request: Request, change: Change, table: SoakTable) -> Bool {
+  match request {
+    :status | :soak(_) => false
+    :open(owner) => change is :open(name, _) and name == owner
+    :piece(key, thickness, label) => change == :add_piece(key, label, thickness, table)
+    :close(key) => change == :close(key)
+    :advance(time) => change == :skip(time)
+    :steward(_, :take_over(owner)) => change is :take_over(name, _) and name == owner
+    :steward(_, :next_cycle(finished)) => change == :next_cycle(finished)
   }
 }
 

@@ -15,6 +15,11 @@ import ./state { database }
 import ./talk
 import ./timekeeper
 
+// **Only a request changes the oven,** apart from the passing of time.
+claim never uses saved_state.Database.change except [state.save, state.resume_clock]
+claim never uses state.save except [commands.run, timekeeper.run]
+claim never uses commands.run except [talk.handle_connection]
+
 data Options is cli.Cli {
   listen: net.Address,   // where clients connect
   soak_table: cli.File,  // the studio's table, with millimeters and minutes on each line

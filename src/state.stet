@@ -65,6 +65,8 @@ pub const database = saved_state.Database<State>.new()
 pub fn resume_clock(kind: ClockKind) -> OvenClock? {
   if database.state().clock_kind is none {
     database.change(rules.no_caller(), (state, _) => {
+      claim identical(state.oven, old state.oven)
+
       state.clock_kind = state.clock_kind else kind
     })
   }

@@ -9,12 +9,19 @@ const save_interval = 10s  // A crash loses up to this much of a soak, which is 
 
 // Time is only worth saving while it brings a soak nearer to its end.
 fn needs_saving(saved: Oven, clock: OvenClock) -> Bool {
+  // The start of cooling is always worth saving.
+  claim any OvenClock.now returned time {
+    result or saved.is_cooling() or not saved.at(time).is_cooling()
+  }
+
   now = clock.now(saved)
   saved.has_piece_soaking() and (now - saved.now >= save_interval or saved.at(now).is_cooling())
 }
 
 // Runs until the server stops. If the disk fails, the oven stays at the soak while this retries.
 pub fn run(clock: OvenClock) {
+  claim before state.save(change, its_clock) { change is :wait and its_clock == clock }
+
   var is_failing = false
   while tasks.sleep(check_interval) is :woke {
     if not needs_saving(database.state().oven, clock) { continue }
