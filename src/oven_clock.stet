@@ -14,6 +14,13 @@ pub type ClockKind = real | manual
 pub type OvenClock = real(started: MonotonicTime, time_at_start: Duration) | manual
 
 pub fn resume(kind: ClockKind, saved: Oven) -> OvenClock {
+  // An outage doesn't count toward a soak.
+  claim match result {
+    :real(started, time_at_start) =>
+      kind is :real and time_at_start == saved.now and Clock.monotonic returned started
+    :manual => kind is :manual
+  }
+
   match kind {
     :real => :real(Clock.monotonic(), saved.now)
     :manual => :manual
@@ -21,6 +28,14 @@ pub fn resume(kind: ClockKind, saved: Oven) -> OvenClock {
 }
 
 pub fn OvenClock.now(self, oven: Oven) -> Duration {
+  // The real clock never runs ahead of the machine's steady one.
+  claim match self {
+    :real(started, time_at_start) => any Clock.monotonic returned steady {
+      result == time_at_start + (steady - started)
+    }
+    :manual => result == oven.now
+  }
+
   match self {
     :real(started, time_at_start) => time_at_start + (Clock.monotonic() - started)
     :manual => oven.now

@@ -20,7 +20,10 @@ pub type StewardCommand = take_over(owner: Name) | next_cycle(finished: Int)
 type Verb = status | soak | open | piece | close | advance | takeover | next
 
 pub fn parse(line: [u8]) -> Request fails Refusal {
-  words = (line.utf8() else fail Refusal.unknown).words().list()
+  // **A request is what its line says,** so nothing else is ever taken for a CLOSE.
+  claim if succeeds { line.utf8() is some(text) and spells(words_of(text), result) }
+
+  words = words_of(line.utf8() else fail Refusal.unknown)
   first = words.first() else fail Refusal.unknown
   verb = Verb.from_name(first.lower_ascii()) else fail Refusal.unknown
   match (verb, words[1..]) {
@@ -38,6 +41,32 @@ pub fn parse(line: [u8]) -> Request fails Refusal {
     else => fail Refusal.usage
   }
 }
+
+// This is README.md's table of requests.
+spec fn spells(words: [Str], request: Request) -> Bool {
+  first = words.first() else return false
+  verb = first.lower_ascii()
+  match (request, words[1..]) {
+    (:status, []) => verb == "status"
+    (:soak(thickness), [mm]) => verb == "soak" and mm.parse_digits(10) == thickness
+    (:open(owner), [name]) => verb == "open" and name == owner
+    (:piece(hash, thickness, label), [key, mm, name]) => verb == "piece"
+      and session_key.hash(key) == hash
+      and mm.parse_digits(10) == thickness
+      and name == label
+    (:close(hash), [key]) => verb == "close" and session_key.hash(key) == hash
+    (:advance(time), [seconds]) => verb == "advance"
+      and seconds.parse_digits(10) is some(count)
+      and Duration.from_seconds(count) == time
+    (:steward(token, :take_over(owner)), [given, name]) =>
+      verb == "takeover" and given == token and name == owner
+    (:steward(token, :next_cycle(finished)), [given, cycle]) =>
+      verb == "next" and given == token and cycle.parse_digits(10) == finished
+    else => false
+  }
+}
+
+fn words_of(text: Str) -> List<Str> { text.words().list() }
 
 fn parse_thickness(word: Str) -> Millimeters {
   number = word.parse_digits(10) else fail Refusal.bad_thickness

@@ -20,3 +20,18 @@ test "names and labels are checked" {
   expect parse("OPEN \u{1b}[2J") fails :bad_name
   expect parse("PIECE k 12 {"a".repeat(41)}") fails :bad_name
 }
+
+test "a command with a word too many or too few is refused" {
+  line = each(
+    "STATUS",
+    "OPEN ann",
+    "PIECE k 12 vase",
+    "CLOSE k",
+    "ADVANCE 1",
+    "TAKEOVER t ann",
+    "NEXT t 1",
+  )
+  expect parse(line) succeeds
+  expect parse("{line} more") fails :usage
+  if line.cut_last(' ') is (shorter, some(_)) { expect parse(shorter) fails :usage }
+}

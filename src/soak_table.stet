@@ -33,8 +33,14 @@ pub InvalidTable is Shown {
 
 // Each line has a thickness and its minutes of soak. A # begins a comment.
 pub fn parse(text: Str) -> SoakTable fails InvalidTable {
+  // **The table has the file's rows,** with none left out or added.
+  claim if succeeds { are_rows_of(text.lines(), result.rows) }
+
   var soaks = SoakTable { rows: [] }
-  for index, line in text.lines() {
+  lines = text.lines()
+  for index, line in lines {
+    invariant are_rows_of(lines[..index], soaks.rows)
+
     (content, _) = line.cut('#')
     if content.is_blank() { continue }
     row = parse_row(content) else fail InvalidTable.bad_row(index + 1)
@@ -45,7 +51,23 @@ pub fn parse(text: Str) -> SoakTable fails InvalidTable {
   soaks
 }
 
+spec fn are_rows_of(lines: [Str], rows: [Row]) -> Bool {
+  line = lines.last() else return rows.size == 0
+  above = lines[..lines.size - 1]
+  content = line.cut('#').0
+  if content.is_blank() { return are_rows_of(above, rows) }
+  row = rows.last() else return false
+  parse_row(content) == row and are_rows_of(above, rows[..rows.size - 1])
+}
+
 fn parse_row(content: Str) -> Row? {
+  claim if result is some(row) {
+    content.word_list() is [mm, minutes]
+      and mm.parse_digits(10) == row.up_to
+      and minutes.parse_digits(10) is some(count)
+      and row.soak.micros() == count * 60_000_000
+  }
+
   [thickness, soak] = content.words().list() else return none
   minutes = try Minutes.of(try soak.parse_digits(10))
   Row { up_to: try Millimeters.of(try thickness.parse_digits(10)), soak: 1m * minutes }

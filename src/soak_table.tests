@@ -19,3 +19,12 @@ test "a row is two whole numbers in range" {
   expect parse(row) fails :bad_row(1)
   expect parse("10000 1000000").soak_for(10_000) == 1m * 1_000_000
 }
+
+test "a refusal says where the slip is" {
+  (text, message) = each(
+    ("# nothing", "it has no rows"),
+    ("# mm\n6", "line 2 isn't millimeters (1 to 10000) and minutes (1 to 1000000)"),
+    ("6 30\n\n6 40", "line 3 isn't thicker than the row above it"),
+  )
+  expect parse(text) fails slip and "{slip}" == message
+}
