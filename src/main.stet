@@ -10,6 +10,7 @@ import server/config
 import server/listener
 import server/saved_state
 import ./commands { Studio }
+import ./secrecy  // It has only proofs.
 import ./soak_table { SoakTable }
 import ./state { database }
 import ./talk

@@ -9,16 +9,16 @@ with scenarios
 
 const token = "6f1c0d7e94b2a3588c07d1e2f3a4b5c6"  // Sam's, who is a steward.
 
-const settings: List<Str> = [
-  "STEWARDS=sam:{token}",
-  "--listen",
-  "127.0.0.1:8090",
-  "--soak-table",
-  "soak.txt",
-]
+const usual_flags: List<Str> = ["--listen", "127.0.0.1:8090", "--soak-table", "soak.txt"]
 
-fn with_server(flags: List<Str> = [], scene: fn()) {
-  scenarios.run(main, settings: settings + flags, files: [("soak.txt", "6 1\n12 2\n25 5\n")], scene)
+fn with_server(flags: List<Str> = [], steward_token: Str = token, scene: fn()) {
+  stewards = "STEWARDS=sam:{steward_token}"
+  scenarios.run(
+    main,
+    settings: [stewards[..]] + usual_flags + flags,
+    files: [("soak.txt", "6 1\n12 2\n25 5\n")],
+    scene,
+  )
 }
 
 // Sends a request on the named connection, and opens that if it has to. Returns the reply, which is
@@ -278,6 +278,30 @@ test "only a steward can take over a session" {
     reply = write_bytes("bo", "TAKEOVER {each("guess", key)} ann\nSTATUS\n", 1s)
     expect reply.bytes() == "ERR denied that isn't a steward's token\n" and reply.is_closed()
     expect send("ann", "CLOSE {key}") == "OK"
+  })
+}
+
+// The replies are exact, so none can depend on the token or on Ann's key, which differ in each run.
+test "a near miss at a key or a token is told no more than a wild guess" {
+  secret = each(token, "00000000000000000000000000000000")
+  with_server(flags: ["--test-clock"], steward_token: secret, () => {
+    key = open("ann")
+    for guess in ["guess", key[..31], "{key}0", "{key[..31]}x", secret] {
+      expect send("bo", "CLOSE {guess}") == "ERR no_session no open session has that key"
+      expect send("bo", "PIECE {guess} 26 slab") == "ERR no_session no open session has that key"
+    }
+
+    for guess in ["guess", secret[..31], "{secret}0", "{secret[..31]}x", "sam", key] {
+      expect send("bo", "TAKEOVER {guess} ann") == "ERR denied that isn't a steward's token"
+      expect send("bo", "NEXT {guess} 1") == "ERR denied that isn't a steward's token"
+    }
+
+    expect send("bo", "OPEN ann") == "ERR already_open that name already has an open session"
+    expect send("bo", "STATUS") == """
+      OK cycle=1 phase=soaking pieces=0 soak_left=0 waiting=2
+      session owner=ann quiet=0
+      first_piece
+      """
   })
 }
 

@@ -1,5 +1,5 @@
 // Says what the oven is waiting for.
-import ./oven { Oven }
+import ./oven { Name, Oven, Piece }
 
 // The first line says how many follow it, and each of those is one thing that the oven waits for.
 //
@@ -17,22 +17,54 @@ fn waits_before_cooling(oven: Oven) -> List<Text> {
   // Everything is ready, and cooling starts as soon as that's on disk.
   if oven.is_cooling() { return ["saving"] }
 
-  var waits = List<Text>()
-  for session in oven.sessions {
-    waits.push("session owner={session.owner} quiet={(oven.now - session.last_used).seconds()}")
-  }
-
-  for piece in oven.pieces {
-    left = oven.soak_left(piece)
-    if left == 0s { continue }
-    waits.push(
-      "piece owner={piece.owner} label={piece.label} mm={piece.thickness} left={seconds_up(left)}"
-    )
-  }
-
+  var waits =
+    oven.sessions.map(session => session_line(session.owner, oven.now - session.last_used))
+  soaking = oven.pieces.filter(piece => oven.soak_left(piece) > 0s)
+  waits += soaking.map(piece => piece_line(piece, oven.soak_left(piece)))
   if oven.pieces.is_empty() { waits.push("first_piece") }
   waits
 }
 
+fn session_line(owner: Name, quiet: Duration) -> Text {
+  "session owner={owner} quiet={quiet.seconds()}"
+}
+
+fn piece_line(piece: Piece, left: Duration) -> Text {
+  "piece owner={piece.owner} label={piece.label} mm={piece.thickness} left={seconds_up(left)}"
+}
+
 // This rounds up, so that 0 means that the soak is over.
 fn seconds_up(time: Duration) -> Int { time.round_up(1s).seconds() }
+
+// ## Proofs
+
+// **A status says nothing about anyone's key.**
+pub proof fn keys_are_hidden(one: Oven, other: Oven, now: Duration) {
+  require differ_only_in_keys(one, other)
+
+  claim report(one, now) == report(other, now)
+
+  prove waits_before_cooling(one.at(now)) == waits_before_cooling(other.at(now)) by {
+    waits_hide_keys(one.at(now), other.at(now))
+  }
+}
+
+proof fn waits_hide_keys(one: Oven, other: Oven) {
+  require differ_only_in_keys(one, other)
+
+  claim waits_before_cooling(one) == waits_before_cooling(other)
+
+  prove one.is_cooling() == other.is_cooling()
+  prove one.sessions.map(session => session_line(session.owner, one.now - session.last_used))
+    == other.sessions.map(session => session_line(session.owner, other.now - session.last_used))
+}
+
+spec fn differ_only_in_keys(one: Oven, other: Oven) -> Bool {
+  one.cycle == other.cycle
+    and one.now == other.now
+    and one.pieces == other.pieces
+    and one.sessions.size == other.sessions.size
+    and every i, session in one.sessions {
+      session.owner == other.sessions[i].owner and session.last_used == other.sessions[i].last_used
+    }
+}
