@@ -2,13 +2,14 @@
 import net
 import server/auth_throttle
 import server/config
+import server/saved_state
 import ./change { Change }
 import ./oven_clock { OvenClock }
 import ./protocol { Request, StewardCommand }
 import ./refusal { Refusal }
 import ./session_key
 import ./soak_table { Millimeters, SoakTable }
-import ./state { database }
+import ./state { State, database }
 import ./status
 
 // What the server was started with.
@@ -29,6 +30,13 @@ pub fn run(request: Request, studio: Studio, socket: net.Conn) -> Text {
         and auth_throttle.verify_token_text(socket, token, studio.stewards) returned :valid(_)
     }
   }
+
+  // **A status is of the oven that's on disk.**
+  claim before status.report(oven, _) {
+    any saved_state.Database<State>.state(_) returned saved { identical(saved.oven, oven) }
+  }
+
+  claim if succeeds and request is :status { status.report returned result }
 
   // **A change gets OK only once it has been saved.**
   claim if succeeds and request is not :status | :soak(_) { state.save returned _ }

@@ -74,6 +74,10 @@ pub fn Oven.new() -> Oven { Oven {} }
 
 // It's zero once the piece has finished its soak.
 pub fn Oven.soak_left(self, piece: Piece) -> Duration {
+  claim if @pieces.has(piece) and piece.soak >= 0s {
+    result.micros() == max(piece.entered.micros() + piece.soak.micros() - @now.micros(), 0)
+  }
+
   max(piece.soak - (@now - piece.entered), 0s)
 }
 

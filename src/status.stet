@@ -14,6 +14,20 @@ pub fn report(saved: Oven, now: Duration) -> Text {
 }
 
 fn waits_before_cooling(oven: Oven) -> List<Text> {
+  // **Every open session and every unfinished soak has a line,** and nothing else that's in the
+  // oven.
+  claim every session in oven.sessions {
+    result.has(session_line(session.owner, oven.now - session.last_used))
+  }
+
+  claim every piece in oven.pieces {
+    oven.soak_left(piece) == 0s or result.has(piece_line(piece, oven.soak_left(piece)))
+  }
+
+  claim oven.is_cooling()
+    or oven.pieces.is_empty()
+    or result.size == oven.sessions.size + oven.pieces.count(piece => oven.soak_left(piece) > 0s)
+
   // Everything is ready, and cooling starts as soon as that's on disk.
   if oven.is_cooling() { return ["saving"] }
 
@@ -37,6 +51,17 @@ fn piece_line(piece: Piece, left: Duration) -> Text {
 fn seconds_up(time: Duration) -> Int { time.round_up(1s).seconds() }
 
 // ## Proofs
+
+// **A status says that the oven is cooling exactly when that has been saved.**
+pub proof fn phase_is_true(saved: Oven, now: Duration) {
+  claim if saved.is_cooling() {
+    report(saved, now).starts_with("OK cycle={saved.cycle} phase=cooling ")
+  }
+
+  claim if not saved.is_cooling() {
+    report(saved, now).starts_with("OK cycle={saved.cycle} phase=soaking ")
+  }
+}
 
 // **A status says nothing about anyone's key.**
 pub proof fn keys_are_hidden(one: Oven, other: Oven, now: Duration) {
