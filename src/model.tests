@@ -3,7 +3,7 @@
 import server/scenarios { close, power_loss, start, write_bytes }
 import ./main
 
-type Person = ann | bo
+type Person = ann | bo | cy | di
 
 table Glass | mm: Int | soak: Int? {
   bead      | 6       | 60
@@ -23,60 +23,96 @@ type Step =
   | open(Person)
   | piece(Person, Glass)
   | close(Person)
+  | piece_by_old_key(Person)
+  | close_by_old_key(Person)
   | take_over(Person)
   | pause(Pause)
   | next_cycle
   | power_cut
 
+data Loader { person: Person, quiet: Int = 0 }
+data Item { person: Person, glass: Glass, left: Int }
+
 data Model {
   cycle: Int = 1,
   is_cooling: Bool = false,
-  loading: List<Person> = [],
-  soaks_left: List<Int> = [],
+  loaders: List<Loader> = [],
+  items: List<Item> = [],
 }
 
-// Returns "OK", or the word for why the step is refused.
+fn Model.place_of(self, person: Person) -> Size? {
+  @loaders.find_where(loader => loader.person == person)
+}
+
+// Returns the reply, with KEY for a new key, or else the word for why the step is refused.
 fn Model.run(edit self, step: Step) -> Text {
+  var reply = "OK"
   match step {
     :open(person) => {
       if @is_cooling { return "cooling" }
-      if @loading.has(person) { return "already_open" }
-      @loading.push(person)
+      if @place_of(person) is not none { return "already_open" }
+      @loaders.push(Loader { person })
+      reply = "OK key=KEY"
     }
     :piece(person, glass) => {
       if @is_cooling { return "cooling" }
-      if not @loading.has(person) { return "no_session" }
-      @soaks_left.push(glass.soak else return "too_thick")
+      place = @place_of(person) else return "no_session"
+      soak = glass.soak else return "too_thick"
+      @items.push(Item { person, glass, left: soak })
+      @loaders[place].quiet = 0
+      reply = "OK soak={soak}"
     }
-    :close(person) => {
-      if not @loading.has(person) { return "no_session" }
-      @loading.retain(other => other != person)
+    :close(person) => _ = @loaders.remove(@place_of(person) else return "no_session")
+    :piece_by_old_key(_) => return if @is_cooling { "cooling" } else { "no_session" }
+    :close_by_old_key(_) => return "no_session"
+    :take_over(person) => {
+      place = @place_of(person) else return "not_open"
+      @loaders[place].quiet = 0
+      reply = "OK key=KEY"
     }
-    :take_over(person) => if not @loading.has(person) { return "not_open" }
-    :pause(pause) => @soaks_left = @soaks_left.map(left => max(left - pause.seconds, 0))
+    :pause(pause) => {
+      for edit item in @items { item.left = max(item.left - pause.seconds, 0) }
+      for edit loader in @loaders { loader.quiet += pause.seconds }
+    }
     :next_cycle => {
       if not @is_cooling { return "not_cooling" }
       self = Model { cycle: @cycle + 1 }
+      reply = "OK cycle={@cycle}"
     }
     :power_cut => {}
   }
 
-  if @loading.is_empty() and @soaks_left.max() == 0 { @is_cooling = true }
-  "OK"
+  if @loaders.is_empty() and @longest_left() == 0 { @is_cooling = true }
+  reply
 }
 
-fn Model.summary(self) -> Text {
+fn Model.longest_left(self) -> Int? { @items.map(item => item.left).max() }
+
+fn Model.status(self) -> Text {
+  var waits = ""
+  for loader in @loaders {
+    waits.add("session owner={loader.person.name} quiet={loader.quiet}\n")
+  }
+
+  for Item { person, glass, left } in @items {
+    if left > 0 {
+      waits.add("piece owner={person.name} label={glass.name} mm={glass.mm} left={left}\n")
+    }
+  }
+
+  if @items.is_empty() { waits.add("first_piece\n") }
+  if @is_cooling { waits.add("unloading\n") }
   phase = if @is_cooling { "cooling" } else { "soaking" }
-  waiting = @loading.size
-    + @soaks_left.count(left => left > 0)
-    + (if @is_cooling or @soaks_left.is_empty() { 1 } else { 0 })
-  "OK cycle={@cycle} phase={phase} pieces={@soaks_left.size} soak_left={@soaks_left.max() else 0} waiting={waiting}"
+  "OK cycle={@cycle} phase={phase} pieces={@items.size} soak_left={@longest_left() else 0} waiting={waits.count("\n")}\n{waits}"
 }
 
 const token = "0a1b2c3d4e5f60718293a4b5c6d7e8f9"
 
-// Each person's latest key.
-data Client { keys: [Text; 2] = ["none", "none"] }
+// Each person's latest key, and the one before it.
+data Client {
+  keys: List<Text> = Person.all.map(_ => "none"),
+  old_keys: List<Text> = Person.all.map(_ => "none"),
+}
 
 // Each request has a connection of its own, which is then dropped.
 fn send(request: Str) -> Text {
@@ -91,6 +127,8 @@ fn Client.run(edit self, step: Step, cycle: Int) -> Text {
     :open(person) => "OPEN {person.name}"
     :piece(person, glass) => "PIECE {@keys[Int(person)]} {glass.mm} {glass.name}"
     :close(person) => "CLOSE {@keys[Int(person)]}"
+    :piece_by_old_key(person) => "PIECE {@old_keys[Int(person)]} 6 stray"
+    :close_by_old_key(person) => "CLOSE {@old_keys[Int(person)]}"
     :take_over(person) => "TAKEOVER {token} {person.name}"
     :pause(pause) => "ADVANCE {pause.seconds}"
     :next_cycle => "NEXT {token} {cycle}"
@@ -102,18 +140,26 @@ fn Client.run(edit self, step: Step, cycle: Int) -> Text {
   })
 
   if step is :open(person) | :take_over(person) and reply.strip_prefix("OK key=") is some(key) {
-    @keys[Int(person)] = key.trim()
+    @old_keys[Int(person)] = replace(edit @keys[Int(person)], key.trim())
+    return "OK key=KEY"
   }
 
-  match reply.words().list() {
-    ["OK", ..] => "OK"
-    ["ERR", reason, ..] => reason
-    else => reply
-  }
+  ["ERR", reason, ..] = reply.words().list() else return reply.trim_suffix("\n")
+  reason
 }
 
-// Random steps alone seldom finish a cycle, so each round ends with steps that do.
-const ending: List<Step> = [:close(:ann), :close(:bo), :pause(:long), :open(:bo), :next_cycle]
+// Random steps alone seldom fill the oven or finish a cycle, so these go around each round of them.
+const opening: List<Step> = [
+  :open(:cy),
+  :open(:ann),
+  :piece(:ann, :bead),
+  :pause(:instant),
+  :open(:di),
+  :take_over(:ann),
+]
+
+const ending: List<Step> =
+  Person.all.map(person => Step.close(person)) + [:pause(:long), :open(:bo), :next_cycle]
 
 type Round = List<Step> where it.size <= 12
 
@@ -132,11 +178,10 @@ test "the server agrees with the model" (first: Round, second: Round) with scena
     files: [("soak.txt", "6 1\n12 2\n25 5\n")],
     () => {
       var model = Model {}, client = Client {}
-      opening: List<Step> = [:open(:ann), :piece(:ann, :bead)]
       for step in opening + first + ending + second + ending {
         outcome = client.run(step, model.cycle)
         expect outcome == model.run(step)
-        expect send("STATUS").lines().first() == model.summary()
+        expect send("STATUS") == model.status()
       }
     },
   )
