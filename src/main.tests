@@ -1,4 +1,5 @@
 // These tests run the real main on a simulated network, disk and clock.
+import net
 import tasks
 import server/scenarios {
   becomes_true, checkpoint, close, count_writes_containing, move_clock, power_loss, run_command,
@@ -89,6 +90,29 @@ test "a shutdown doesn't wait for an idle client" {
     send_sigterm()
     expect since.exit_codes() == [0]
     expect checkpoint().at - since.at < 1000
+  })
+}
+
+test "a connection is closed after a silent hour, and its session stays open" {
+  with_server(flags: ["--test-clock"], () => {
+    key = open("ann")
+    unfinished = each("", "CLOSE {key}")
+    _ = write_bytes("ann", unfinished, 1s)
+    wait(1h - 10s, jumps: 10)
+    expect not write_bytes("ann", "", 1s).is_closed()
+
+    goodbye = write_bytes("ann", "", 20s)
+    expect goodbye.is_closed() and goodbye.bytes().is_empty()
+    expect send("ann again", "CLOSE {key}") == "OK"
+  })
+}
+
+test "a request starts the silent hour again" {
+  with_server(flags: ["--test-clock"], () => {
+    for _ in 0..3 {
+      expect send("ann", "SOAK 1") == "OK soak=60"
+      wait(50m, jumps: 10)
+    }
   })
 }
 
@@ -278,6 +302,44 @@ test "only a steward can take over a session" {
     reply = write_bytes("bo", "TAKEOVER {each("guess", key)} ann\nSTATUS\n", 1s)
     expect reply.bytes() == "ERR denied that isn't a steward's token\n" and reply.is_closed()
     expect send("ann", "CLOSE {key}") == "OK"
+  })
+}
+
+// A scene's clients are all on this machine, and only a public address is throttled. The library
+// asks for the address three times, for a connection that sends one token.
+fn refusal_from_afar(request: Str) -> Text {
+  address = net.PeerKey { network: 7, subnet: 7, is_public: true }
+  for _ in 0..3 { Net.peer_key.answer_next(some(address)) }
+  reason = refusal("afar", request)
+  if reason.starts_with("OK") { close("afar") }  // After an error, the server closes it.
+  reason
+}
+
+test "a public address is throttled after 30 wrong tokens, which doesn't lock out a steward" {
+  with_server(flags: ["--test-clock"], () => {
+    _ = open("ann")
+    for _ in 0..30 { expect refusal_from_afar("TAKEOVER guess ann") == "denied" }
+    expect refusal_from_afar("TAKEOVER guess ann") == "throttled"
+    expect refusal_from_afar("NEXT guess 1") == "throttled"
+    expect refusal_from_afar("TAKEOVER {token} ann").starts_with("OK key=")
+
+    wait(2s)
+    expect refusal_from_afar("TAKEOVER guess ann") == "denied"
+  })
+}
+
+test "a throttled address can't find out that a short token is right" {
+  with_server(flags: ["--test-clock"], steward_token: "short", () => {
+    key = open("ann")
+    for _ in 0..30 { expect refusal_from_afar("TAKEOVER guess ann") == "denied" }
+    expect refusal_from_afar("TAKEOVER short ann") == "throttled"
+    expect send("ann", "CLOSE {key}") == "OK"
+  })
+}
+
+test "wrong tokens from the studio's own network aren't throttled" {
+  with_server(() => {
+    for _ in 0..40 { expect refusal("bo", "NEXT guess 1") == "denied" }
   })
 }
 

@@ -1,9 +1,10 @@
 #!/usr/bin/env python3
-"""Runs the built server at its largest size, over real sockets, and through a kill.
+"""Runs the built server at its largest size, over real sockets, through a kill, and out of connections.
 
 The test runner starts this in an empty folder, and sets PROGRAM and PORT.
 """
 import os
+import resource
 import socket
 import subprocess
 import time
@@ -14,11 +15,12 @@ TOKEN = os.urandom(16).hex()
 MAX_SESSIONS, MAX_PIECES = 200, 2000
 
 
-def start_server():
+def start_server(max_files=None):
     server = subprocess.Popen(
         [os.environ["PROGRAM"], "--listen", f"127.0.0.1:{PORT}", "--soak-table", "soak.txt", "--test-clock"],
         env={**os.environ, "STEWARDS": f"sam:{TOKEN}", "DATA": "data"},
         stdout=subprocess.PIPE,
+        preexec_fn=max_files and (lambda: resource.setrlimit(resource.RLIMIT_NOFILE, (max_files, max_files))),
     )
     assert server.stdout.readline().startswith(b"listening on"), "the server didn't start"
     return server
@@ -26,7 +28,13 @@ def start_server():
 
 class Client:
     def __init__(self):
-        self.stream = socket.create_connection(("127.0.0.1", PORT), timeout=60).makefile("rw")
+        self.socket = socket.create_connection(("127.0.0.1", PORT), timeout=60)
+        self.stream = self.socket.makefile("rw")
+
+    def leave(self):
+        """Returns once the server has closed its end too."""
+        self.socket.shutdown(socket.SHUT_WR)
+        assert self.stream.read() == ""
 
     def send(self, request):
         print(request, file=self.stream, flush=True)
@@ -50,6 +58,20 @@ def load(person):
     for piece in range(MAX_PIECES // MAX_SESSIONS):
         client.expect(f"PIECE {key} 10000 {piece:040}", "OK soak=3600")
     return key
+
+
+def fill_connections(max_files):
+    """Connects until the server turns a client away, and returns those that it took."""
+    clients = []
+    for _ in range(max_files):
+        client = Client()
+        reply = client.send("SOAK 6")
+        if reply != "OK soak=1800":
+            assert reply == "ERR busy the server has too many connections", reply
+            assert client.stream.readline() == "", "the connection stayed open"
+            return clients
+        clients.append(client)
+    raise AssertionError("the server was never busy")
 
 
 with open("soak.txt", "w") as table:
@@ -85,5 +107,14 @@ try:
 
     server.terminate()
     assert server.wait(10) == 0, "the server didn't stop cleanly"
+
+    # Those who are connected can still work while the server is busy, and leaving makes room.
+    server = start_server(max_files=256)
+    clients = fill_connections(256)
+    key = clients[0].expect("OPEN ann", "OK key=")
+    clients[0].expect(f"PIECE {key} 6 cup", "OK soak=1800")
+    for client in clients:
+        client.leave()
+    Client().expect(f"CLOSE {key}", "OK")
 finally:
     server.kill()
