@@ -3,7 +3,7 @@ import net
 import tasks
 import server/scenarios {
   becomes_true, checkpoint, close, count_writes_containing, move_clock, power_loss, run_command,
-  send_sigterm, set_disk_fault, start, wait, write_bytes,
+  send_sigterm, set_disk_fault, start, wait, write_bytes, write_file,
 }
 
 with scenarios
@@ -188,6 +188,44 @@ test "when several people open the same name at once, one of them gets it" {
     replies = simulate(only: [], () => tasks.map_index(3, i => refusal("client-{i}", "OPEN ann")))
     expect replies.count(reply => reply.starts_with("OK key=")) == 1
     expect replies.count(reply => reply == "already_open") == 2
+  })
+}
+
+test "a piece that races with its session's CLOSE is either refused or waited for" {
+  with_server(flags: ["--test-clock"], () => {
+    key = open("ann")
+    expect send("ann", "PIECE {key} 6 cup") == "OK soak=60"
+    expect send("test", "ADVANCE 60") == "OK"
+    (closed, added) = simulate(
+      only: [],
+      () => tasks.all(
+        () => send("ann", "CLOSE {key}"),
+        () => refusal("helper", "PIECE {key} 25 vase"),
+      ),
+    )
+    expect closed == "OK"
+    expect (added, status("phase"), status("soak_left")) is ("OK soak=300", "soaking", "300")
+      | ("cooling", "cooling", "0")
+  })
+}
+
+test "names that differ in case are different people" {
+  with_server(() => {
+    key = open("ann")
+    _ = open("Ann")
+    expect send("ann", "CLOSE {key}") == "OK"
+    expect refusal("bo", "OPEN Ann") == "already_open"
+  })
+}
+
+test "a piece keeps its soak when the server restarts with another table" {
+  with_server(flags: ["--test-clock"], () => {
+    load("ann", 25)
+    send_sigterm()
+    write_file("soak.txt", "25 1\n")
+    start([])
+    expect send("bo", "SOAK 25") == "OK soak=60"
+    expect status("soak_left") == "300"
   })
 }
 
@@ -400,6 +438,19 @@ test "a steward starts the next cycle, and a repeat of that doesn't end it" {
   })
 }
 
+test "when two stewards start the next cycle as someone opens, it starts once and keeps her session" {
+  with_server(flags: ["--test-clock"], () => {
+    load("ann", 6)
+    expect send("test", "ADVANCE 60") == "OK"
+    requests = ["NEXT {token} 1", "NEXT {token} 1", "OPEN bo"]
+    replies = simulate(only: [], () => tasks.map_index(3, i => refusal("client-{i}", requests[i])))
+    expect replies[..2].sorted() == ["OK cycle=2", "wrong_cycle"]
+    expect replies[2] == "cooling" or replies[2].starts_with("OK key=")
+    expect status("cycle") == "2"
+    expect send("onlooker", "STATUS").contains("owner=bo") == (replies[2] != "cooling")
+  })
+}
+
 // ## The test clock
 
 test "the test clock moves only when it's told to, and is saved" {
@@ -472,6 +523,55 @@ test "whatever fails, a session that was opened holds up the oven" {
     }
 
     expect status("phase") == "cooling"
+  })
+}
+
+test "whatever fails, a CLOSE ends no other session, and loses no piece" {
+  with_server(flags: ["--test-clock"], () => {
+    _ = open("bo")
+    key = open("ann")
+    expect send("ann", "PIECE {key} 6 cup") == "OK soak=60"
+    reply = simulate(() => send("ann", "CLOSE {key}"))
+
+    power_loss()
+    start([])
+    repeat = refusal("ann again", "CLOSE {key}")
+    expect repeat == "no_session" or (repeat == "OK" and reply != "OK")
+    expect send("onlooker", "STATUS") == """
+      OK cycle=1 phase=soaking pieces=1 soak_left=60 waiting=2
+      session owner=bo quiet=0
+      piece owner=ann label=cup mm=6 left=60
+      """
+  })
+}
+
+test "whatever fails, a TAKEOVER leaves one session, and a confirmed one has retired the old key" {
+  with_server(flags: ["--test-clock"], () => {
+    old_key = open("ann")
+    reply = simulate(() => send("sam", "TAKEOVER {token} ann"))
+
+    power_loss()
+    start([])
+    expect send("onlooker", "STATUS").lines()[1..] == ["session owner=ann quiet=0", "first_piece"]
+    if reply.starts_with("OK") {
+      expect refusal("ann again", "CLOSE {old_key}") == "no_session"
+      expect send("sam again", "CLOSE {key_in(reply)}") == "OK"
+    }
+  })
+}
+
+test "whatever fails, NEXT either starts an empty cycle or leaves the oven cooling" {
+  with_server(flags: ["--test-clock"], () => {
+    load("ann", 6)
+    expect send("test", "ADVANCE 60") == "OK"
+    reply = simulate(() => send("sam", "NEXT {token} 1"))
+
+    power_loss()
+    start([])
+    report = send("onlooker", "STATUS")
+    expect report == "OK cycle=2 phase=soaking pieces=0 soak_left=0 waiting=1\nfirst_piece"
+      or (report == "OK cycle=1 phase=cooling pieces=1 soak_left=0 waiting=1\nunloading"
+        and reply != "OK cycle=2")
   })
 }
 

@@ -21,6 +21,7 @@ fn needs_saving(saved: Oven, clock: OvenClock) -> Bool {
 // Runs until the server stops. If the disk fails, the oven stays at the soak while this retries.
 pub fn run(clock: OvenClock) {
   claim before state.save(change, its_clock) { change is :wait and its_clock == clock }
+  claim after needs_saving(_, _) returned true { state.save called }
 
   var is_failing = false
   while tasks.sleep(check_interval) is :woke {
