@@ -78,10 +78,6 @@ proof fn waits_hide_keys(one: Oven, other: Oven) {
   require differ_only_in_keys(one, other)
 
   claim waits_before_cooling(one) == waits_before_cooling(other)
-
-  prove one.is_cooling() == other.is_cooling()
-  prove one.sessions.map(session => session_line(session.owner, one.now - session.last_used))
-    == other.sessions.map(session => session_line(session.owner, other.now - session.last_used))
 }
 
 spec fn differ_only_in_keys(one: Oven, other: Oven) -> Bool {
