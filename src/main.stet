@@ -9,7 +9,9 @@ import tasks
 import server/config
 import server/listener
 import server/saved_state
+import ./change { Change }
 import ./commands { Studio }
+import ./oven { Oven }
 import ./secrecy  // It has only proofs.
 import ./soak_table { SoakTable }
 import ./state { database }
@@ -20,6 +22,13 @@ import ./timekeeper
 claim never uses saved_state.Database.change except [state.save, state.resume_clock]
 claim never uses state.save except [commands.run, timekeeper.run]
 claim never uses commands.run except [talk.handle_connection]
+
+// Nothing goes around the claims of Change.apply.
+claim never uses Oven.open except [Change.apply]
+claim never uses Oven.add_piece except [Change.apply]
+claim never uses Oven.close except [Change.apply]
+claim never uses Oven.take_over except [Change.apply]
+claim never uses Oven.start_next_cycle except [Change.apply]
 
 data Options is cli.Cli {
   listen: net.Address,   // where clients connect

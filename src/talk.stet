@@ -13,7 +13,7 @@ const max_line_size = 1_024
 pub const options: listener.Options = listener.Options { idle_timeout: 1h, shutdown_timeout: 4s }
 
 pub fn handle_connection(edit connection: listener.Connection, studio: Studio) {
-  // **It runs only whole lines that the client sent,** and none after an error.
+  // **It runs each whole line that the client sent, once,** and none after an error.
   claim before commands.run(request, its_studio, _) {
     last protocol.parse returned parsed and parsed == request and identical(its_studio, studio)
   }
@@ -24,7 +24,7 @@ pub fn handle_connection(edit connection: listener.Connection, studio: Studio) {
 
   claim before commands.run(_, _, _) { commands.run never failed and protocol.parse never failed }
   claim before commands.run(_, _, _) {
-    commands.run.calls.size < listener.Connection.read_line.calls.size
+    commands.run.calls.size + 1 == listener.Connection.read_line.calls.size
   }
 
   loop {
