@@ -72,17 +72,42 @@ Here a thin latecomer holds up a thick vase. The server has `--test-clock`, and 
 - **Someone loses their key, or leaves without closing.** A steward sends `TAKEOVER`, and either hands them the new key, or looks in the oven, declares anything that they hadn't, and closes the session.
 
 ## What's proved
-These are about the rules in src/oven.stet, src/soak_table.stet and src/oven_clock.stet.
-- The oven is cooling exactly when no session is open, it has a piece, and every piece has had its whole soak since its own entry.
-- A cooling oven takes no session and no piece, and keeps cooling until the next cycle. That can only start from cooling, and by the right cycle's number.
-- Only closing ends a session, and that takes the session's key. Time and takeovers never do.
-- Within a cycle no piece is dropped, and its entry and its soak never change.
-- A piece gets the table's shortest soak for glass at least that thick, and never less than a thinner row's.
-- `ADVANCE`'s step is refused on the real clock.
+**The oven**
+- It's cooling exactly when no session is open, it has a piece, and every piece has had its whole soak since its own entry.
+- A name has one open session, and a key opens one session.
+- A session ends only by a `CLOSE` with its key, and gets another key only by a `TAKEOVER` of its name. Either way, the old key stops working.
+- An accepted piece is recorded with its label, its thickness, the present time and the name that its key belongs to. It gets the table's shortest soak for glass at least that thick, and never less than a thinner row's.
+- The oven's rules refuse a change only for the reasons given here and in NOTES.md, and then nothing changes but the time.
 
-The store also checks on every change that the oven's time doesn't go back.
+**Whatever is saved.** These hold for every change to the store, which also checks them as it runs.
+- Within a cycle no piece is dropped or altered, and no new one is dated in the past.
+- Nothing gets into a cooling oven. The next cycle starts only from cooling, and has no pieces.
+- One change ends or edits one session at most.
+- Time never goes back, and data never moves between the real clock and the test clock.
 
-The rest is only tested: reading the table and the requests, that each command calls the right rule, the text of `STATUS`, stewards' tokens, measuring real time, starting to cool without a request, and that dropped connections, crashes and disk faults lose nothing that was confirmed. The tests run the real `main` on a simulated network, disk and clock, and compare it with a plain model. test/run.py fills the built server from 200 clients at once.
+**From a line to the disk**
+- A line is only ever read as the request that it spells. None is skipped or run twice, and none is run after an error on its connection.
+- A request saves only the change that it asks for, and gets `OK` only after the store has confirmed it. Nothing else changes the oven, apart from the passing of time.
+- `TAKEOVER` and `NEXT` change nothing unless the library's check has passed their token.
+- The real clock counts the machine's steady time from the last time that was saved, and no request moves it further.
+- Whenever the check that runs each second finds that cooling is due, it tries to save that.
+- A soak table that's accepted has exactly the file's rows.
+
+**Replies**
+- `STATUS` gives the phase of the saved oven. The list of what it waits for has every open session and every unfinished soak.
+- A status doesn't depend on anyone's key. Nor does whether a change is refused, or why, unless it presents that key. This says nothing about how long a reply takes.
+
+The proofs take the library's word for the store, the splitting of lines, the clock, SHA-256 and the check of a token. That a new key isn't already in use is checked on every call: a repeat would panic, and save nothing.
+
+## What's only tested
+- That a well-formed request or table gets past its parser, and that `main` passes on the right table, clock and stewards.
+- The wording of replies, including the key that `OPEN` and `TAKEOVER` return, and the figures and lines of `STATUS`.
+- That cooling starts within about a second without a request, and that a soak's progress is saved.
+- That dropped connections, crashes and disk faults lose nothing that was confirmed, and that requests at the same time take turns.
+- That keys and tokens stay out of the log, that keys stay off the disk, and that a near miss at either is told no more than a wild guess.
+- `ERR throttled`, `ERR busy`, and closing a connection after a silent hour.
+
+The tests run the real `main` on a simulated network, disk and clock, and compare its replies to four people, and each whole `STATUS`, with a plain model. test/run.py fills the built server from 200 clients at once, and runs it out of connections.
 
 ## The code
-In src/, talk.stet reads each line, protocol.stet parses it, and commands.stet carries it out. The rules are in oven.stet, change.stet lists the changes that a command can ask for, and state.stet saves each one, under the rules in saved_rules.stet. timekeeper.stet starts cooling when nobody is asking. refusal.stet lists the reasons for refusing a request.
+In src/, talk.stet reads each line, protocol.stet parses it, and commands.stet carries it out. The rules are in oven.stet, change.stet lists the changes that a command can ask for, and state.stet saves each one, under the rules in saved_rules.stet. timekeeper.stet starts cooling when nobody is asking. refusal.stet lists the reasons for refusing a request, and secrecy.stet has only a proof.
