@@ -51,7 +51,7 @@ fn load(owner: Str, thickness: Int) {
   expect send(owner, "CLOSE {key}") == "OK"
 }
 
-// Returns a number or a word from the first line of the status.
+// Returns the first number or word of that name in the status.
 fn status(field: Str) -> Text {
   reply = send("onlooker", "STATUS")
   reply.words().filter_map(word => word.strip_prefix("{field}=")).first() else panic("got {reply}")
@@ -282,6 +282,16 @@ test "a soak goes on from where it was saved, and an outage doesn't count toward
     expect status("soak_left").to_int() is some(left) and 55 <= left <= 65
     wait(66s)
     expect status("phase") == "cooling"
+  })
+}
+
+test "a restart doesn't make an abandoned session look as if it's in use" {
+  with_server(() => {
+    _ = open("ann")
+    wait(5m)
+    if each(true, false) { power_loss() } else { send_sigterm() }
+    start([])
+    expect status("quiet").to_int() is some(quiet) and 290 <= quiet <= 300
   })
 }
 
