@@ -3,6 +3,7 @@ import tasks
 import ./oven { Oven }
 import ./oven_clock { OvenClock }
 import ./state { database }
+import ./status
 
 const check_interval = 1s
 const save_interval = 10s  // A crash loses up to this much of a soak, which is then done again.
@@ -12,6 +13,13 @@ fn needs_saving(saved: Oven, clock: OvenClock) -> Bool {
   // The start of cooling is always worth saving.
   claim any OvenClock.now returned time {
     result or saved.is_cooling() or not saved.at(time).is_cooling()
+  }
+
+  // **A restart takes back 10 seconds at most,** of anything that a status shows.
+  claim any OvenClock.now returned time {
+    result
+      or time - saved.now < 10s
+      or status.report(saved, time) == status.report(saved, saved.now)
   }
 
   now = clock.now(saved)
