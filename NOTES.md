@@ -21,7 +21,7 @@
 - A piece keeps the soak that it was given, even if the server restarts with another table.
 - The server doesn't start if the table is empty or out of order, or if a thicker row has a shorter soak. A row may have up to 10,000 mm and 1,000,000 minutes.
 - The oven tracks up to 200 open sessions, and 2,000 pieces in a cycle. More get `ERR full`.
-- Setting the machine's date changes no soak. A restart can add about 10 seconds to one, besides the time that the server was down.
+- Setting the machine's date changes no soak. A restart can add about 10 seconds to one, besides any time that the server was down or couldn't write to its disk. It takes the same off a session's `quiet`.
 - While the disk can't be written, changes get `ERR down`, `STATUS` still works, and cooling doesn't start.
 - After 30 wrong steward tokens, a public address gets `ERR throttled`, and one more try every 2 seconds. A right token of 16 bytes or more still works. Addresses on this machine or a private network are never throttled, so tokens have to be random.
 - When the machine has no room for another connection, a new client gets `ERR busy`. Those who are already talking can go on.

@@ -13,6 +13,13 @@ pub fn report(saved: Oven, now: Duration) -> Text {
   (["{summary} soak_left={seconds_up(soak_left)} waiting={waits.size}"] + waits).join("\n")
 }
 
+// True while a soak is counting down, or a session's silence is counting up.
+pub fn changes_with_time(saved: Oven) -> Bool {
+  claim result or every now: Duration { report(saved, now) == report(saved, saved.now) }
+
+  saved.has_piece_soaking() or not saved.sessions.is_empty()
+}
+
 fn waits_before_cooling(oven: Oven) -> List<Text> {
   // **Every open session and every unfinished soak has a line,** and nothing else that's in the
   // oven.

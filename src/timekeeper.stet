@@ -6,9 +6,9 @@ import ./state { database }
 import ./status
 
 const check_interval = 1s
-const save_interval = 10s  // A crash loses up to this much of a soak, which is then done again.
+const save_interval = 10s  // A restart loses up to this much of a soak or a silence.
 
-// Time is only worth saving while it brings a soak nearer to its end.
+// Time is only worth saving while it shows in the status.
 fn needs_saving(saved: Oven, clock: OvenClock) -> Bool {
   // The start of cooling is always worth saving.
   claim any OvenClock.now returned time {
@@ -17,13 +17,12 @@ fn needs_saving(saved: Oven, clock: OvenClock) -> Bool {
 
   // **A restart takes back 10 seconds at most,** of anything that a status shows.
   claim any OvenClock.now returned time {
-    result
-      or time - saved.now < 10s
-      or status.report(saved, time) == status.report(saved, saved.now)
+    result or time - saved.now < 10s or not status.changes_with_time(saved)
   }
 
   now = clock.now(saved)
-  saved.has_piece_soaking() and (now - saved.now >= save_interval or saved.at(now).is_cooling())
+  status.changes_with_time(saved)
+    and (now - saved.now >= save_interval or saved.at(now).is_cooling())
 }
 
 // Runs until the server stops. If the disk fails, the oven stays at the soak while this retries.
