@@ -218,6 +218,14 @@ test "names that differ in case are different people" {
   })
 }
 
+test "a session can't have a name that a steward couldn't read from the status" {
+  with_server(() => {
+    _ = open("ann")
+    name = each("ann\u{200b}", "\u{feff}ann", "a\u{ad}nn", "\u{3164}", "\u{2800}")
+    expect refusal("bo", "OPEN {name}") == "bad_name"
+  })
+}
+
 test "a piece keeps its soak when the server restarts with another table" {
   with_server(flags: ["--test-clock"], () => {
     load("ann", 25)
