@@ -3,6 +3,7 @@
 // Times are on the oven's own clock, which starts at zero and never goes back.
 must only panic explicitly
 
+import unicode
 import server/store
 import ./refusal { Refusal }
 import ./session_key { KeyHash }
@@ -17,6 +18,16 @@ pub type Name = Text where is_name(it)
 
 fn is_name(text: Str) -> Bool {
   1 <= text.size <= 40 and text.chars.all(c => not c.is_space() and not c.is_unsafe_to_print())
+}
+
+// The name of a new session, which a steward may have to read from a status and type back. Saved
+// sessions have a plain Name, so that whatever is on disk can be loaded and taken over.
+pub type VisibleName = Name where it.chars.all(c => is_visible(c))
+
+const blank_braille = '\u{2800}'  // Unicode counts it as a symbol, but it looks like a space.
+
+fn is_visible(c: Char) -> Bool {
+  unicode.is_printable(c) and not unicode.is_default_ignorable(c) and c != blank_braille
 }
 
 pub data Session { owner: Name, key: KeyHash, last_used: Duration }
@@ -148,7 +159,7 @@ pub spec fn Oven.accepts(self, key: KeyHash) -> Bool {
   any session in @sessions { session.key == key }
 }
 
-pub fn Oven.open(edit self, owner: Name, key: KeyHash) {
+pub fn Oven.open(edit self, owner: VisibleName, key: KeyHash) {
   claim succeeds
     == (not (old self).is_cooling()
       and not (old self).has_session_for(owner)
