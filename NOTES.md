@@ -16,7 +16,7 @@
 
 ## Other rules
 - A name has one open session at a time, and may open another after closing it.
-- A name or a label is one printable word of at most 40 bytes. Its case matters, though a command's doesn't. Labels may repeat.
+- A name or a label is one printable word of at most 40 bytes. Its case matters, though a command's doesn't. Labels may repeat. `OPEN` refuses a name with an invisible character, even a joiner or an emoji's variation selector.
 - A piece can't be withdrawn or corrected. If it was declared too thin, declare it again.
 - A piece keeps the soak that it was given, even if the server restarts with another table.
 - The server doesn't start if the table is empty or out of order, or if a thicker row has a shorter soak. A row may have up to 10,000 mm and 1,000,000 minutes.

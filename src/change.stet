@@ -2,7 +2,7 @@
 // the claims here cover every command.
 must only panic explicitly
 
-import ./oven { Name, Oven, max_pieces, max_sessions }
+import ./oven { Name, Oven, VisibleName, max_pieces, max_sessions }
 import ./oven_clock { OvenClock, max_test_time }
 import ./refusal { Refusal }
 import ./session_key { KeyHash }
@@ -10,7 +10,7 @@ import ./soak_table { Millimeters, SoakTable }
 
 pub type Change =
   | wait  // Only time passes.
-  | open(owner: Name, key: KeyHash)
+  | open(owner: VisibleName, key: KeyHash)
   | add_piece(key: KeyHash, label: Name, thickness: Millimeters, soaks: SoakTable)
   | close(key: KeyHash)
   | take_over(owner: Name, key: KeyHash)
@@ -31,9 +31,8 @@ pub fn Change.apply(self, edit oven: Oven, clock: OvenClock, now: Duration) fail
   // **A key works only for the name that it was given to.**
   claim every session in oven.sessions {
     (any was in old oven.sessions { was.owner == session.owner and was.key == session.key })
-      or (self is :open(owner, key) | :take_over(owner, key)
-        and owner == session.owner
-        and key == session.key)
+      or (self is :open(owner, key) and owner == session.owner and key == session.key)
+      or (self is :take_over(owner, key) and owner == session.owner and key == session.key)
   }
 
   // **Only the next cycle takes pieces out or ends cooling.**
@@ -71,9 +70,8 @@ pub fn Change.apply(self, edit oven: Oven, clock: OvenClock, now: Duration) fail
   claim if succeeds {
     match self {
       :wait => identical(oven, present)
-      :open(owner, key) | :take_over(owner, key) => any session in oven.sessions {
-        session.owner == owner and session.key == key
-      }
+      :open(owner, key) => oven.has_key_for(owner, key)
+      :take_over(owner, key) => oven.has_key_for(owner, key)
       :add_piece(key, label, thickness, soaks) => oven.pieces.size == old oven.pieces.size + 1
         and oven.pieces.last() is some(piece)
         and piece.label == label

@@ -159,6 +159,10 @@ pub spec fn Oven.accepts(self, key: KeyHash) -> Bool {
   any session in @sessions { session.key == key }
 }
 
+pub spec fn Oven.has_key_for(self, owner: Name, key: KeyHash) -> Bool {
+  any session in @sessions { session.owner == owner and session.key == key }
+}
+
 pub fn Oven.open(edit self, owner: VisibleName, key: KeyHash) {
   claim succeeds
     == (not (old self).is_cooling()

@@ -1,7 +1,7 @@
 // Parses a line into a request. README.md lists the commands.
 must only panic explicitly
 
-import ./oven { Name }
+import ./oven { Name, VisibleName }
 import ./refusal { Refusal }
 import ./session_key { KeyHash }
 import ./soak_table { Millimeters }
@@ -9,7 +9,7 @@ import ./soak_table { Millimeters }
 pub type Request =
   | status
   | soak(thickness: Millimeters)
-  | open(owner: Name)
+  | open(owner: VisibleName)
   | piece(key: KeyHash, thickness: Millimeters, label: Name)
   | close(key: KeyHash)
   | advance(time: Duration)
@@ -29,7 +29,7 @@ pub fn parse(line: [u8]) -> Request fails Refusal {
   match (verb, words[1..]) {
     (:status, []) => :status
     (:soak, [thickness]) => :soak(parse_thickness(thickness))
-    (:open, [owner]) => :open(parse_name(owner))
+    (:open, [owner]) => :open(VisibleName.of(parse_name(owner)) else fail Refusal.bad_name)
     (:piece, [key, thickness, label]) =>
       :piece(session_key.hash(key), parse_thickness(thickness), parse_name(label))
     (:close, [key]) => :close(session_key.hash(key))

@@ -21,6 +21,17 @@ test "names and labels are checked" {
   expect parse("PIECE k 12 {"a".repeat(41)}") fails :bad_name
 }
 
+test "a name can be in any script" {
+  name = each("José", "Jose\u{301}", "O’Brien", "ann_2", "प्रिया", "مريم", "李明", "🔥")
+  expect parse("OPEN {name}") is :open(owner) and owner == name
+}
+
+// The piece is in the oven already, and the session may have been saved by an earlier build.
+test "an invisible character doesn't stop a piece or a takeover" {
+  expect parse("PIECE k 12 ❤\u{fe0f}") succeeds
+  expect parse("TAKEOVER t ann\u{200b}") == :steward("t", :take_over("ann\u{200b}"))
+}
+
 test "a command with a word too many or too few is refused" {
   line = each(
     "STATUS",

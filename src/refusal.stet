@@ -3,7 +3,7 @@ pub table Refusal | message: Str {
   unknown         | "that isn't a command"
   usage           | "that command takes other arguments"
   bad_thickness   | "a thickness is a whole number of millimeters, rounded up"
-  bad_name        | "a name or a label is one printable word of at most 40 bytes"
+  bad_name        | "a name or a label is one printable word of at most 40 bytes, with nothing invisible in a name"
   too_thick       | "the soak table has no row for glass that thick"
   cooling         | "the oven is cooling, so wait for the next cycle"
   already_open    | "that name already has an open session"
