@@ -7,6 +7,10 @@ test "a thickness between two rows gets the thicker row's soak" {
   expect soaks.soak_for(26) is none
 }
 
+test "a comment doesn't swallow the rows below it when lines end with a carriage return" {
+  expect parse("6 30 # beads\r12 60 # cups\r25 120 # vases\r").soak_for(25) == 2h
+}
+
 test "a table with a slip in it is refused" {
   expect parse(each("", "# nothing\n")) fails :no_rows
   expect parse("6 30\n6 40") fails :not_thicker(2)
