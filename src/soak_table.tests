@@ -11,6 +11,40 @@ test "a comment doesn't swallow the rows below it when lines end with a carriage
   expect parse("6 30 # beads\r12 60 # cups\r25 120 # vases\r").soak_for(25) == 2h
 }
 
+table Ending | text: Str {
+  unix       | "\n"
+  windows    | "\r\n"
+  mac        | "\r"
+}
+
+table Remark | text: Str {
+  nothing    | ""
+  spaces     | " \t"
+  note       | " # café"
+  old_row    | "#9999 9999"
+}
+
+// A line that has a row says how much thicker and longer it is than the row above.
+data Line { growth: (u8, u8)?, remark: Remark, ending: Ending }
+
+type Page = List<Line> where it.size <= 30
+
+test "a table is read as it was written, whatever its comments and line endings" (page: Page) {
+  var text = "", rows = List<Row>(), mm = 1, minutes = 1
+  for line in page {
+    if line.growth is some((thicker, longer)) {
+      mm += Int(thicker) + 1
+      minutes += Int(longer)
+      text.add("{mm} {minutes}")
+      rows.push(Row { up_to: mm, soak: 1m * minutes })
+    }
+
+    text.add("{line.remark.text}{line.ending.text}")
+  }
+
+  if rows.is_empty() { expect parse(text) fails :no_rows } else { expect parse(text).rows == rows }
+}
+
 test "a table with a slip in it is refused" {
   expect parse(each("", "# nothing\n")) fails :no_rows
   expect parse("6 30\n6 40") fails :not_thicker(2)
