@@ -19,7 +19,7 @@
 - A name or a label is one printable word of at most 40 bytes. Its case matters, though a command's doesn't. Labels may repeat. `OPEN` refuses a name with an invisible character, even a joiner or an emoji's variation selector.
 - A piece can't be withdrawn or corrected. If it was declared too thin, declare it again.
 - A piece keeps the soak that it was given, even if the server restarts with another table.
-- The server doesn't start if the table is empty or out of order, or if a thicker row has a shorter soak. A row may have up to 10,000 mm and 1,000,000 minutes.
+- The server doesn't start if the table is empty or out of order, or if a thicker row has a shorter soak. A row may have up to 10,000 mm and 1,000,000 minutes, and may end with LF, CR LF or CR.
 - The oven tracks up to 200 open sessions, and 2,000 pieces in a cycle. More get `ERR full`.
 - Setting the machine's date changes no soak. A restart can add about 10 seconds to one, besides any time that the server was down or couldn't write to its disk. It takes the same off a session's `quiet`.
 - While the disk can't be written, changes get `ERR down`, `STATUS` still works, and cooling doesn't start.

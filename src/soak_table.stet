@@ -34,10 +34,11 @@ pub InvalidTable is Shown {
 // Each line has a thickness and its minutes of soak. A # begins a comment.
 pub fn parse(text: Str) -> SoakTable fails InvalidTable {
   // **The table has the file's rows,** with none left out or added.
-  claim if succeeds { are_rows_of(text.lines(), result.rows) }
+  claim if succeeds { are_rows_of(with_line_feeds(text).lines(), result.rows) }
 
   var soaks = SoakTable { rows: [] }
-  lines = text.lines()
+  plain = with_line_feeds(text)
+  lines = plain.lines()
   for index, line in lines {
     invariant are_rows_of(lines[..index], soaks.rows)
 
@@ -50,6 +51,9 @@ pub fn parse(text: Str) -> SoakTable fails InvalidTable {
   if soaks.rows.is_empty() { fail InvalidTable.no_rows }
   soaks
 }
+
+// Some Mac programs end a line with CR alone, where `lines` wouldn't split it.
+fn with_line_feeds(text: Str) -> Text { text.replace("\r\n", "\n").replace("\r", "\n") }
 
 spec fn are_rows_of(lines: [Str], rows: [Row]) -> Bool {
   line = lines.last() else return rows.size == 0

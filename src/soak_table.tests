@@ -63,6 +63,7 @@ test "a refusal says where the slip is" {
     ("# nothing", "it has no rows"),
     ("# mm\n6", "line 2 isn't millimeters (1 to 10000) and minutes (1 to 1000000)"),
     ("6 30\n\n6 40", "line 3 isn't thicker than the row above it"),
+    ("# mm\r\n6 30\r12 29", "line 3 has a shorter soak than the row above it"),
   )
   expect parse(text) fails slip and "{slip}" == message
 }
