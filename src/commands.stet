@@ -31,6 +31,18 @@ pub fn run(request: Request, studio: Studio, socket: net.Conn) -> Text {
     }
   }
 
+  // **A session gets a newly made key,** and the reply has that key.
+  claim before state.save(change, _) {
+    if change is :open(_, hash) | :take_over(_, hash) {
+      any session_key.generate returned key { session_key.hash(key) == hash }
+    }
+  }
+
+  claim if succeeds and request is :open(_) | :steward(_, :take_over(_)) {
+    session_key.generate.calls.size == 1
+      and any session_key.generate returned key { result == "OK key={key}" }
+  }
+
   // **A status is of the oven that's on disk.**
   claim before status.report(oven, _) {
     any saved_state.Database<State>.state(_) returned saved { identical(saved.oven, oven) }

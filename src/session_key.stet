@@ -4,6 +4,11 @@ import sha256
 
 pub type KeyHash = [u8; 32]
 
-pub fn generate() -> Text { codec.hex(Random.bytes(16)) }
+pub fn generate() -> Text {
+  // **A key can't be guessed,** since it's 16 random bytes.
+  claim any Random.bytes(size) returned bytes { size == 16 and result == codec.hex(bytes) }
+
+  codec.hex(Random.bytes(16))
+}
 
 pub fn hash(key: Str) -> KeyHash { sha256.sha256(key) }

@@ -95,9 +95,16 @@ pub fn save(change: Change, clock: OvenClock) {
       state.oven.has_session_for(session.owner) or (change is :close(key) and key == session.key)
     }
 
-    claim if result is none and change is :open(owner, _) { state.oven.has_session_for(owner) }
-    claim if result is none and change is :add_piece(_, _, _, _) {
-      state.oven.pieces.size > old state.oven.pieces.size
+    // A change that's accepted is in what's saved, once.
+    claim if result is none {
+      match change {
+        :open(owner, key) => state.oven.has_key_for(owner, key)
+        :take_over(owner, key) => state.oven.has_key_for(owner, key)
+        :add_piece(_, _, _, _) => state.oven.pieces.size == old state.oven.pieces.size + 1
+        :close(key) => not state.oven.accepts(key)
+        :next_cycle(finished) => state.oven.cycle == finished + 1
+        :wait | :skip(_) => true
+      }
     }
 
     claim clock is :manual

@@ -27,6 +27,11 @@ pub fn handle_connection(edit connection: listener.Connection, studio: Studio) {
     commands.run.calls.size + 1 == listener.Connection.read_line.calls.size
   }
 
+  // **It sends only an error, or the reply to the request that it has just carried out.**
+  claim before listener.Connection.send(_, sent) {
+    sent.starts_with("ERR ") or (last commands.run returned reply and sent == "{reply}\n".bytes)
+  }
+
   loop {
     connection.mark_idle()  // A shutdown doesn't wait for a connection that is between requests.
     line = connection.read_line(max_line_size)
