@@ -2,9 +2,12 @@
 
 ## Open questions
 - **Should an empty oven cool?** If every session closes and no piece was declared, it stays at the soak, so that opening and closing a session can't lock everyone out.
-- **Does time count while the server is down?** It doesn't, since a power cut may have stopped the oven too. So an outage makes a soak longer. The server can't see the temperature, and doesn't start a soak again from zero.
+- **Does time count while the server is down?** It doesn't, since a power cut may have stopped the oven too. So an outage makes a soak longer. The server can't see the temperature, and doesn't start a soak again from zero. So after a long power cut, cooling may start before the oven is hot again.
 - **When does the next cycle begin?** SPEC.md gives no cooling time, so it begins when a steward says that the oven is unloaded and back at the soak.
-- **What about a piece that's thicker than the table's last row?** It's refused, since any soak for it would be a guess.
+- **What about a piece that's thicker than the table's last row?** It's refused, since any soak for it would be a guess. But it has already gone in, and if its owner closes anyway, the oven cools without waiting for it. The same goes for a piece that gets `ERR full`. The alternative is that only a steward can close such a session.
+- **Should a steward be able to withdraw a piece?** Nobody can. So if someone types 50 mm for 5, everyone waits for the longer soak.
+- **Should a short steward token be refused?** It only gets a warning in the log. Guesses from the studio's own network aren't throttled, so a four-digit token falls in under a second, and whoever has it can close anyone's session. Refusing it would stop a server that has one from starting.
+- **Should names that look alike be one name?** They're compared byte by byte. So "José" typed in two ways, or "ann" with a Cyrillic "а", can be two sessions, and a steward has to copy the name from `STATUS` to get the right one.
 
 ## Rules that must always hold
 1. The oven never starts to cool while somebody may still be loading.

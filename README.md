@@ -9,8 +9,8 @@ A TCP line server for a glass studio's shared annealing oven. Each person opens 
     tmp/main --listen 127.0.0.1:7000 --soak-table soak-table.example
 
 - `--soak-table` names the studio's table. Each line has a thickness in millimeters and its soak in minutes, from thinnest to thickest, and `#` begins a comment. A piece between two rows gets the thicker row's soak.
-- `STEWARDS` lists `name:token` pairs, with commas between them. Stewards recover abandoned sessions and start the next cycle.
-- `DATA` names the folder where the oven is saved, which is `data` by default.
+- `STEWARDS` lists `name:token` pairs, with commas between them. Stewards recover abandoned sessions and start the next cycle. Make each token as above: a short one can be guessed in seconds, and one with a space in it can't be sent.
+- `DATA` names the folder where the oven is saved, which is `data` by default. If that's missing, the server starts with an empty oven. So after the first start, set `DATA_THERE=1`, and it will refuse to.
 - `--test-clock` stops time, so that only `ADVANCE` moves it. A data folder is used always with this flag, or never.
 
 Anyone who can connect can open a session, and nothing is encrypted, so listen only on the studio's own network.
@@ -33,7 +33,7 @@ The first line of a status ends with `waiting=N`, and N lines follow it:
 
 | Line | The oven is waiting for |
 |-|-|
-| `session owner=ann quiet=600` | Ann to close her session, which she last used that long ago |
+| `session owner=ann quiet=600` | Ann to close her session. `quiet` counts from its last accepted `OPEN`, `PIECE` or `TAKEOVER` |
 | `piece owner=ann label=vase mm=25 left=900` | that piece to finish its soak |
 | `first_piece` | something to anneal |
 | `saving` | the start of cooling to be saved, which takes up to a second unless the disk is failing |
@@ -68,13 +68,16 @@ Here a thin latecomer holds up a thick vase. The server has `--test-clock`, and 
 
 ### When something goes wrong
 - **Your connection drops.** Your session is still open. Connect again, and use the same key.
-- **You get `ERR down`, or no reply.** The change may or may not have been saved, so look at `STATUS`. It's safe to send it again, though a repeated `PIECE` counts as a second piece.
+- **You get `ERR down`, or no reply.** The change may or may not have been saved, so look at `STATUS`. It's safe to send it again, but a repeated `PIECE` counts as a second piece, and a repeated `ADVANCE` moves the clock again. If a repeated `OPEN` gets `ERR already_open`, its key is lost.
+- **Your piece is refused.** The oven won't wait for it. Before you close your session, declare it again or take it out. `SOAK` tells you beforehand whether it's too thick.
 - **Someone loses their key, or leaves without closing.** A steward sends `TAKEOVER`, and either hands them the new key, or looks in the oven, declares anything that they hadn't, and closes the session.
 
 ## What's proved
 **The oven**
 - It's cooling exactly when no session is open, it has a piece, and every piece has had its whole soak since its own entry.
 - A name has one open session, and a key opens one session.
+- A new session's name has no character that Unicode lists as invisible or unprintable.
+- `OPEN` and `TAKEOVER` give the session a key that's made of 16 new random bytes, and reply with that key.
 - A session ends only by a `CLOSE` with its key, and gets another key only by a `TAKEOVER` of its name. Either way, the old key stops working.
 - An accepted piece is recorded with its label, its thickness, the present time and the name that its key belongs to. It gets the table's shortest soak for glass at least that thick, and never less than a thinner row's.
 - The oven's rules refuse a change only for the reasons given here and in NOTES.md, and then nothing changes but the time.
@@ -90,19 +93,19 @@ Here a thin latecomer holds up a thick vase. The server has `--test-clock`, and 
 - A request saves only the change that it asks for, and gets `OK` only after the store has confirmed it. Nothing else changes the oven, apart from the passing of time.
 - `TAKEOVER` and `NEXT` change nothing unless the library's check has passed their token.
 - The real clock counts the machine's steady time from the last time that was saved, and no request moves it further.
-- Whenever the check that runs each second finds that cooling is due, it tries to save that.
-- A soak table that's accepted has exactly the file's rows.
+- Whenever the check that runs each second finds that cooling is due, it tries to save that. It also tries once 10 seconds are unsaved, if losing them would change the status.
+- A soak table that's accepted has exactly the rows on the file's lines.
 
 **Replies**
-- `STATUS` gives the phase of the saved oven. The list of what it waits for has every open session and every unfinished soak.
+- `STATUS` gives the phase of the saved oven. The list that its other lines are made from has every open session and every unfinished soak.
 - A status doesn't depend on anyone's key. Nor does whether a change is refused, or why, unless it presents that key. This says nothing about how long a reply takes.
 
-The proofs take the library's word for the store, the splitting of lines, the clock, SHA-256 and the check of a token. That a new key isn't already in use is checked on every call: a repeat would panic, and save nothing.
+The proofs take the library's word for the store, the splitting of lines, the clock, random bytes, Unicode's tables, SHA-256 and the check of a token. That a new key isn't already in use is checked on every call: a repeat would panic, and save nothing.
 
 ## What's only tested
-- That a well-formed request or table gets past its parser, and that `main` passes on the right table, clock and stewards.
-- The wording of replies, including the key that `OPEN` and `TAKEOVER` return, and the figures and lines of `STATUS`.
-- That cooling starts within about a second without a request, and that a soak's progress is saved.
+- That a well-formed request or table gets past its parser, whatever the table's line endings, and that `main` passes on the right table, clock and stewards.
+- That each request gets its reply, how the other replies are worded, and the figures and lines of `STATUS`.
+- That cooling starts within about a second without a request, and that soaks and silences go on from where they were after a restart.
 - That dropped connections, crashes and disk faults lose nothing that was confirmed, and that requests at the same time take turns.
 - That keys and tokens stay out of the log, that keys stay off the disk, and that a near miss at either is told no more than a wild guess.
 - `ERR throttled`, `ERR busy`, and closing a connection after a silent hour.
