@@ -12,14 +12,25 @@ const token = "6f1c0d7e94b2a3588c07d1e2f3a4b5c6"  // Sam's, who is a steward.
 
 const usual_flags: List<Str> = ["--listen", "127.0.0.1:8090", "--soak-table", "soak.txt"]
 
-fn with_server(flags: List<Str> = [], steward_token: Str = token, scene: fn()) {
+fn with_server(
+  flags: List<Str> = [],
+  steward_token: Str = token,
+  soak_table: Str = "6 1\n12 2\n25 5\n",
+  scene: fn(),
+) {
   stewards = "STEWARDS=sam:{steward_token}"
   scenarios.run(
     main,
     settings: [stewards[..]] + usual_flags + flags,
-    files: [("soak.txt", "6 1\n12 2\n25 5\n")],
+    files: [("soak.txt", soak_table)],
     scene,
   )
+}
+
+const example_table = "6 30\n12 60\n19 90\n25 120\n50 240\n"  // as in soak-table.example
+
+fn with_example_table(scene: fn()) {
+  with_server(flags: ["--test-clock"], soak_table: example_table, scene)
 }
 
 // Sends a request on the named connection, and opens that if it has to. Returns the reply, which is
@@ -234,6 +245,31 @@ test "a piece keeps its soak when the server restarts with another table" {
     start([])
     expect send("bo", "SOAK 25") == "OK soak=60"
     expect status("soak_left") == "300"
+  })
+}
+
+// ## Refused pieces
+
+test "the oven waits for a piece that's too thick, until its session is cleared" {
+  with_example_table(() => {
+    load("bo", 3)
+    key = open("ann")
+    expect send("test", "ADVANCE 1800") == "OK"
+    expect refusal("ann", "PIECE {key} 60 slab") == "too_thick"
+    expect refusal("ann", "CLOSE {key}") == "refused_piece"
+    expect send("bo", "STATUS") == """
+      OK cycle=1 phase=soaking pieces=1 soak_left=0 waiting=2
+      session owner=ann quiet=1800
+      refused owner=ann count=1 label=slab mm=60
+      """
+
+    expect send("ann", "CLEAR {key}") == "OK"
+    expect send("bo", "STATUS") == """
+      OK cycle=1 phase=soaking pieces=1 soak_left=0 waiting=1
+      session owner=ann quiet=1800
+      """
+    expect send("ann", "CLOSE {key}") == "OK"
+    expect status("phase") == "cooling"
   })
 }
 

@@ -15,10 +15,10 @@ TOKEN = os.urandom(16).hex()
 MAX_SESSIONS, MAX_PIECES = 200, 2000
 
 
-def start_server(max_files=None):
+def start_server(max_files=None, data="data"):
     server = subprocess.Popen(
         [os.environ["PROGRAM"], "--listen", f"127.0.0.1:{PORT}", "--soak-table", "soak.txt", "--test-clock"],
-        env={**os.environ, "STEWARDS": f"sam:{TOKEN}", "DATA": "data"},
+        env={**os.environ, "STEWARDS": f"sam:{TOKEN}", "DATA": data},
         stdout=subprocess.PIPE,
         preexec_fn=max_files and (lambda: resource.setrlimit(resource.RLIMIT_NOFILE, (max_files, max_files))),
     )
@@ -116,5 +116,19 @@ try:
     for client in clients:
         client.leave()
     Client().expect(f"CLOSE {key}", "OK")
+
+    # The oven waits for a piece that it has no room for.
+    server.kill()
+    server.wait()
+    server = start_server(data="beads")
+    client = Client()
+    key = client.expect("OPEN ann", "OK key=")
+    for _ in range(MAX_PIECES):
+        client.expect(f"PIECE {key} 3 bead", "OK soak=1800")
+    Client().expect(f"PIECE {key} 3 last", "ERR full")
+    Client().expect(f"CLOSE {key}", "ERR refused_piece")
+    waits = client.expect_status("cycle=1 phase=soaking pieces=2000 soak_left=1800")
+    assert len(waits) == 2002
+    assert waits[:2] == ["session owner=ann quiet=0\n", "refused owner=ann count=1 label=last mm=3\n"]
 finally:
     server.kill()
