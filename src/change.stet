@@ -35,6 +35,11 @@ pub fn Change.apply(self, edit oven: Oven, clock: OvenClock, now: Duration) fail
       or (self is :take_over(owner, key) and owner == session.owner and key == session.key)
   }
 
+  // **A piece that's declared with an open session's key is recorded,** even if it's refused.
+  claim if self is :add_piece(key, _, _, _) and (old oven).accepts(key) {
+    oven.pieces.size == old oven.pieces.size + 1 or oven.has_refused_piece(key)
+  }
+
   // **Only the next cycle takes pieces out or ends cooling.**
   claim if self is not :next_cycle(_) {
     (old oven.pieces).is_prefix_of(oven.pieces) and oven.cycle == old oven.cycle

@@ -10,6 +10,7 @@ table Glass | mm: Int | soak: Int? {
   cup       | 7       | 120
   vase      | 25      | 300
   slab      | 26      | none
+  block     | 10_000  | none
 }
 
 table Pause | seconds: Int {
@@ -22,15 +23,17 @@ table Pause | seconds: Int {
 type Step =
   | open(Person)
   | piece(Person, Glass)
+  | clear(Person)
   | close(Person)
   | piece_by_old_key(Person)
+  | clear_by_old_key(Person)
   | close_by_old_key(Person)
   | take_over(Person)
   | pause(Pause)
   | next_cycle
   | power_cut
 
-data Loader { person: Person, quiet: Int = 0 }
+data Loader { person: Person, quiet: Int = 0, refused: List<Glass> = [] }
 data Item { person: Person, glass: Glass, left: Int }
 
 data Model {
@@ -57,14 +60,26 @@ fn Model.run(edit self, step: Step) -> Text {
     :piece(person, glass) => {
       if @is_cooling { return "cooling" }
       place = @place_of(person) else return "no_session"
-      soak = glass.soak else return "too_thick"
+      soak = glass.soak else {
+        @loaders[place].refused.push(glass)
+        return "too_thick"
+      }
+
       @items.push(Item { person, glass, left: soak })
       @loaders[place].quiet = 0
       reply = "OK soak={soak}"
     }
-    :close(person) => _ = @loaders.remove(@place_of(person) else return "no_session")
+    :clear(person) => {
+      place = @place_of(person) else return "no_session"
+      @loaders[place].refused.clear()
+    }
+    :close(person) => {
+      place = @place_of(person) else return "no_session"
+      if not @loaders[place].refused.is_empty() { return "refused_piece" }
+      _ = @loaders.remove(place)
+    }
     :piece_by_old_key(_) => return if @is_cooling { "cooling" } else { "no_session" }
-    :close_by_old_key(_) => return "no_session"
+    :clear_by_old_key(_) | :close_by_old_key(_) => return "no_session"
     :take_over(person) => {
       place = @place_of(person) else return "not_open"
       @loaders[place].quiet = 0
@@ -90,8 +105,13 @@ fn Model.longest_left(self) -> Int? { @items.map(item => item.left).max() }
 
 fn Model.status(self) -> Text {
   var waits = ""
-  for loader in @loaders {
-    waits.add("session owner={loader.person.name} quiet={loader.quiet}\n")
+  for Loader { person, quiet, refused } in @loaders {
+    waits.add("session owner={person.name} quiet={quiet}\n")
+    if refused.last() is some(glass) {
+      waits.add(
+        "refused owner={person.name} count={refused.size} label={glass.name} mm={glass.mm}\n"
+      )
+    }
   }
 
   for Item { person, glass, left } in @items {
@@ -126,8 +146,10 @@ fn Client.run(edit self, step: Step, cycle: Int) -> Text {
   reply = send(match step {
     :open(person) => "OPEN {person.name}"
     :piece(person, glass) => "PIECE {@keys[Int(person)]} {glass.mm} {glass.name}"
+    :clear(person) => "CLEAR {@keys[Int(person)]}"
     :close(person) => "CLOSE {@keys[Int(person)]}"
     :piece_by_old_key(person) => "PIECE {@old_keys[Int(person)]} 6 stray"
+    :clear_by_old_key(person) => "CLEAR {@old_keys[Int(person)]}"
     :close_by_old_key(person) => "CLOSE {@old_keys[Int(person)]}"
     :take_over(person) => "TAKEOVER {token} {person.name}"
     :pause(pause) => "ADVANCE {pause.seconds}"
@@ -155,11 +177,14 @@ const opening: List<Step> = [
   :piece(:ann, :bead),
   :pause(:instant),
   :open(:di),
+  :piece(:di, :slab),
   :take_over(:ann),
 ]
 
-const ending: List<Step> =
-  Person.all.map(person => Step.close(person)) + [:pause(:long), :open(:bo), :next_cycle]
+const ending: List<Step> = Person.all.map(person => Step.close(person))
+  + [:pause(:long)]
+  + Person.all.flat_map(person => [Step.clear(person), Step.close(person)])
+  + [:open(:bo), :next_cycle]
 
 type Round = List<Step> where it.size <= 12
 

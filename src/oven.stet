@@ -30,7 +30,13 @@ fn is_visible(c: Char) -> Bool {
   unicode.is_printable(c) and not unicode.is_default_ignorable(c) and c != blank_braille
 }
 
-pub data Session { owner: Name, key: KeyHash, last_used: Duration }
+// A piece is declared after it has gone in, so one that's refused is in the oven with no soak. The
+// label and the thickness are the latest one's.
+pub data RefusedPieces { count: Int, label: Name, thickness: Millimeters }
+
+pub data Session { owner: Name, key: KeyHash, last_used: Duration, refused: RefusedPieces? = none }
+
+pub spec fn Session.refusals(self) -> Int { @refused?.count else 0 }
 
 pub data Piece {
   owner: Name,
@@ -161,6 +167,10 @@ pub spec fn Oven.accepts(self, key: KeyHash) -> Bool {
 
 pub spec fn Oven.has_key_for(self, owner: Name, key: KeyHash) -> Bool {
   any session in @sessions { session.owner == owner and session.key == key }
+}
+
+pub spec fn Oven.has_refused_piece(self, key: KeyHash) -> Bool {
+  any session in @sessions { session.key == key and session.refused is not none }
 }
 
 pub fn Oven.open(edit self, owner: VisibleName, key: KeyHash) {

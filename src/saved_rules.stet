@@ -32,6 +32,13 @@ pub fn changes_cycle_after_cooling(before: Oven, after: Oven) -> Bool {
       and after.pieces.is_empty())
 }
 
+// The oven doesn't cool while a session is open, so this keeps it at the soak.
+pub fn keeps_sessions_with_refused_pieces(before: Oven, after: Oven) -> Bool {
+  before.sessions.all(
+    session => session.refused is none or after.sessions.any(kept => kept.owner == session.owner)
+  )
+}
+
 // A change may end or edit one session. Those that were opened before it and after it stay as they
 // were, in their order.
 pub fn keeps_other_sessions(before: [Session], after: [Session]) -> Bool {

@@ -51,6 +51,12 @@ pub State is saved_state.Stored {
     )
     proved require kept_sessions
 
+    kept_refused = tx.keeps_rule(
+      "a session with a refused piece stays open",
+      saved_rules.keeps_sessions_with_refused_pieces(before.oven, after.oven),
+    )
+    proved require kept_refused
+
     kept_clock = tx.keeps_rule(
       "the kind of clock never changes",
       before.clock_kind is none or after.clock_kind == before.clock_kind,
