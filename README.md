@@ -22,7 +22,8 @@ A request is one line of words, of up to 1,024 bytes. The reply is `OK …`, whi
 |-|-|-|
 | `OPEN name` | `OK key=KEY` | Opens a session. Keep the key, which works on any connection. |
 | `PIECE KEY mm label` | `OK soak=3600` | Declares a piece that has just gone in, and starts its soak. Round its thickness up to whole millimeters. |
-| `CLOSE KEY` | `OK` | Says that you've finished loading. |
+| `CLEAR KEY` | `OK` | Says that each of your session's refused pieces has been taken out or declared again. The session stays open. |
+| `CLOSE KEY` | `OK` | Says that you've finished loading. It gets `ERR refused_piece` until any refused pieces are cleared. |
 | `STATUS` | see below | Says what the oven is waiting for. |
 | `SOAK mm` | `OK soak=3600` | Looks up a thickness in the table. |
 | `TAKEOVER TOKEN name` | `OK key=KEY` | A steward gives someone's open session a new key. The old one stops working. |
@@ -34,6 +35,7 @@ The first line of a status ends with `waiting=N`, and N lines follow it:
 | Line | The oven is waiting for |
 |-|-|
 | `session owner=ann quiet=600` | Ann to close her session. `quiet` counts from its last accepted `OPEN`, `PIECE` or `TAKEOVER` |
+| `refused owner=ann count=1 label=slab mm=60` | a `CLEAR` of the session on the line above. `count` is how many refusals that remembers, and `label` and `mm` are the latest one's. They don't count in `pieces` |
 | `piece owner=ann label=vase mm=25 left=900` | that piece to finish its soak |
 | `first_piece` | something to anneal |
 | `saving` | the start of cooling to be saved, which takes up to a second unless the disk is failing |
@@ -68,9 +70,10 @@ Here a thin latecomer holds up a thick vase. The server has `--test-clock`, and 
 
 ### When something goes wrong
 - **Your connection drops.** Your session is still open. Connect again, and use the same key.
-- **You get `ERR down`, or no reply.** The change may or may not have been saved, so look at `STATUS`. It's safe to send it again, but a repeated `PIECE` counts as a second piece, and a repeated `ADVANCE` moves the clock again. If a repeated `OPEN` gets `ERR already_open`, its key is lost.
-- **Your piece is refused.** The oven won't wait for it. Before you close your session, declare it again or take it out. `SOAK` tells you beforehand whether it's too thick.
-- **Someone loses their key, or leaves without closing.** A steward sends `TAKEOVER`, and either hands them the new key, or looks in the oven, declares anything that they hadn't, and closes the session.
+- **You get `ERR down`, or no reply.** The change may or may not have been saved, so look at `STATUS`. It's safe to send it again, but a repeated `PIECE` counts as a second piece or a second refusal, and a repeated `ADVANCE` moves the clock again. If a repeated `OPEN` gets `ERR already_open`, its key is lost.
+- **Your piece gets `ERR too_thick` or `ERR full`.** Your session remembers that, on disk, and can't be closed. Take the piece out or declare it again, and then send `CLEAR`. Nothing else forgets a refusal: not an accepted piece, a `TAKEOVER` or a restart with another table. `SOAK` tells you beforehand whether a piece is too thick, and records nothing.
+- **You mistype a `PIECE`.** A malformed line, a bad label, or a thickness outside 1 to 10,000 whole millimeters records nothing, even though one over 10,000 gets `ERR too_thick`. The oven won't wait for that piece, so send the line again before you close.
+- **Someone loses their key, or leaves without closing.** A steward sends `TAKEOVER`, and either hands them the new key, or looks in the oven, declares anything that they hadn't, clears any refused pieces, and closes the session.
 
 ## What's proved
 **The oven**
@@ -80,37 +83,40 @@ Here a thin latecomer holds up a thick vase. The server has `--test-clock`, and 
 - `OPEN` and `TAKEOVER` give the session a key that's made of 16 new random bytes, and reply with that key.
 - A session ends only by a `CLOSE` with its key, and gets another key only by a `TAKEOVER` of its name. Either way, the old key stops working.
 - An accepted piece is recorded with its label, its thickness, the present time and the name that its key belongs to. It gets the table's shortest soak for glass at least that thick, and never less than a thinner row's.
-- The oven's rules refuse a change only for the reasons given here and in NOTES.md, and then nothing changes but the time.
+- The oven's rules refuse a change only for the reasons given here and in NOTES.md, and then nothing changes but the time and a session's record of its refused piece.
+- A well-formed `PIECE` with an open session's key is either accepted or remembered as refused. The session then can't end, and the oven doesn't cool, until after a `CLEAR` with that session's key.
 
 **Whatever is saved.** These hold for every change to the store, which also checks them as it runs.
 - Within a cycle no piece is dropped or altered, and no new one is dated in the past.
 - Nothing gets into a cooling oven. The next cycle starts only from cooling, and has no pieces.
+- A session that has a refused piece doesn't end.
 - One change ends or edits one session at most.
 - Time never goes back, and data never moves between the real clock and the test clock.
 
 **From a line to the disk**
 - A line is only ever read as the request that it spells. None is skipped or run twice, and none is run after an error on its connection.
 - A request saves only the change that it asks for, and gets `OK` only after the store has confirmed it. Nothing else changes the oven, apart from the passing of time.
+- A refused piece is in what's saved, and its refusal is passed on only after the store has confirmed that.
 - `TAKEOVER` and `NEXT` change nothing unless the library's check has passed their token.
 - The real clock counts the machine's steady time from the last time that was saved, and no request moves it further.
 - Whenever the check that runs each second finds that cooling is due, it tries to save that. It also tries once 10 seconds are unsaved, if losing them would change the status.
 - A soak table that's accepted has exactly the rows on the file's lines.
 
 **Replies**
-- `STATUS` gives the phase of the saved oven. The list that its other lines are made from has every open session and every unfinished soak.
+- `STATUS` gives the phase of the saved oven. The list that its other lines are made from has every open session, each one's refused pieces and every unfinished soak.
 - A status doesn't depend on anyone's key. Nor does whether a change is refused, or why, unless it presents that key. This says nothing about how long a reply takes.
 
 The proofs take the library's word for the store, the splitting of lines, the clock, random bytes, Unicode's tables, SHA-256 and the check of a token. That a new key isn't already in use is checked on every call: a repeat would panic, and save nothing.
 
 ## What's only tested
 - That a well-formed request or table gets past its parser, whatever the table's line endings, and that `main` passes on the right table, clock and stewards.
-- That each request gets its reply, how the other replies are worded, and the figures and lines of `STATUS`.
+- That each request gets its reply, how the other replies are worded, and the figures and lines of `STATUS`, such as `quiet` and the count of refusals.
 - That cooling starts within about a second without a request, and that soaks and silences go on from where they were after a restart.
 - That dropped connections, crashes and disk faults lose nothing that was confirmed, and that requests at the same time take turns.
 - That keys and tokens stay out of the log, that keys stay off the disk, and that a near miss at either is told no more than a wild guess.
 - `ERR throttled`, `ERR busy`, and closing a connection after a silent hour.
 
-The tests run the real `main` on a simulated network, disk and clock, and compare its replies to four people, and each whole `STATUS`, with a plain model. test/run.py fills the built server from 200 clients at once, and runs it out of connections.
+The tests run the real `main` on a simulated network, disk and clock, and compare its replies to four people, and each whole `STATUS`, with a plain model. test/run.py fills the built server from 200 clients at once, has it refuse a piece from each, and runs it out of connections.
 
 ## The code
 In src/, talk.stet reads each line, protocol.stet parses it, and commands.stet carries it out. The rules are in oven.stet, change.stet lists the changes that a command can ask for, and state.stet saves each one, under the rules in saved_rules.stet. timekeeper.stet starts cooling when nobody is asking. refusal.stet lists the reasons for refusing a request, and secrecy.stet has only a proof.

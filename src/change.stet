@@ -2,7 +2,7 @@
 // the claims here cover every command.
 must only panic explicitly
 
-import ./oven { Name, Oven, VisibleName, max_pieces, max_sessions }
+import ./oven { Name, Oven, VisibleName, adds_refusal, max_pieces, max_sessions }
 import ./oven_clock { OvenClock, max_test_time }
 import ./refusal { Refusal }
 import ./session_key { KeyHash }
@@ -12,12 +12,14 @@ pub type Change =
   | wait  // Only time passes.
   | open(owner: VisibleName, key: KeyHash)
   | add_piece(key: KeyHash, label: Name, thickness: Millimeters, soaks: SoakTable)
+  | clear_refusals(key: KeyHash)
   | close(key: KeyHash)
   | take_over(owner: Name, key: KeyHash)
   | next_cycle(finished: Int)
   | skip(time: Duration)
 
-// Brings the oven up to `now`, and then makes the change. A refusal leaves it at the new time.
+// Brings the oven up to `now`, and then makes the change. A refusal leaves it at the new time, and
+// a refused piece is remembered.
 pub fn Change.apply(self, edit oven: Oven, clock: OvenClock, now: Duration) fails Refusal {
   spec present = (old oven).at(now)
 
@@ -39,6 +41,16 @@ pub fn Change.apply(self, edit oven: Oven, clock: OvenClock, now: Duration) fail
   claim if self is :add_piece(key, _, _, _) and (old oven).accepts(key) {
     oven.pieces.size == old oven.pieces.size + 1 or oven.has_refused_piece(key)
   }
+
+  // **Only a clear with its session's key forgets a refused piece.**
+  claim every session in old oven.sessions {
+    session.refused is none
+      or (self is :clear_refusals(key) and key == session.key)
+      or oven.has_refused_piece_of(session.owner)
+  }
+
+  // **No change cools the oven on a refused piece,** not even the clear that forgets it.
+  claim if (old oven.sessions).any(session => session.refused is not none) { not oven.is_cooling() }
 
   // **Only the next cycle takes pieces out or ends cooling.**
   claim if self is not :next_cycle(_) {
@@ -63,13 +75,23 @@ pub fn Change.apply(self, edit oven: Oven, clock: OvenClock, now: Duration) fail
     :add_piece(key, _, thickness, soaks) => (old oven).accepts(key)
       and soaks.soak_for(thickness) is not none
       and old oven.pieces.size < max_pieces
-    :close(key) => (old oven).accepts(key)
+    :clear_refusals(key) => (old oven).accepts(key)
+    :close(key) => (old oven).accepts(key) and not (old oven).has_refused_piece(key)
     :take_over(owner, _) => (old oven).has_session_for(owner)
     :next_cycle(finished) => present.is_cooling() and finished == old oven.cycle
     :skip(time) => clock is :manual and time <= max_test_time - present.now
   }
 
-  claim if fails { identical(oven, present) }
+  claim if fails {
+    if self is :add_piece(key, label, thickness, _) {
+      oven.cycle == present.cycle
+        and oven.now == present.now
+        and oven.pieces == present.pieces
+        and adds_refusal(old oven.sessions, oven.sessions, key, label, thickness)
+    } else {
+      identical(oven, present)
+    }
+  }
 
   // A change that's accepted has been made.
   claim if succeeds {
@@ -84,6 +106,7 @@ pub fn Change.apply(self, edit oven: Oven, clock: OvenClock, now: Duration) fail
         and piece.entered == oven.now
         and soaks.soak_for(thickness) == piece.soak
         and any session in oven.sessions { session.key == key and session.owner == piece.owner }
+      :clear_refusals(key) => oven.accepts(key) and not oven.has_refused_piece(key)
       :close(key) => not oven.accepts(key)
       :next_cycle(finished) => oven.cycle == finished + 1 and oven.pieces.size == 0
       :skip(time) => oven.now == present.now + max(time, 0s)
@@ -95,6 +118,7 @@ pub fn Change.apply(self, edit oven: Oven, clock: OvenClock, now: Duration) fail
     :wait => {}
     :open(owner, key) => oven.open(owner, key)
     :add_piece(key, label, thickness, soaks) => _ = oven.add_piece(key, label, thickness, soaks)
+    :clear_refusals(key) => oven.clear_refusals(key)
     :close(key) => oven.close(key)
     :take_over(owner, key) => oven.take_over(owner, key)
     :next_cycle(finished) => oven.start_next_cycle(finished)

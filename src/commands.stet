@@ -68,6 +68,10 @@ pub fn run(request: Request, studio: Studio, socket: net.Conn) -> Text {
       state.save(:add_piece(key, label, thickness, studio.soaks), studio.clock)
       soak_reply(studio.soaks, thickness)
     }
+    :clear(key) => {
+      state.save(:clear_refusals(key), studio.clock)
+      "OK"
+    }
     :close(key) => {
       state.save(:close(key), studio.clock)
       "OK"
@@ -91,6 +95,7 @@ spec fn asks_for(request: Request, change: Change, table: SoakTable) -> Bool {
     :status | :soak(_) => false
     :open(owner) => change is :open(name, _) and name == owner
     :piece(key, thickness, label) => change == :add_piece(key, label, thickness, table)
+    :clear(key) => change == :clear_refusals(key)
     :close(key) => change == :close(key)
     :advance(time) => change == :skip(time)
     :steward(_, :take_over(owner)) => change is :take_over(name, _) and name == owner

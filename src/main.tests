@@ -2,8 +2,8 @@
 import net
 import tasks
 import server/scenarios {
-  becomes_true, checkpoint, close, count_writes_containing, move_clock, power_loss, run_command,
-  send_sigterm, set_disk_fault, start, wait, write_bytes, write_file,
+  becomes_true, checkpoint, close, count_writes_containing, kill, move_clock, power_loss,
+  run_command, send_sigterm, set_disk_fault, start, wait, write_bytes, write_file,
 }
 
 with scenarios
@@ -136,6 +136,7 @@ test "a session takes pieces until it's closed, and only with its own key" {
     expect refusal("bo", "CLOSE ann") == "no_session"
     expect send("ann", "PIECE {key} 7 vase") == "OK soak=120"
     expect refusal("ann", "PIECE {key} 26 slab") == "too_thick"
+    expect send("ann", "CLEAR {key}") == "OK"
     expect send("ann", "CLOSE {key}") == "OK"
     expect refusal("ann", "PIECE {key} 7 vase") == "no_session"
 
@@ -270,6 +271,89 @@ test "the oven waits for a piece that's too thick, until its session is cleared"
       """
     expect send("ann", "CLOSE {key}") == "OK"
     expect status("phase") == "cooling"
+  })
+}
+
+test "refusals are counted, and neither an accepted piece nor someone else's CLEAR forgets them" {
+  with_example_table(() => {
+    ann = open("ann")
+    bo = open("bo")
+    expect refusal("ann", "PIECE {ann} 70 block") == "too_thick"
+    expect refusal("ann", "PIECE {ann} 51 slab") == "too_thick"
+    expect send("ann", "PIECE {ann} 50 slab") == "OK soak=14400"
+    expect send("bo", "CLEAR {bo}") == "OK"
+    expect send("bo", "STATUS") == """
+      OK cycle=1 phase=soaking pieces=1 soak_left=14400 waiting=4
+      session owner=ann quiet=0
+      refused owner=ann count=2 label=slab mm=51
+      session owner=bo quiet=0
+      piece owner=ann label=slab mm=50 left=14400
+      """
+    expect send("bo", "CLOSE {bo}") == "OK"
+    expect send("ann", "CLOSE {ann}")
+      == "ERR refused_piece take out each piece that was refused or declare it again, then send CLEAR with your key, and then CLOSE"
+  })
+}
+
+test "a refusal outlasts a restart with another table, and a takeover" {
+  with_example_table(() => {
+    old_key = open("ann")
+    expect refusal("ann", "PIECE {old_key} 60 slab") == "too_thick"
+    if each(true, false) { kill() } else { power_loss() }
+    write_file("soak.txt", "{example_table}75 480\n")
+    start([])
+
+    key = key_in(send("sam", "TAKEOVER {token} ann"))
+    expect refusal("ann", "CLEAR {old_key}") == "no_session"
+    expect refusal("sam", "CLOSE {key}") == "refused_piece"
+    expect send("sam", "PIECE {key} 60 slab") == "OK soak=28800"
+    for verb in ["CLEAR", "CLEAR", "CLOSE"] { expect send("sam", "{verb} {key}") == "OK" }
+    expect send("test", "ADVANCE 28799") == "OK"
+    expect status("phase") == "soaking"
+    expect send("test", "ADVANCE 1") == "OK"
+    expect status("phase") == "cooling"
+  })
+}
+
+test "a typing slip, a wrong key and SOAK record no refusal" {
+  with_example_table(() => {
+    key = open("ann")
+    expect refusal("ann", "SOAK 60") == "too_thick"
+    expect refusal("ann", "PIECE {key} 10001 slab") == "too_thick"
+    expect refusal("ann", "PIECE {key} 12.5 cup") == "bad_thickness"
+    expect refusal("ann", "PIECE {key} 0 cup") == "bad_thickness"
+    expect refusal("ann", "PIECE {key} 60 big slab") == "usage"
+    expect refusal("ann", "PIECE {key} 60 {"a".repeat(41)}") == "bad_name"
+    expect refusal("ann", "PIECE guess 60 slab") == "no_session"
+    expect send("bo", "STATUS").lines()[1..] == ["session owner=ann quiet=0", "first_piece"]
+    expect send("ann", "CLOSE {key}") == "OK"
+  })
+}
+
+test "a refusal or a CLEAR that can't be saved gets ERR down" {
+  with_example_table(() => {
+    key = open("ann")
+    expect refusal("ann", "PIECE {key} 60 slab") == "too_thick"
+    set_disk_fault(:full)
+    expect refusal("ann", each("PIECE {key} 70 block", "CLEAR {key}")) == "down"
+    expect send("bo", "STATUS").lines().has("refused owner=ann count=1 label=slab mm=60")
+  })
+}
+
+test "a refused piece that races with its session's CLOSE is either turned away or waited for" {
+  with_example_table(() => {
+    load("bo", 3)
+    key = open("ann")
+    expect send("test", "ADVANCE 1800") == "OK"
+    (closed, added) = simulate(
+      only: [],
+      () => tasks.all(
+        () => refusal("ann", "CLOSE {key}"),
+        () => refusal("helper", "PIECE {key} 60 slab"),
+      ),
+    )
+    expect (closed, added, status("phase")) is ("refused_piece", "too_thick", "soaking")
+      | ("OK", "cooling", "cooling")
   })
 }
 
@@ -442,6 +526,7 @@ test "a near miss at a key or a token is told no more than a wild guess" {
     key = open("ann")
     for guess in ["guess", key[..31], "{key}0", "{key[..31]}x", secret] {
       expect send("bo", "CLOSE {guess}") == "ERR no_session no open session has that key"
+      expect send("bo", "CLEAR {guess}") == "ERR no_session no open session has that key"
       expect send("bo", "PIECE {guess} 26 slab") == "ERR no_session no open session has that key"
     }
 
@@ -558,6 +643,31 @@ test "whatever fails, a piece that was accepted holds up the oven" {
     start([])
     left = status("soak_left")
     expect left == "300" or (left == "60" and reply != "OK soak=300")
+  })
+}
+
+test "whatever fails, a piece that was refused holds up the oven" {
+  with_example_table(() => {
+    key = open("ann")
+    reply = simulate(() => refusal("ann", "PIECE {key} 60 slab"))
+
+    power_loss()
+    start([])
+    closed = refusal("ann again", "CLOSE {key}")
+    expect closed == "refused_piece" or (closed == "OK" and reply != "too_thick")
+  })
+}
+
+test "whatever fails, a CLEAR leaves its session open, and a confirmed one lets it close" {
+  with_example_table(() => {
+    key = open("ann")
+    expect refusal("ann", "PIECE {key} 60 slab") == "too_thick"
+    reply = simulate(() => send("ann", "CLEAR {key}"))
+
+    power_loss()
+    start([])
+    closed = refusal("ann again", "CLOSE {key}")
+    expect closed == "OK" or (closed == "refused_piece" and reply != "OK")
   })
 }
 

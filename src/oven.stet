@@ -36,8 +36,6 @@ pub data RefusedPieces { count: Int, label: Name, thickness: Millimeters }
 
 pub data Session { owner: Name, key: KeyHash, last_used: Duration, refused: RefusedPieces? = none }
 
-pub spec fn Session.refusals(self) -> Int { @refused?.count else 0 }
-
 pub data Piece {
   owner: Name,
   label: Name,
@@ -76,6 +74,13 @@ pub type Oven {
   // **No piece is forgotten,** and its entry and its soak never change.
   claim every method except [start_next_cycle] {
     @pieces.size >= old @pieces.size and @pieces[..old @pieces.size] == old @pieces
+  }
+
+  // **Only clearing forgets a refused piece.**
+  claim every method except [clear_refusals] {
+    every session in old @sessions {
+      session.refused is none or @has_refused_piece_of(session.owner)
+    }
   }
 
   // **Only closing ends a session.**
@@ -173,6 +178,10 @@ pub spec fn Oven.has_refused_piece(self, key: KeyHash) -> Bool {
   any session in @sessions { session.key == key and session.refused is not none }
 }
 
+pub spec fn Oven.has_refused_piece_of(self, owner: Name) -> Bool {
+  any session in @sessions { session.owner == owner and session.refused is not none }
+}
+
 pub fn Oven.open(edit self, owner: VisibleName, key: KeyHash) {
   claim succeeds
     == (not (old self).is_cooling()
@@ -191,7 +200,8 @@ pub fn Oven.open(edit self, owner: VisibleName, key: KeyHash) {
   @sessions.push(Session { owner, key, last_used: @now })
 }
 
-// Returns the soak that the piece needs, which starts now.
+// Returns the soak that the piece needs, which starts now. If the piece is refused, its session
+// remembers that.
 pub fn Oven.add_piece(
   edit self,
   key: KeyHash,
@@ -222,19 +232,70 @@ pub fn Oven.add_piece(
     }
   }
 
-  claim if fails { identical(self, old self) }
+  claim if fails {
+    identical(self, Oven { ..old self, sessions: @sessions })
+      and adds_refusal(old @sessions, @sessions, key, label, thickness)
+  }
 
   if @is_cooling() { fail Refusal.cooling }
   index = @find_session(key)
-  soak = soaks.soak_for(thickness) else fail Refusal.too_thick
-  if @pieces.size >= max_pieces { fail Refusal.full }
+  soak = soaks.soak_for(thickness) else {
+    @sessions[index].remember_refusal(label, thickness)
+    fail Refusal.too_thick
+  }
+
+  if @pieces.size >= max_pieces {
+    @sessions[index].remember_refusal(label, thickness)
+    fail Refusal.full
+  }
+
   @pieces.push(Piece { owner: @sessions[index].owner, label, thickness, entered: @now, soak })
   @sessions[index].last_used = @now
   soak
 }
 
-pub fn Oven.close(edit self, key: KeyHash) {
+fn Session.remember_refusal(edit self, label: Name, thickness: Millimeters) {
+  var refused = RefusedPieces { count: @refused?.count else 0, label, thickness }
+  refused.count += 1
+  @refused = refused
+}
+
+// True if the key's session, when there is one, has gained this refusal, and nothing else differs.
+pub spec fn adds_refusal(
+  before: [Session],
+  after: [Session],
+  key: KeyHash,
+  label: Name,
+  thickness: Millimeters,
+) -> Bool {
+  after.size == before.size and every i, was in before {
+    if was.key == key {
+      after[i] == Session { ..was, refused: after[i].refused }
+        and after[i].refused is some(refused)
+        and refused.count == (was.refused?.count else 0) + 1
+        and refused.label == label
+        and refused.thickness == thickness
+    } else {
+      after[i] == was
+    }
+  }
+}
+
+// The key's holder says that each refused piece has been taken out or declared again.
+pub fn Oven.clear_refusals(edit self, key: KeyHash) {
   claim succeeds == (old self).accepts(key)
+  claim @sessions.size == old @sessions.size and every i, session in old @sessions {
+    @sessions[i] == if session.key == key { Session { ..session, refused: none } } else { session }
+  }
+
+  claim if fails { identical(self, old self) }
+
+  index = @find_session(key)
+  @sessions[index].refused = none
+}
+
+pub fn Oven.close(edit self, key: KeyHash) {
+  claim succeeds == ((old self).accepts(key) and not (old self).has_refused_piece(key))
   claim if succeeds {
     @sessions.size == old @sessions.size - 1 and not @accepts(key)
   }
@@ -246,6 +307,7 @@ pub fn Oven.close(edit self, key: KeyHash) {
   claim every session in @sessions { (old @sessions).has(session) }
 
   index = @find_session(key)
+  if @sessions[index].refused is not none { fail Refusal.refused_piece }
   _ = @sessions.remove(index)
 }
 
@@ -270,7 +332,7 @@ pub fn Oven.take_over(edit self, owner: Name, key: KeyHash) {
 
   index = @sessions.find_where(session => session.owner == owner) else fail Refusal.not_open
   @require_unused(key)
-  @sessions[index] = Session { owner, key, last_used: @now }
+  @sessions[index] = Session { ..@sessions[index], key, last_used: @now }
 }
 
 // A new key has 128 random bits, so only a bug can repeat one.

@@ -11,13 +11,14 @@ pub type Request =
   | soak(thickness: Millimeters)
   | open(owner: VisibleName)
   | piece(key: KeyHash, thickness: Millimeters, label: Name)
+  | clear(key: KeyHash)
   | close(key: KeyHash)
   | advance(time: Duration)
   | steward(token: Text, command: StewardCommand)
 
 pub type StewardCommand = take_over(owner: Name) | next_cycle(finished: Int)
 
-type Verb = status | soak | open | piece | close | advance | takeover | next
+type Verb = status | soak | open | piece | clear | close | advance | takeover | next
 
 pub fn parse(line: [u8]) -> Request fails Refusal {
   // **A request is what its line says,** so nothing else is ever taken for a CLOSE.
@@ -32,6 +33,7 @@ pub fn parse(line: [u8]) -> Request fails Refusal {
     (:open, [owner]) => :open(VisibleName.of(parse_name(owner)) else fail Refusal.bad_name)
     (:piece, [key, thickness, label]) =>
       :piece(session_key.hash(key), parse_thickness(thickness), parse_name(label))
+    (:clear, [key]) => :clear(session_key.hash(key))
     (:close, [key]) => :close(session_key.hash(key))
     (:advance, [seconds]) =>
       :advance(Duration.from_seconds(seconds.parse_digits(10) else fail Refusal.bad_time))
@@ -54,6 +56,7 @@ spec fn spells(words: [Str], request: Request) -> Bool {
       and session_key.hash(key) == hash
       and mm.parse_digits(10) == thickness
       and name == label
+    (:clear(hash), [key]) => verb == "clear" and session_key.hash(key) == hash
     (:close(hash), [key]) => verb == "close" and session_key.hash(key) == hash
     (:advance(time), [seconds]) => verb == "advance"
       and seconds.parse_digits(10) is some(count)

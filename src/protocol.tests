@@ -37,6 +37,7 @@ test "a command with a word too many or too few is refused" {
     "STATUS",
     "OPEN ann",
     "PIECE k 12 vase",
+    "CLEAR k",
     "CLOSE k",
     "ADVANCE 1",
     "TAKEOVER t ann",

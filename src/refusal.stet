@@ -9,6 +9,7 @@ pub table Refusal | message: Str {
   already_open    | "that name already has an open session"
   no_session      | "no open session has that key"
   full            | "the oven has as many of those as the server can track"
+  refused_piece   | "take out each piece that was refused or declare it again, then send CLEAR with your key, and then CLOSE"
   denied          | "that isn't a steward's token"
   throttled       | "too many wrong tokens came from your address, so try later"
   not_open        | "that name has no open session"

@@ -19,7 +19,8 @@ pub fn refusal_hides_key(
 ) -> Bool fails nothing {
   claim result
 
-  if change is :add_piece(key, _, _, _) | :close(key) and (key == one or key == other) {
+  if change is :add_piece(key, _, _, _) | :clear_refusals(key) | :close(key)
+      and (key == one or key == other) {
     return true
   }
 

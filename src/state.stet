@@ -95,10 +95,19 @@ pub fn save(change: Change, clock: OvenClock) {
     saved_state.Database.change returned _ and Change.apply returned _
   }
 
+  // A refusal is passed on only after a save too, since a session remembers a refused piece.
+  claim if fails Refusal(_) { saved_state.Database.change returned _ }
+
   refusal = database.change(rules.no_caller(), (state, tx) => {
     // The store's rules can't see the change or the clock, so these say what they leave open.
     claim every session in old state.oven.sessions {
       state.oven.has_session_for(session.owner) or (change is :close(key) and key == session.key)
+    }
+
+    claim every session in old state.oven.sessions {
+      session.refused is none
+        or (change is :clear_refusals(key) and key == session.key)
+        or state.oven.has_refused_piece_of(session.owner)
     }
 
     // A change that's accepted is in what's saved, once.
@@ -107,10 +116,16 @@ pub fn save(change: Change, clock: OvenClock) {
         :open(owner, key) => state.oven.has_key_for(owner, key)
         :take_over(owner, key) => state.oven.has_key_for(owner, key)
         :add_piece(_, _, _, _) => state.oven.pieces.size == old state.oven.pieces.size + 1
+        :clear_refusals(key) => not state.oven.has_refused_piece(key)
         :close(key) => not state.oven.accepts(key)
         :next_cycle(finished) => state.oven.cycle == finished + 1
         :wait | :skip(_) => true
       }
+    }
+
+    // So is a piece that's refused.
+    claim if result is not none and change is :add_piece(key, _, _, _) {
+      state.oven.has_refused_piece(key) == (old state.oven).accepts(key)
     }
 
     claim clock is :manual

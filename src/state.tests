@@ -93,6 +93,14 @@ test "one session may get a new key, but not two" {
   expect broken_rule(before, after) == "a change ends or edits one session at most"
 }
 
+test "a session can't end while it has a refused piece" {
+  var before = saved(["ann"])
+  key = session_key.hash("ann")
+  expect before.oven.add_piece(key, "slab", 7, soak_table.parse("6 30")) fails :too_thick
+  expect broken_rule(before, saved(["ann"])) is none
+  expect broken_rule(before, saved()) == "a session with a refused piece stays open"
+}
+
 test "a real oven's data can't be given to the test clock" {
   expect broken_rule(State {}, State { clock_kind: :real }) is none
   expect broken_rule(State { clock_kind: :real }, each(State {}, State { clock_kind: :manual }))

@@ -1,5 +1,5 @@
 // Says what the oven is waiting for.
-import ./oven { Name, Oven, Piece }
+import ./oven { Name, Oven, Piece, RefusedPieces, Session }
 
 // The first line says how many follow it, and each of those is one thing that the oven waits for.
 //
@@ -21,10 +21,14 @@ pub fn changes_with_time(saved: Oven) -> Bool {
 }
 
 fn waits_before_cooling(oven: Oven) -> List<Text> {
-  // **Every open session and every unfinished soak has a line,** and nothing else that's in the
-  // oven.
+  // **Every open session, its refused pieces and every unfinished soak have a line,** and nothing
+  // else that's in the oven.
   claim every session in oven.sessions {
     result.has(session_line(session.owner, oven.now - session.last_used))
+  }
+
+  claim every session in oven.sessions {
+    if session.refused is some(refused) { result.has(refused_line(session.owner, refused)) }
   }
 
   claim every piece in oven.pieces {
@@ -33,21 +37,34 @@ fn waits_before_cooling(oven: Oven) -> List<Text> {
 
   claim oven.is_cooling()
     or oven.pieces.is_empty()
-    or result.size == oven.sessions.size + oven.pieces.count(piece => oven.soak_left(piece) > 0s)
+    or result.size
+      == oven.sessions.size
+        + oven.sessions.count(session => session.refused is not none)
+        + oven.pieces.count(piece => oven.soak_left(piece) > 0s)
 
   // Everything is ready, and cooling starts as soon as that's on disk.
   if oven.is_cooling() { return ["saving"] }
 
-  var waits =
-    oven.sessions.map(session => session_line(session.owner, oven.now - session.last_used))
+  var waits = oven.sessions.flat_map(session => session_lines(session, oven.now))
+  proof count_session_lines(oven.sessions, oven.now)
   soaking = oven.pieces.filter(piece => oven.soak_left(piece) > 0s)
   waits += soaking.map(piece => piece_line(piece, oven.soak_left(piece)))
   if oven.pieces.is_empty() { waits.push("first_piece") }
   waits
 }
 
+fn session_lines(session: Session, now: Duration) -> List<Text> {
+  var lines: List<Text> = [session_line(session.owner, now - session.last_used)]
+  if session.refused is some(refused) { lines.push(refused_line(session.owner, refused)) }
+  lines
+}
+
 fn session_line(owner: Name, quiet: Duration) -> Text {
   "session owner={owner} quiet={quiet.seconds()}"
+}
+
+fn refused_line(owner: Name, refused: RefusedPieces) -> Text {
+  "refused owner={owner} count={refused.count} label={refused.label} mm={refused.thickness}"
 }
 
 fn piece_line(piece: Piece, left: Duration) -> Text {
@@ -68,6 +85,13 @@ pub proof fn phase_is_true(saved: Oven, now: Duration) {
   claim if not saved.is_cooling() {
     report(saved, now).starts_with("OK cycle={saved.cycle} phase=soaking ")
   }
+}
+
+proof fn count_session_lines(sessions: [Session], now: Duration) {
+  claim sessions.flat_map(session => session_lines(session, now)).size
+    == sessions.size + sessions.count(session => session.refused is not none)
+
+  if sessions.size > 0 { count_session_lines(sessions[..sessions.size - 1], now) }
 }
 
 // **A status says nothing about anyone's key.**
@@ -93,6 +117,8 @@ spec fn differ_only_in_keys(one: Oven, other: Oven) -> Bool {
     and one.pieces == other.pieces
     and one.sessions.size == other.sessions.size
     and every i, session in one.sessions {
-      session.owner == other.sessions[i].owner and session.last_used == other.sessions[i].last_used
+      session.owner == other.sessions[i].owner
+        and session.last_used == other.sessions[i].last_used
+        and session.refused == other.sessions[i].refused
     }
 }

@@ -60,6 +60,13 @@ def load(person):
     return key
 
 
+def clear_and_close(key):
+    Client().expect(f"CLOSE {key}", "ERR refused_piece")
+    client = Client()
+    client.expect(f"CLEAR {key}", "OK")
+    client.expect(f"CLOSE {key}", "OK")
+
+
 def fill_connections(max_files):
     """Connects until the server turns a client away, and returns those that it took."""
     clients = []
@@ -92,11 +99,20 @@ try:
     waits = client.expect_status("cycle=1 phase=soaking pieces=2000 soak_left=3600")
     assert len(waits) == MAX_SESSIONS + MAX_PIECES
     Client().expect("OPEN late", "ERR full")
-    Client().expect(f"PIECE {keys[0]} 6 late", "ERR full")
+    with ThreadPoolExecutor(MAX_SESSIONS) as pool:
+        list(pool.map(lambda key: Client().expect(f"PIECE {key} 10000 {'x' * 40}", "ERR full"), keys))
+
+    server.kill()
+    server.wait()
+    server = start_server()
+
+    client = Client()
+    waits = client.expect_status("cycle=1 phase=soaking pieces=2000 soak_left=3600")
+    assert len(waits) == 2 * MAX_SESSIONS + MAX_PIECES
 
     keys[0] = client.expect(f"TAKEOVER {TOKEN} {0:040}", "OK key=")
     with ThreadPoolExecutor(MAX_SESSIONS) as pool:
-        list(pool.map(lambda key: Client().expect(f"CLOSE {key}", "OK"), keys))
+        list(pool.map(clear_and_close, keys))
 
     client.expect("ADVANCE 3599", "OK")
     assert len(client.expect_status("cycle=1 phase=soaking pieces=2000 soak_left=1")) == MAX_PIECES
