@@ -3,7 +3,7 @@ import net
 import tasks
 import server/scenarios {
   becomes_true, checkpoint, close, count_writes_containing, kill, move_clock, power_loss,
-  run_command, send_sigterm, set_disk_fault, start, wait, write_bytes, write_file,
+  run_command, send_sigterm, set_disk_fault, start, start_command, wait, write_bytes, write_file,
 }
 
 with scenarios
@@ -91,6 +91,34 @@ test "the server doesn't start without a good soak table" {
     slip = run_command("--listen 127.0.0.1:8090 --soak-table slip.txt")
     expect slip.exit_code == 2 and slip.stderr.contains("line 2 has a shorter soak")
     expect run_command("--listen 127.0.0.1:8090 --soak-table missing.txt").exit_code == 2
+  })
+}
+
+test "the server doesn't start with a token that's short or can't be sent" {
+  stewards: Text = each(
+    "sam:1234",
+    "sam:{token[..15]}",
+    "sam:{"z".repeat(257)}",
+    "sam:0123456789 abcdefghij",
+    "sam:{token},kit:1234",
+    `{"1234":"sam"}`,
+  )
+  scenarios.run(main, autostart: false, files: [("soak.txt", example_table)], () => {
+    attempt = start_command("'STEWARDS={stewards}' DATA=data {usual_flags.join(" ")}")
+    expect attempt.wait_for_exit(5s) == 2 and attempt.stdout() == ""
+    expect count_writes_containing("") == 0
+
+    // The message is exact, so it has no part of any token.
+    expect attempt.stderr() == "error: STEWARDS: each token has to be one word of 16 to 256 bytes\n"
+  })
+}
+
+test "a steward with the shortest or the longest token can take over the longest name" {
+  secret = "z".repeat(each(16, 256))
+  with_server(steward_token: secret, () => {
+    name = "a".repeat(40)
+    _ = open(name)
+    expect send("sam", "TAKEOVER {secret} {name}").starts_with("OK key=")
   })
 }
 

@@ -11,13 +11,14 @@ import time
 from concurrent.futures import ThreadPoolExecutor
 
 PORT = int(os.environ["PORT"])
+COMMAND = [os.environ["PROGRAM"], "--listen", f"127.0.0.1:{PORT}", "--soak-table", "soak.txt", "--test-clock"]
 TOKEN = os.urandom(16).hex()
 MAX_SESSIONS, MAX_PIECES = 200, 2000
 
 
 def start_server(max_files=None, data="data"):
     server = subprocess.Popen(
-        [os.environ["PROGRAM"], "--listen", f"127.0.0.1:{PORT}", "--soak-table", "soak.txt", "--test-clock"],
+        COMMAND,
         env={**os.environ, "STEWARDS": f"sam:{TOKEN}", "DATA": data},
         stdout=subprocess.PIPE,
         preexec_fn=max_files and (lambda: resource.setrlimit(resource.RLIMIT_NOFILE, (max_files, max_files))),
@@ -83,6 +84,12 @@ def fill_connections(max_files):
 
 with open("soak.txt", "w") as table:
     table.write("6 30\n10000 60\n")
+
+# With a token that's short or can't be sent, the server stops before it makes its data folder.
+for stewards in ["sam:1234", f"sam:{TOKEN[:15]}", f"sam:{'z' * 257}", "sam:0123456789 abcdefghij",
+                 f"sam:{TOKEN},kit:1234", '{"1234":"sam"}']:
+    attempt = subprocess.run(COMMAND, env={**os.environ, "STEWARDS": stewards, "DATA": "data"}, timeout=10)
+    assert attempt.returncode == 2 and not os.path.exists("data"), stewards
 
 server = start_server()
 try:
