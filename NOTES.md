@@ -5,7 +5,6 @@
 - **Does time count while the server is down?** It doesn't, since a power cut may have stopped the oven too. So an outage makes a soak longer. The server can't see the temperature, and doesn't start a soak again from zero. So after a long power cut, cooling may start before the oven is hot again.
 - **When does the next cycle begin?** SPEC.md gives no cooling time, so it begins when a steward says that the oven is unloaded and back at the soak.
 - **Should a steward be able to withdraw a piece?** Nobody can. So if someone types 50 mm for 5, everyone waits for the longer soak.
-- **Should a short steward token be refused?** It only gets a warning in the log. Guesses from the studio's own network aren't throttled, so a four-digit token falls in under a second, and whoever has it can close anyone's session. Refusing it would stop a server that has one from starting.
 - **Should names that look alike be one name?** They're compared byte by byte. So "José" typed in two ways, or "ann" with a Cyrillic "а", can be two sessions, and a steward has to copy the name from `STATUS` to get the right one.
 
 ## Rules that must always hold
@@ -16,6 +15,7 @@
 5. My session ends only when somebody closes it on purpose. A dropped connection, a long silence or a restart never does.
 6. A piece that the server has accepted is never forgotten before the oven is unloaded, even after a power cut.
 7. Once the server has refused my piece as too thick or for lack of room, the oven doesn't cool until someone with my session's key clears that, even after a power cut. A thickness over 10,000 mm is a typing slip, and not a piece.
+8. The server never runs with a steward's token that's short or can't be sent.
 
 ## Other rules
 - A name has one open session at a time, and may open another after closing it.
@@ -28,6 +28,6 @@
 - The oven tracks up to 200 open sessions, and 2,000 pieces in a cycle. More get `ERR full`.
 - Setting the machine's date changes no soak. A restart can add about 10 seconds to one, besides any time that the server was down or couldn't write to its disk. It takes the same off a session's `quiet`.
 - While the disk can't be written, changes get `ERR down`, as does a piece whose refusal can't be saved. `STATUS` still works, and cooling doesn't start.
-- After 30 wrong steward tokens, a public address gets `ERR throttled`, and one more try every 2 seconds. A right token of 16 bytes or more still works. Addresses on this machine or a private network are never throttled, so tokens have to be random.
+- After 30 wrong steward tokens, a public address gets `ERR throttled`, and one more try every 2 seconds. A right token still works. Addresses on this machine or a private network are never throttled, so tokens have to be random.
 - When the machine has no room for another connection, a new client gets `ERR busy`. Those who are already talking can go on.
 - A connection that's silent for an hour is closed, which doesn't affect any session.

@@ -9,7 +9,7 @@ A TCP line server for a glass studio's shared annealing oven. Each person opens 
     tmp/main --listen 127.0.0.1:7000 --soak-table soak-table.example
 
 - `--soak-table` names the studio's table. Each line has a thickness in millimeters and its soak in minutes, from thinnest to thickest, and `#` begins a comment. A piece between two rows gets the thicker row's soak.
-- `STEWARDS` lists `name:token` pairs, with commas between them. Stewards recover abandoned sessions and start the next cycle. Make each token as above: a short one can be guessed in seconds, and one with a space in it can't be sent.
+- `STEWARDS` lists `name:token` pairs, with commas between them. It can also be a JSON object that maps each token to a name. Stewards recover abandoned sessions and start the next cycle. Each token has to be one word of 16 to 256 bytes, or the server exits with 2 before it listens or touches its data. Length alone doesn't make a token random, so make each one as above.
 - `DATA` names the folder where the oven is saved, which is `data` by default. If that's missing, the server starts with an empty oven. So after the first start, set `DATA_THERE=1`, and it will refuse to.
 - `--test-clock` stops time, so that only `ADVANCE` moves it. A data folder is used always with this flag, or never.
 
@@ -93,6 +93,9 @@ Here a thin latecomer holds up a thick vase. The server has `--test-clock`, and 
 - One change ends or edits one session at most.
 - Time never goes back, and data never moves between the real clock and the test clock.
 
+**Starting**
+- The server opens its data and listens only after checking that each token it found in `STEWARDS` is one word of 16 to 256 bytes. Finding them is only tested.
+
 **From a line to the disk**
 - A line is only ever read as the request that it spells. None is skipped or run twice, and none is run after an error on its connection.
 - A request saves only the change that it asks for, and gets `OK` only after the store has confirmed it. Nothing else changes the oven, apart from the passing of time.
@@ -109,7 +112,8 @@ Here a thin latecomer holds up a thick vase. The server has `--test-clock`, and 
 The proofs take the library's word for the store, the splitting of lines, the clock, random bytes, Unicode's tables, SHA-256 and the check of a token. That a new key isn't already in use is checked on every call: a repeat would panic, and save nothing.
 
 ## What's only tested
-- That a well-formed request or table gets past its parser, whatever the table's line endings, and that `main` passes on the right table, clock and stewards.
+- That a well-formed request or table gets past its parser, whatever the table's line endings, and that `main` passes on the right table and clock.
+- That the tokens that are checked are the ones that the library reads from `STEWARDS`, that each can be sent, and that a refusal to start prints none of them.
 - That each request gets its reply, how the other replies are worded, and the figures and lines of `STATUS`, such as `quiet` and the count of refusals.
 - That cooling starts within about a second without a request, and that soaks and silences go on from where they were after a restart.
 - That dropped connections, crashes and disk faults lose nothing that was confirmed, and that requests at the same time take turns.
@@ -119,4 +123,4 @@ The proofs take the library's word for the store, the splitting of lines, the cl
 The tests run the real `main` on a simulated network, disk and clock, and compare its replies to four people, and each whole `STATUS`, with a plain model. test/run.py fills the built server from 200 clients at once, has it refuse a piece from each, and runs it out of connections.
 
 ## The code
-In src/, talk.stet reads each line, protocol.stet parses it, and commands.stet carries it out. The rules are in oven.stet, change.stet lists the changes that a command can ask for, and state.stet saves each one, under the rules in saved_rules.stet. timekeeper.stet starts cooling when nobody is asking. refusal.stet lists the reasons for refusing a request, and secrecy.stet has only a proof.
+In src/, talk.stet reads each line, protocol.stet parses it, and commands.stet carries it out. The rules are in oven.stet, change.stet lists the changes that a command can ask for, and state.stet saves each one, under the rules in saved_rules.stet. timekeeper.stet starts cooling when nobody is asking, and stewards.stet checks the tokens at the start. refusal.stet lists the reasons for refusing a request, and secrecy.stet has only a proof.

@@ -14,7 +14,8 @@ import ./commands { Studio }
 import ./oven { Oven }
 import ./secrecy  // It has only proofs.
 import ./soak_table { SoakTable }
-import ./state { database }
+import ./state { State, database }
+import ./stewards
 import ./talk
 import ./timekeeper
 
@@ -63,14 +64,20 @@ fn serve(address: net.Address, studio: Studio) {
 // The exit code is 2 for a bad setting, 3 if the data is in use, 4 if it's damaged, and 1 for any
 // other failure.
 fn main() {
+  // **It opens its data, and listens, only with tokens that have been checked.**
+  claim before saved_state.Database<State>.open(_) { stewards.load returned _ }
+  claim before serve(_, studio) {
+    any stewards.load returned checked { identical(studio.stewards, checked) }
+  }
+
   system.private_file_modes()  // so that this machine's other users can't read what it saves
   options = cli.read<Options>("annealer")
   soaks = load_soak_table(options.soak_table)
-  stewards = config.tokens_from_env("STEWARDS")
+  tokens = stewards.load()
   with saved_state.Store = database.open() {
     clock = state.resume_clock(if options.test_clock { :manual } else { :real })
       else fail config.exit_error(2, "a data folder is used always with --test-clock, or never")
-    studio = Studio { soaks, clock, stewards }
+    studio = Studio { soaks, clock, stewards: tokens }
     database.upkeep().run(() => serve(options.listen, studio))
   }
 }

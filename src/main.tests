@@ -122,6 +122,13 @@ test "a steward with the shortest or the longest token can take over the longest
   })
 }
 
+test "a token in JSON may have half a surrogate pair, which is read as U+FFFD" {
+  with_server(() => {
+    start([`STEWARDS={"0123456789abc\ud800":"sam"}`])
+    expect refusal("sam", "NEXT 0123456789abc\u{fffd} 1") == "not_cooling"
+  })
+}
+
 test "a shutdown doesn't wait for an idle client" {
   with_server(() => {
     expect send("ann", "SOAK 1") == "OK soak=60"
@@ -529,15 +536,6 @@ test "a public address is throttled after 30 wrong tokens, which doesn't lock ou
 
     wait(2s)
     expect refusal_from_afar("TAKEOVER guess ann") == "denied"
-  })
-}
-
-test "a throttled address can't find out that a short token is right" {
-  with_server(flags: ["--test-clock"], steward_token: "short", () => {
-    key = open("ann")
-    for _ in 0..30 { expect refusal_from_afar("TAKEOVER guess ann") == "denied" }
-    expect refusal_from_afar("TAKEOVER short ann") == "throttled"
-    expect send("ann", "CLOSE {key}") == "OK"
   })
 }
 

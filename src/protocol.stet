@@ -71,6 +71,9 @@ spec fn spells(words: [Str], request: Request) -> Bool {
 
 fn words_of(text: Str) -> List<Str> { text.words().list() }
 
+// True if a request would read all of this text as one word.
+pub fn is_one_word(text: Str) -> Bool { words_of(text) == [text] }
+
 fn parse_thickness(word: Str) -> Millimeters {
   number = word.parse_digits(10) else fail Refusal.bad_thickness
   if number > soak_table.max_thickness_mm { fail Refusal.too_thick }

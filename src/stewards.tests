@@ -17,18 +17,18 @@ table Length | bytes: Int {
 }
 
 // Something in the middle of a token. One parser or another might treat each of these specially.
-table Oddity | text: Str    | splits_word: Bool | needs_json: Bool {
-  plain      | ""           | false             | false
-  colon      | ":"          | false             | false
-  braces     | `{}`         | false             | false
-  backslash  | `\u0020`     | false             | false
-  accent     | "é"          | false             | false
-  wide_space | "\u{a0}"     | false             | false
-  private    | "\u{10fe80}" | false             | false
-  comma      | ","          | false             | true
-  quote      | `"`          | false             | true
-  space      | " "          | true              | false
-  tab        | "\t"         | true              | false
+table Oddity | text: Str   | splits_word: Bool | needs_json: Bool {
+  plain      | ""          | false             | false
+  colon      | ":"         | false             | false
+  braces     | `{}`        | false             | false
+  backslash  | `\u0020`    | false             | false
+  accent     | "é"         | false             | false
+  wide_space | "\u{a0}"    | false             | false
+  emoji      | "\u{1f525}" | false             | false
+  comma      | ","         | false             | true
+  quote      | `"`         | false             | true
+  space      | " "         | true              | false
+  tab        | "\t"        | true              | false
 }
 
 data Steward { length: Length, oddity: Oddity }
