@@ -1,11 +1,7 @@
 # Notes
 
 ## Open questions
-- **Should an empty oven cool?** If every session closes and no piece was declared, it stays at the soak, so that opening and closing a session can't lock everyone out.
-- **Does time count while the server is down?** It doesn't, since a power cut may have stopped the oven too. So an outage makes a soak longer. The server can't see the temperature, and doesn't start a soak again from zero. So after a long power cut, cooling may start before the oven is hot again.
-- **When does the next cycle begin?** SPEC.md gives no cooling time, so it begins when a steward says that the oven is unloaded and back at the soak.
-- **Should a steward be able to withdraw a piece?** Nobody can. So if someone types 50 mm for 5, everyone waits for the longer soak.
-- **Should names that look alike be one name?** They're compared byte by byte. So "José" typed in two ways, or "ann" with a Cyrillic "а", can be two sessions, and a steward has to copy the name from `STATUS` to get the right one.
+- **Should the server start with no stewards?** `STEWARDS={}` has no token to break the rule, so it does. But then nobody can take over a session or start the next cycle.
 
 ## Rules that must always hold
 1. The oven never starts to cool while somebody may still be loading.
@@ -18,9 +14,13 @@
 8. The server never runs with a steward's token that's short or can't be sent.
 
 ## Other rules
+- An empty oven doesn't cool. If every session closes and no piece was accepted, it stays at the soak, so that opening and closing a session can't lock everyone out.
+- The next cycle begins when a steward says that the oven is unloaded and back at the soak.
+- Time doesn't count toward a soak while the server is down, since a power cut may have stopped the oven too. The soak goes on from where it stopped.
 - A name has one open session at a time, and may open another after closing it.
 - A name or a label is one printable word of at most 40 bytes. Its case matters, though a command's doesn't. Labels may repeat. `OPEN` refuses a name with an invisible character, even a joiner or an emoji's variation selector.
-- A piece can't be withdrawn or corrected. If it was declared too thin, declare it again.
+- Names are compared byte by byte. So "José" typed in two ways, or "ann" with a Cyrillic "а", can be two sessions, and a steward has to copy the name from `STATUS` to get the right one.
+- An accepted piece can't be withdrawn or corrected, even by a steward. If it was declared too thin, declare it again. If it was declared too thick, everyone waits for the longer soak.
 - Glass that's thicker than the table's last row is refused, since any soak for it would be a guess.
 - `CLEAR` gets `OK` even if the session has no refusals, and `ERR no_session` if its key opens no session. Neither it nor a refusal changes `quiet`.
 - A piece keeps the soak that it was given, even if the server restarts with another table.

@@ -74,6 +74,7 @@ Here a thin latecomer holds up a thick vase. The server has `--test-clock`, and 
 - **Your piece gets `ERR too_thick` or `ERR full`.** Your session remembers that, on disk, and can't be closed. Take the piece out or declare it again, and then send `CLEAR`. Nothing else forgets a refusal: not an accepted piece, a `TAKEOVER` or a restart with another table. `SOAK` tells you beforehand whether a piece is too thick, and records nothing.
 - **You mistype a `PIECE`.** A malformed line, a bad label, or a thickness outside 1 to 10,000 whole millimeters records nothing, even though one over 10,000 gets `ERR too_thick`. The oven won't wait for that piece, so send the line again before you close.
 - **Someone loses their key, or leaves without closing.** A steward sends `TAKEOVER`, and either hands them the new key, or looks in the oven, declares anything that they hadn't, clears any refused pieces, and closes the session.
+- **The power is cut.** Downtime doesn't count toward a soak, which goes on from where it stopped. But the server can't see that a power cut has chilled the oven. So someone must open a session before cooling starts, and declare the pieces again once it's hot.
 
 ## What's proved
 **The oven**
