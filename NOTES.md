@@ -1,7 +1,7 @@
 # Notes
 
 ## Open questions
-- **Should the server start with no stewards?** `STEWARDS={}` has no token to break the rule, so it does. But then nobody can take over a session or start the next cycle.
+None.
 
 ## Rules that must always hold
 1. The oven never starts to cool while somebody may still be loading.
@@ -11,23 +11,27 @@
 5. My session ends only when somebody closes it on purpose. A dropped connection, a long silence or a restart never does.
 6. A piece that the server has accepted is never forgotten before the oven is unloaded, even after a power cut.
 7. Once the server has refused my piece as too thick or for lack of room, the oven doesn't cool until someone with my session's key clears that, even after a power cut. A thickness over 10,000 mm is a typing slip, and not a piece.
-8. The server never runs with a steward's token that's short or can't be sent.
+8. The server never runs without a steward, or with a steward's token that's short or can't be sent.
+9. The server never says that the glass may come out, or starts the next cycle, before the oven has cooled for as long as every piece was given, even after a power cut.
+10. Once that time is up, it does say so, and never takes it back.
 
 ## Other rules
 - An empty oven doesn't cool. If every session closes and no piece was accepted, it stays at the soak, so that opening and closing a session can't lock everyone out.
-- The next cycle begins when a steward says that the oven is unloaded and back at the soak.
-- Time doesn't count toward a soak while the server is down, since a power cut may have stopped the oven too. The soak goes on from where it stopped.
+- The next cycle begins when a steward says that the oven is unloaded and back at the soak. While cooling time is left, that gets `ERR still_hot`, unless it has another error.
+- On the real clock, cooling counts from when its start is on disk, so a full or slow disk never shortens it. When one `ADVANCE` passes the moment that cooling is due, the rest of it counts toward cooling.
+- Time doesn't count toward a soak or toward cooling while the server is down, since a power cut may have stopped the oven too. Each goes on from where it stopped.
 - A name has one open session at a time, and may open another after closing it.
 - A name or a label is one printable word of at most 40 bytes. Its case matters, though a command's doesn't. Labels may repeat. `OPEN` refuses a name with an invisible character, even a joiner or an emoji's variation selector.
 - Names are compared byte by byte. So "José" typed in two ways, or "ann" with a Cyrillic "а", can be two sessions, and a steward has to copy the name from `STATUS` to get the right one.
 - An accepted piece can't be withdrawn or corrected, even by a steward. If it was declared too thin, declare it again. If it was declared too thick, everyone waits for the longer soak.
 - Glass that's thicker than the table's last row is refused, since any soak for it would be a guess.
 - `CLEAR` gets `OK` even if the session has no refusals, and `ERR no_session` if its key opens no session. Neither it nor a refusal changes `quiet`.
-- A piece keeps the soak that it was given, even if the server restarts with another table.
-- The server doesn't start if the table is empty or out of order, or if a thicker row has a shorter soak. A row may have up to 10,000 mm and 1,000,000 minutes, and may end with LF, CR LF or CR.
+- A piece keeps the soak and the cooling time that it was given, even if the server restarts with another table.
+- `LIST name` refuses only a name that `TAKEOVER` would, so it takes one with an invisible character.
+- The server doesn't start if the table is empty or out of order, if a thicker row has a shorter soak or cooling time, or if only some rows have a cooling time. A row may have up to 10,000 mm, and 1 to 1,000,000 minutes for each time, and may end with LF, CR LF or CR.
 - The oven tracks up to 200 open sessions, and 2,000 pieces in a cycle. More get `ERR full`.
-- Setting the machine's date changes no soak. A restart can add about 10 seconds to one, besides any time that the server was down or couldn't write to its disk. It takes the same off a session's `quiet`.
-- While the disk can't be written, changes get `ERR down`, as does a piece whose refusal can't be saved. `STATUS` still works, and cooling doesn't start.
+- Setting the machine's date changes no soak or cooling time. A restart can add about 10 seconds to either, besides any time that the server was down or couldn't write to its disk. It takes the same off a session's `quiet`.
+- While the disk can't be written, changes get `ERR down`, as does a piece whose refusal can't be saved. `STATUS` and `LIST` still work, but cooling doesn't start, and the glass isn't said to be ready.
 - After 30 wrong steward tokens, a public address gets `ERR throttled`, and one more try every 2 seconds. A right token still works. Addresses on this machine or a private network are never throttled, so tokens have to be random.
 - When the machine has no room for another connection, a new client gets `ERR busy`. Those who are already talking can go on.
 - A connection that's silent for an hour is closed, which doesn't affect any session.
