@@ -9,7 +9,7 @@ A TCP line server for a glass studio's shared annealing oven. Each person opens 
     tmp/main --listen 127.0.0.1:7000 --soak-table soak-table.example
 
 - `--soak-table` names the studio's table. Each line has a thickness in millimeters and its soak in minutes, from thinnest to thickest, and `#` begins a comment. A piece between two rows gets the thicker row's soak.
-- `STEWARDS` lists `name:token` pairs, with commas between them. It can also be a JSON object that maps each token to a name. Stewards recover abandoned sessions and start the next cycle. Each token has to be one word of 16 to 256 bytes, or the server exits with 2 before it listens or touches its data. Length alone doesn't make a token random, so make each one as above.
+- `STEWARDS` lists `name:token` pairs, with commas between them. It can also be a JSON object that maps each token to a name. Stewards recover abandoned sessions and start the next cycle. There has to be at least one, and each token has to be one word of 16 to 256 bytes, or the server exits with 2 before it listens or touches its data. Length alone doesn't make a token random, so make each one as above.
 - `DATA` names the folder where the oven is saved, which is `data` by default. If that's missing, the server starts with an empty oven. So after the first start, set `DATA_THERE=1`, and it will refuse to.
 - `--test-clock` stops time, so that only `ADVANCE` moves it. A data folder is used always with this flag, or never.
 

@@ -2,6 +2,7 @@
 //
 // The library takes tokens that can be guessed or can't be sent, and keeps only their hashes. So
 // this finds the tokens in the setting too, in order to check them.
+import error
 import json
 import settings
 import server/config
@@ -19,6 +20,11 @@ pub fn load() -> config.Tokens {
     }
   }
 
+  // **There's a steward,** or nobody could start the next cycle.
+  claim if succeeds {
+    any config.Tokens.names(listed) returned names { identical(listed, result) and names.size > 0 }
+  }
+
   found = find_tokens()
   if found is some(tokens) and not tokens.all(token => is_usable(token)) {
     fail config.invalid(
@@ -27,12 +33,21 @@ pub fn load() -> config.Tokens {
     )
   }
 
-  stewards = config.tokens_from_env("STEWARDS")  // This explains a missing or malformed setting.
+  // The library's own messages suggest a setting with no stewards.
+  stewards = config.tokens_from_env("STEWARDS") catch _ { fail unusable_setting() }
+  if stewards.names().is_empty() { fail unusable_setting() }
   if found is none {
     fail config.invalid("STEWARDS", "its tokens couldn't be checked")
   }
 
   stewards
+}
+
+fn unusable_setting() -> error.Error {
+  config.invalid(
+    "STEWARDS",
+    "it has to list at least one steward, as name:token pairs separated by commas, in UTF-8. A name has 1 to 255 bytes, with no line breaks and no spaces around it, and no token can be repeated. For a token with a quote or a comma, use the JSON form, \{\"TOKEN\":\"name\"}, and write any } as \\u007d",
+  )
 }
 
 fn is_usable(token: Str) -> Bool {

@@ -63,6 +63,12 @@ fn expect_start_only_with_good_tokens(stewards: [Steward], form: Form) {
   scenarios.run(main.main, autostart: false, files: [("soak.txt", "6 1\n")], () => {
     variable = shlex.quote("STEWARDS={setting(stewards, form)}")
     server = start_command("{variable} DATA=data --listen 127.0.0.1:8090 --soak-table soak.txt")
+    if stewards.is_empty() {
+      expect server.wait_for_exit(1s) == 2 and count_writes_containing("") == 0
+      expect server.stderr().contains("at least one steward")
+      return
+    }
+
     if stewards.any(one => one.oddity.splits_word or not (16 <= one.length.bytes <= 256)) {
       expect server.wait_for_exit(1s) == 2 and count_writes_containing("") == 0
       expect server.stderr().contains("16 to 256 bytes") and not server.stderr().contains("zz")
@@ -89,4 +95,18 @@ test "the server starts only if every token is long enough and can be sent" (
 test "a token's size is its bytes, whatever it holds and however it's written" {
   length: Length = each(:too_short, :shortest, :longest, :too_long)
   expect_start_only_with_good_tokens([Steward { length, oddity: each(Oddity.all) }], each(Form.all))
+}
+
+test "the server doesn't start without a steward, and no message suggests that" {
+  token = "z".repeat(16)
+  stewards: Text = each(`{}`, ` { } `, "", " ", "sam", ":{token}", "sam:{token},kit:{token}")
+  variable = each(shlex.quote("STEWARDS={stewards}"), "")
+  scenarios.run(main.main, autostart: false, files: [("soak.txt", "6 1\n")], () => {
+    server = start_command("{variable} DATA=data --listen 127.0.0.1:8090 --soak-table soak.txt")
+    expect server.wait_for_exit(1s) == 2 and count_writes_containing("") == 0
+
+    message = server.stderr()
+    expect message.starts_with("error: STEWARDS: it has to list at least one steward")
+    expect not message.contains(`{}`) and not message.contains("zz")
+  })
 }

@@ -85,9 +85,9 @@ def fill_connections(max_files):
 with open("soak.txt", "w") as table:
     table.write("6 30\n10000 60\n")
 
-# With a token that's short or can't be sent, the server stops before it makes its data folder.
+# With no steward, or a token that's short or can't be sent, the server stops before it makes its data folder.
 for stewards in ["sam:1234", f"sam:{TOKEN[:15]}", f"sam:{'z' * 257}", "sam:0123456789 abcdefghij",
-                 f"sam:{TOKEN},kit:1234", '{"1234":"sam"}']:
+                 f"sam:{TOKEN},kit:1234", '{"1234":"sam"}', "{}"]:
     attempt = subprocess.run(COMMAND, env={**os.environ, "STEWARDS": stewards, "DATA": "data"}, timeout=10)
     assert attempt.returncode == 2 and not os.path.exists("data"), stewards
 
