@@ -8,7 +8,7 @@ A TCP line server for a glass studio's shared annealing oven. Each person opens 
     export STEWARDS="sam:$(od -An -N16 -tx1 /dev/urandom | tr -d ' ')"
     tmp/main --listen 127.0.0.1:7000 --soak-table soak-table.example
 
-- `--soak-table` names the studio's table. Each line has a thickness in millimeters and its soak in minutes, from thinnest to thickest, and `#` begins a comment. A piece between two rows gets the thicker row's soak.
+- `--soak-table` names the studio's table. Each line has a thickness in millimeters, its soak in minutes and its cooling time in minutes, from thinnest to thickest, and `#` begins a comment. A piece between two rows gets the thicker row's times. The cooling time may be left out of every row, and is then 0.
 - `STEWARDS` lists `name:token` pairs, with commas between them. It can also be a JSON object that maps each token to a name. Stewards recover abandoned sessions and start the next cycle. There has to be at least one, and each token has to be one word of 16 to 256 bytes, or the server exits with 2 before it listens or touches its data. Length alone doesn't make a token random, so make each one as above.
 - `DATA` names the folder where the oven is saved, which is `data` by default. If that's missing, the server starts with an empty oven. So after the first start, set `DATA_THERE=1`, and it will refuse to.
 - `--test-clock` stops time, so that only `ADVANCE` moves it. A data folder is used always with this flag, or never.
@@ -26,6 +26,7 @@ A request is one line of words, of up to 1,024 bytes. The reply is `OK …`, whi
 | `CLOSE KEY` | `OK` | Says that you've finished loading. It gets `ERR refused_piece` until any refused pieces are cleared. |
 | `STATUS` | see below | Says what the oven is waiting for. |
 | `SOAK mm` | `OK soak=3600` | Looks up a thickness in the table. |
+| `COOL mm` | `OK cool=36000` | Looks up its cooling time in the same way. |
 | `TAKEOVER TOKEN name` | `OK key=KEY` | A steward gives someone's open session a new key. The old one stops working. |
 | `NEXT TOKEN cycle` | `OK cycle=2` | A steward says that this cycle's glass is out and the oven is back at the soak. |
 | `ADVANCE seconds` | `OK` | Moves the test clock forward. |

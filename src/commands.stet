@@ -51,7 +51,7 @@ pub fn run(request: Request, studio: Studio, socket: net.Conn) -> Text {
   claim if succeeds and request is :status { status.report returned result }
 
   // **A change gets OK only once it has been saved.**
-  claim if succeeds and request is not :status | :soak(_) { state.save returned _ }
+  claim if succeeds and request is not :status | :soak(_) | :cool(_) { state.save returned _ }
 
   match request {
     :status => {
@@ -59,6 +59,10 @@ pub fn run(request: Request, studio: Studio, socket: net.Conn) -> Text {
       status.report(saved.oven, studio.clock.now(saved.oven))
     }
     :soak(thickness) => soak_reply(studio.soaks, thickness)
+    :cool(thickness) => {
+      cool = studio.soaks.cool_for(thickness) else fail Refusal.too_thick
+      "OK cool={cool.seconds()}"
+    }
     :open(owner) => {
       key = session_key.generate()
       state.save(:open(owner, session_key.hash(key)), studio.clock)
@@ -92,7 +96,7 @@ pub fn run(request: Request, studio: Studio, socket: net.Conn) -> Text {
 
 spec fn asks_for(request: Request, change: Change, table: SoakTable) -> Bool {
   match request {
-    :status | :soak(_) => false
+    :status | :soak(_) | :cool(_) => false
     :open(owner) => change is :open(name, _) and name == owner
     :piece(key, thickness, label) => change == :add_piece(key, label, thickness, table)
     :clear(key) => change == :clear_refusals(key)

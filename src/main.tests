@@ -27,7 +27,8 @@ fn with_server(
   )
 }
 
-const example_table = "6 30\n12 60\n19 90\n25 120\n50 240\n"  // as in soak-table.example
+// as in soak-table.example
+const example_table = "6 30 120\n12 60 240\n19 90 420\n25 120 600\n50 240 2160\n"
 
 fn with_example_table(scene: fn()) {
   with_server(flags: ["--test-clock"], soak_table: example_table, scene)
@@ -78,6 +79,15 @@ test "anyone can look up a soak" {
   })
 }
 
+test "anyone can look up a cooling time" {
+  with_example_table(() => {
+    expect send("ann", "COOL 6") == "OK cool=7200"
+    expect send("ann", "COOL 7") == "OK cool=14400"
+    expect refusal("ann", "COOL 51") == "too_thick"
+    expect refusal("ann", "COOL 0") == "bad_thickness"
+  })
+}
+
 test "a line that isn't a command closes the connection, and the lines after it aren't run" {
   with_server(() => {
     reply = write_bytes("stranger", "HELLO\nSOAK 1\n", 1s)
@@ -91,6 +101,27 @@ test "the server doesn't start without a good soak table" {
     slip = run_command("--listen 127.0.0.1:8090 --soak-table slip.txt")
     expect slip.exit_code == 2 and slip.stderr.contains("line 2 has a shorter soak")
     expect run_command("--listen 127.0.0.1:8090 --soak-table missing.txt").exit_code == 2
+  })
+}
+
+test "the server doesn't start with a slip in the cooling times, and names its line" {
+  (rows, line) = each(
+    ("6 30 120\n12 60", 2),
+    ("6 30 120\n12 60 119", 2),
+    ("6 30 120\n12 60 1000001", 2),
+    ("6 30 120\n12 60 240 5", 2),
+    ("6 30\n12 60 240", 2),
+    ("6 30 0", 1),
+  )
+  scenarios.run(main, autostart: false, files: [("soak.txt", rows)], () => {
+    slip = run_command(usual_flags.join(" "))
+    expect slip.exit_code == 2 and slip.stderr.contains("line {line} ")
+  })
+}
+
+test "two rows may have the same cooling time" {
+  with_server(soak_table: "6 30 120\n12 60 120\n", () => {
+    expect send("ann", "COOL 12") == "OK cool=7200"
   })
 }
 
@@ -335,7 +366,7 @@ test "a refusal outlasts a restart with another table, and a takeover" {
     old_key = open("ann")
     expect refusal("ann", "PIECE {old_key} 60 slab") == "too_thick"
     if each(true, false) { kill() } else { power_loss() }
-    write_file("soak.txt", "{example_table}75 480\n")
+    write_file("soak.txt", "{example_table}75 480 4320\n")
     start([])
 
     key = key_in(send("sam", "TAKEOVER {token} ann"))

@@ -9,6 +9,7 @@ import ./soak_table { Millimeters }
 pub type Request =
   | status
   | soak(thickness: Millimeters)
+  | cool(thickness: Millimeters)
   | open(owner: VisibleName)
   | piece(key: KeyHash, thickness: Millimeters, label: Name)
   | clear(key: KeyHash)
@@ -18,7 +19,7 @@ pub type Request =
 
 pub type StewardCommand = take_over(owner: Name) | next_cycle(finished: Int)
 
-type Verb = status | soak | open | piece | clear | close | advance | takeover | next
+type Verb = status | soak | cool | open | piece | clear | close | advance | takeover | next
 
 pub fn parse(line: [u8]) -> Request fails Refusal {
   // **A request is what its line says,** so nothing else is ever taken for a CLOSE.
@@ -30,6 +31,7 @@ pub fn parse(line: [u8]) -> Request fails Refusal {
   match (verb, words[1..]) {
     (:status, []) => :status
     (:soak, [thickness]) => :soak(parse_thickness(thickness))
+    (:cool, [thickness]) => :cool(parse_thickness(thickness))
     (:open, [owner]) => :open(VisibleName.of(parse_name(owner)) else fail Refusal.bad_name)
     (:piece, [key, thickness, label]) =>
       :piece(session_key.hash(key), parse_thickness(thickness), parse_name(label))
@@ -51,6 +53,7 @@ spec fn spells(words: [Str], request: Request) -> Bool {
   match (request, words[1..]) {
     (:status, []) => verb == "status"
     (:soak(thickness), [mm]) => verb == "soak" and mm.parse_digits(10) == thickness
+    (:cool(thickness), [mm]) => verb == "cool" and mm.parse_digits(10) == thickness
     (:open(owner), [name]) => verb == "open" and name == owner
     (:piece(hash, thickness, label), [key, mm, name]) => verb == "piece"
       and session_key.hash(key) == hash

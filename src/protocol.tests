@@ -35,6 +35,7 @@ test "an invisible character doesn't stop a piece or a takeover" {
 test "a command with a word too many or too few is refused" {
   line = each(
     "STATUS",
+    "COOL 12",
     "OPEN ann",
     "PIECE k 12 vase",
     "CLEAR k",
