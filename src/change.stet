@@ -105,6 +105,7 @@ pub fn Change.apply(self, edit oven: Oven, clock: OvenClock, now: Duration) fail
         and piece.thickness == thickness
         and piece.entered == oven.now
         and soaks.soak_for(thickness) == piece.soak
+        and soaks.cool_for(thickness) == piece.cool
         and any session in oven.sessions { session.key == key and session.owner == piece.owner }
       :clear_refusals(key) => oven.accepts(key) and not oven.has_refused_piece(key)
       :close(key) => not oven.accepts(key)

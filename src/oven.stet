@@ -7,7 +7,7 @@ import unicode
 import server/store
 import ./refusal { Refusal }
 import ./session_key { KeyHash }
-import ./soak_table { Millimeters, SoakTable }
+import ./soak_table { Millimeters, Row, SoakTable }
 
 // Each change saves the whole oven, so it has to stay small. No real one holds this much.
 pub const max_sessions = 200
@@ -42,6 +42,7 @@ pub data Piece {
   thickness: Millimeters,
   entered: Duration,
   soak: Duration,
+  cool: Duration = 0s,
 }
 
 pub type Oven {
@@ -71,7 +72,7 @@ pub type Oven {
     if (old self).is_cooling() { @is_cooling() and @pieces == old @pieces }
   }
 
-  // **No piece is forgotten,** and its entry and its soak never change.
+  // **No piece is forgotten,** and its entry, its soak and its cooling time never change.
   claim every method except [start_next_cycle] {
     @pieces.size >= old @pieces.size and @pieces[..old @pieces.size] == old @pieces
   }
@@ -125,6 +126,33 @@ pub fn Oven.is_cooling(self) -> Bool {
     or any piece in @pieces { @now.micros() < piece.entered.micros() + piece.soak.micros() }
 
   @sessions.is_empty() and not @pieces.is_empty() and not @has_piece_soaking()
+}
+
+// The piece with the longest cooling time. On a tie it's the thickest, and then the first in.
+pub fn Oven.slowest_piece(self) -> Piece? {
+  claim (result is none) == @pieces.is_empty()
+  claim if result is some(slowest) {
+    any at in 0..@pieces.size {
+      @pieces[at] == slowest and every i, piece in @pieces {
+        piece.cool < slowest.cool
+          or (piece.cool == slowest.cool and piece.thickness < slowest.thickness)
+          or (piece.cool == slowest.cool and piece.thickness == slowest.thickness and i >= at)
+      }
+    }
+  }
+
+  @pieces.max_by(piece => (piece.cool, piece.thickness))
+}
+
+pub fn Oven.cooling_time(self) -> Duration {
+  claim every piece in @pieces { piece.cool <= result }
+  claim if @pieces.is_empty() {
+    result == 0s
+  } else {
+    any piece in @pieces { piece.cool == result }
+  }
+
+  @pieces.map(piece => piece.cool).max() else 0s
 }
 
 pub fn Oven.advance_to(edit self, time: Duration) {
@@ -221,6 +249,7 @@ pub fn Oven.add_piece(
       and piece.entered == @now
       and piece.soak == result
       and soaks.soak_for(thickness) == result
+      and soaks.cool_for(thickness) == piece.cool
       and any session in old @sessions { session.key == key and session.owner == piece.owner }
   }
 
@@ -239,7 +268,7 @@ pub fn Oven.add_piece(
 
   if @is_cooling() { fail Refusal.cooling }
   index = @find_session(key)
-  soak = soaks.soak_for(thickness) else {
+  Row { soak, cool, .. } = soaks.row_for(thickness) else {
     @sessions[index].remember_refusal(label, thickness)
     fail Refusal.too_thick
   }
@@ -249,7 +278,8 @@ pub fn Oven.add_piece(
     fail Refusal.full
   }
 
-  @pieces.push(Piece { owner: @sessions[index].owner, label, thickness, entered: @now, soak })
+  owner = @sessions[index].owner
+  @pieces.push(Piece { owner, label, thickness, entered: @now, soak, cool })
   @sessions[index].last_used = @now
   soak
 }

@@ -1,7 +1,7 @@
 import sim
 import tasks
 
-fn soaks() -> SoakTable { soak_table.parse("6 30\n12 60\n25 120") }
+fn soaks() -> SoakTable { soak_table.parse("6 30 120\n12 60 240\n25 120 600") }
 
 fn key_of(owner: Str) -> KeyHash { session_key.hash(owner) }
 
@@ -59,6 +59,21 @@ test "a cooling oven refuses sessions and pieces, even if it's given an earlier 
   oven.advance_to(0s)
   expect oven.open("bo", key_of("bo")) fails :cooling
   expect oven.add_piece(key_of("ann"), "cup", 6, soaks()) fails :cooling
+}
+
+test "the oven's cooling time is its slowest piece's, which on a tie is the thickest and the first" {
+  var oven = Oven()
+  expect oven.cooling_time() == 0s and oven.slowest_piece() is none
+  oven.load("ann", 6)
+  oven.load("bo", 20)
+  oven.load("cy", 24)
+  oven.load("di", 24)
+  expect oven.cooling_time() == 10h and oven.slowest_piece()?.owner == "cy"
+
+  // A thinner piece may be slower, if it went in under another table.
+  oven.open("ed", key_of("ed"))
+  _ = oven.add_piece(key_of("ed"), "bead", 3, soak_table.parse("6 30 601"))
+  expect oven.cooling_time() == 601m and oven.slowest_piece()?.owner == "ed"
 }
 
 test "a key that's in use is never given out again" {
