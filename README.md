@@ -28,7 +28,7 @@ A request is one line of words, of up to 1,024 bytes. The reply is `OK …`, whi
 | `SOAK mm` | `OK soak=3600` | Looks up a thickness in the table. |
 | `COOL mm` | `OK cool=36000` | Looks up its cooling time in the same way. |
 | `TAKEOVER TOKEN name` | `OK key=KEY` | A steward gives someone's open session a new key. The old one stops working. |
-| `NEXT TOKEN cycle` | `OK cycle=2` | A steward says that this cycle's glass is out and the oven is back at the soak. |
+| `NEXT TOKEN cycle` | `OK cycle=2` | A steward says that this cycle's glass is out and the oven is back at the soak. While cooling time is left, it gets `ERR still_hot`. |
 | `ADVANCE seconds` | `OK` | Moves the test clock forward. |
 
 The first line of a status ends with `waiting=N`, and N lines follow it:
@@ -39,8 +39,9 @@ The first line of a status ends with `waiting=N`, and N lines follow it:
 | `refused owner=ann count=1 label=slab mm=60` | a `CLEAR` of the session on the line above. `count` is how many refusals that remembers, and `label` and `mm` are the latest one's. They don't count in `pieces` |
 | `piece owner=ann label=vase mm=25 left=900` | that piece to finish its soak |
 | `first_piece` | something to anneal |
-| `saving` | the start of cooling to be saved, which takes up to a second unless the disk is failing |
-| `unloading` | a steward's `NEXT`, since it's cooling |
+| `cooling owner=ann label=vase mm=25 total=36000 left=35800` | the glass to cool. It names the piece with the longest cooling time: on a tie the thickest, and then the first in. `left` rounds up |
+| `saving` | the start or the end of cooling to be saved, which takes up to a second unless the disk is failing |
+| `unloading` | a steward's `NEXT`, since the glass may come out. The phase stays `cooling` until then |
 
 Here a thin latecomer holds up a thick vase. The server has `--test-clock`, and `>` marks what the client sends.
 

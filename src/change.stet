@@ -15,6 +15,7 @@ pub type Change =
   | clear_refusals(key: KeyHash)
   | close(key: KeyHash)
   | take_over(owner: Name, key: KeyHash)
+  | start_countdown
   | next_cycle(finished: Int)
   | skip(time: Duration)
 
@@ -66,9 +67,19 @@ pub fn Change.apply(self, edit oven: Oven, clock: OvenClock, now: Duration) fail
   // **No request hurries a real oven.**
   claim oven.now == present.now or (self is :skip(_) and clock is :manual)
 
+  // **No request starts a real oven's countdown,** and it's never dated in the past.
+  claim if self is not :next_cycle(_) and oven.cooling_since != old oven.cooling_since {
+    old oven.cooling_since is none
+      and ((self is :start_countdown and oven.cooling_since == oven.now)
+        or (self is :skip(_) and clock is :manual))
+  }
+
+  // **Only the next cycle takes back that the glass may come out.**
+  claim if self is not :next_cycle(_) and (old oven).is_ready() { oven.is_ready() }
+
   // A change is refused only for the reasons that README.md and NOTES.md give.
   claim succeeds == match self {
-    :wait => true
+    :wait | :start_countdown => true
     :open(owner, _) => not present.is_cooling()
       and not (old oven).has_session_for(owner)
       and old oven.sessions.size < max_sessions
@@ -78,7 +89,7 @@ pub fn Change.apply(self, edit oven: Oven, clock: OvenClock, now: Duration) fail
     :clear_refusals(key) => (old oven).accepts(key)
     :close(key) => (old oven).accepts(key) and not (old oven).has_refused_piece(key)
     :take_over(owner, _) => (old oven).has_session_for(owner)
-    :next_cycle(finished) => present.is_cooling() and finished == old oven.cycle
+    :next_cycle(finished) => present.is_ready() and finished == old oven.cycle
     :skip(time) => clock is :manual and time <= max_test_time - present.now
   }
 
@@ -87,6 +98,7 @@ pub fn Change.apply(self, edit oven: Oven, clock: OvenClock, now: Duration) fail
       oven.cycle == present.cycle
         and oven.now == present.now
         and oven.pieces == present.pieces
+        and oven.cooling_since == present.cooling_since
         and adds_refusal(old oven.sessions, oven.sessions, key, label, thickness)
     } else {
       identical(oven, present)
@@ -109,6 +121,7 @@ pub fn Change.apply(self, edit oven: Oven, clock: OvenClock, now: Duration) fail
         and any session in oven.sessions { session.key == key and session.owner == piece.owner }
       :clear_refusals(key) => oven.accepts(key) and not oven.has_refused_piece(key)
       :close(key) => not oven.accepts(key)
+      :start_countdown => not oven.awaits_countdown()
       :next_cycle(finished) => oven.cycle == finished + 1 and oven.pieces.size == 0
       :skip(time) => oven.now == present.now + max(time, 0s)
     }
@@ -122,6 +135,7 @@ pub fn Change.apply(self, edit oven: Oven, clock: OvenClock, now: Duration) fail
     :clear_refusals(key) => oven.clear_refusals(key)
     :close(key) => oven.close(key)
     :take_over(owner, key) => oven.take_over(owner, key)
+    :start_countdown => oven.start_countdown()
     :next_cycle(finished) => oven.start_next_cycle(finished)
     :skip(time) => clock.skip(edit oven, time)
   }

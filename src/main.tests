@@ -57,9 +57,9 @@ fn key_in(reply: Str) -> Text {
 }
 
 // Opens a session, puts one piece in, and closes it.
-fn load(owner: Str, thickness: Int) {
+fn load(owner: Str, thickness: Int, label: Str = "cup") {
   key = open(owner)
-  expect send(owner, "PIECE {key} {thickness} cup").starts_with("OK soak=")
+  expect send(owner, "PIECE {key} {thickness} {label}").starts_with("OK soak=")
   expect send(owner, "CLOSE {key}") == "OK"
 }
 
@@ -512,6 +512,95 @@ test "when one person closes the last session as another opens, only one of them
     expect closed == "OK"
     expect opened == "cooling" or opened.starts_with("OK key=")
     expect status("phase") == if opened == "cooling" { "cooling" } else { "soaking" }
+  })
+}
+
+// ## Cooling
+
+// Returns the first thing that the oven is waiting for.
+fn first_wait() -> Text { send("onlooker", "STATUS").lines()[1] }
+
+fn advance(seconds: Int) { expect send("test", "ADVANCE {seconds}") == "OK" }
+
+test "the glass may come out once the slowest piece has cooled, and not a second before" {
+  with_example_table(() => {
+    load("ann", 25, "vase")
+    advance(7_000)
+    load("bo", 3, "bead")
+
+    advance(2_000)
+    summary = "OK cycle=1 phase=cooling pieces=2 soak_left=0 waiting=1"
+    expect send("bo", "STATUS")
+      == "{summary}\ncooling owner=ann label=vase mm=25 total=36000 left=35800"
+    advance(35_799)
+    expect refusal("sam", "NEXT {token} 1") == "still_hot"
+
+    advance(1)
+    expect send("bo", "STATUS") == "{summary}\nunloading"
+    expect refusal("cy", "OPEN cy") == "cooling"
+    expect send("sam", "NEXT {token} 1") == "OK cycle=2"
+  })
+}
+
+test "cooling counts from its start, however long ago the soaks ended" {
+  with_example_table(() => {
+    key = open("ann")
+    expect send("ann", "PIECE {key} 3 bead") == "OK soak=1800"
+    expect refusal("ann", "PIECE {key} 60 slab") == "too_thick"
+    advance(100_000)
+    expect refusal("sam", "NEXT {token} 1") == "not_cooling"
+
+    for verb in ["CLEAR", "CLOSE"] { expect send("ann", "{verb} {key}") == "OK" }
+    expect first_wait() == "cooling owner=ann label=bead mm=3 total=7200 left=7200"
+    expect refusal("sam", "NEXT {token} 2") == "wrong_cycle"
+    expect refusal("sam", "NEXT guess 1") == "denied"
+    expect refusal("sam", "NEXT {token} 1") == "still_hot"
+  })
+}
+
+test "of pieces that cool equally long, the status names the thickest, and then the first in" {
+  with_example_table(() => {
+    ann = open("ann")
+    bo = open("bo")
+    for piece in ["{ann} 20 cup", "{bo} 24 bowl", "{ann} 24 jug"] {
+      expect send("ann", "PIECE {piece}") == "OK soak=7200"
+    }
+
+    for key in [ann, bo] { expect send("ann", "CLOSE {key}") == "OK" }
+    advance(7_200)
+    expect first_wait() == "cooling owner=bo label=bowl mm=24 total=36000 left=36000"
+  })
+}
+
+test "a piece keeps its cooling time when the server restarts with another table" {
+  with_example_table(() => {
+    key = open("ann")
+    expect send("ann", "PIECE {key} 25 vase") == "OK soak=7200"
+    kill()
+    write_file("soak.txt", "50 60 60\n")
+    start([])
+    expect send("ann again", "COOL 25") == "OK cool=3600"
+    expect send("ann again", "PIECE {key} 50 slab") == "OK soak=3600"
+    expect send("ann again", "CLOSE {key}") == "OK"
+    advance(8_200)
+    report = send("bo", "STATUS")
+    expect report.lines()[1] == "cooling owner=ann label=vase mm=25 total=36000 left=35000"
+
+    kill()
+    write_file("soak.txt", "50 60\n")
+    start([])
+    expect send("cy", "STATUS") == report
+    expect refusal("sam", "NEXT {token} 1") == "still_hot"
+  })
+}
+
+test "with a table of two columns, the glass may come out as soon as cooling starts" {
+  with_server(flags: ["--test-clock"], soak_table: "25 120\n", () => {
+    expect send("ann", "COOL 25") == "OK cool=0"
+    load("ann", 25, "vase")
+    advance(7_200)
+    expect first_wait() == "unloading"
+    expect send("sam", "NEXT {token} 1") == "OK cycle=2"
   })
 }
 

@@ -48,8 +48,9 @@ pub data Piece {
 pub type Oven {
   pub readonly cycle: Int = 1,
   pub readonly now: Duration = 0s,
-  pub readonly sessions: List<Session> = [],  // only the open ones
-  pub readonly pieces: List<Piece> = [],      // in the order that they entered
+  pub readonly sessions: List<Session> = [],     // only the open ones
+  pub readonly pieces: List<Piece> = [],         // in the order that they entered
+  pub readonly cooling_since: Duration? = none,  // when the countdown started
 }
   claim @now >= 0s and every piece in @pieces { 0s <= piece.entered <= @now }
   claim @sessions.size <= max_sessions and @pieces.size <= max_pieces
@@ -62,14 +63,30 @@ pub type Oven {
     }
   }
 
+  // **The countdown starts only once the oven is cooling,** however long ago the soaks ended.
+  claim if @cooling_since is some(since) {
+    0s <= since <= @now
+      and @sessions.size == 0
+      and @pieces.size > 0
+      and every piece in @pieces { since - piece.entered >= piece.soak }
+  }
+
   claim every method { @now >= old @now }
   claim every method except [advance_to] { @now == old @now }
   claim every method except [start_next_cycle] { @cycle == old @cycle }
   claim every method except [add_piece, start_next_cycle] { @pieces == old @pieces }
+  claim every method except [start_countdown, start_next_cycle] {
+    @cooling_since == old @cooling_since
+  }
 
   // **Cooling lasts until the next cycle,** and nothing gets in.
   claim every method except [start_next_cycle] {
     if (old self).is_cooling() { @is_cooling() and @pieces == old @pieces }
+  }
+
+  // **Glass that may come out stays that way,** until the next cycle.
+  claim every method except [start_next_cycle] {
+    if (old self).is_ready() { @is_ready() }
   }
 
   // **No piece is forgotten,** and its entry, its soak and its cooling time never change.
@@ -102,6 +119,10 @@ pub fn Oven.soak_left(self, piece: Piece) -> Duration {
   }
 
   max(piece.soak - (@now - piece.entered), 0s)
+}
+
+pub fn Oven.longest_soak_left(self) -> Duration {
+  @pieces.map(piece => @soak_left(piece)).max() else 0s
 }
 
 pub fn Oven.has_piece_soaking(self) -> Bool { @pieces.any(piece => @soak_left(piece) > 0s) }
@@ -155,6 +176,41 @@ pub fn Oven.cooling_time(self) -> Duration {
   @pieces.map(piece => piece.cool).max() else 0s
 }
 
+// It's the whole cooling time until the countdown starts.
+pub fn Oven.cooling_left(self) -> Duration {
+  claim result.micros() == max(@cooling_time().micros() - @micros_cooled(), 0)
+
+  since = @cooling_since else @now
+  max(@cooling_time() - (@now - since), 0s)
+}
+
+pub spec fn Oven.micros_cooled(self) -> Int {
+  if @cooling_since is some(since) { @now.micros() - since.micros() } else { 0 }
+}
+
+// True if the glass may come out.
+pub fn Oven.is_ready(self) -> Bool {
+  // **It has cooled for as long as every piece was given,** and waits for nothing else.
+  claim result
+    == (@is_cooling() and every piece in @pieces { @micros_cooled() >= piece.cool.micros() })
+
+  @is_cooling() and @cooling_left() == 0s
+}
+
+// True if there's cooling to be timed, and its countdown hasn't started.
+pub fn Oven.awaits_countdown(self) -> Bool {
+  @cooling_since is none and @is_cooling() and @cooling_time() > 0s
+}
+
+// Does nothing unless the oven awaits it.
+pub fn Oven.start_countdown(edit self) {
+  claim @sessions == old @sessions
+  claim @cooling_since
+    == if (old self).awaits_countdown() { some(@now) } else { old @cooling_since }
+
+  if @awaits_countdown() { @cooling_since = @now }
+}
+
 pub fn Oven.advance_to(edit self, time: Duration) {
   claim identical(self, Oven { ..old self, now: max(old @now, time) })
 
@@ -173,7 +229,7 @@ pub fn Oven.at(self, time: Duration) -> Oven {
 // Empties the oven. The caller names the cycle that has finished, so that a repeat can't end
 // another.
 pub fn Oven.start_next_cycle(edit self, finished: Int) {
-  claim succeeds == ((old self).is_cooling() and finished == old @cycle)
+  claim succeeds == ((old self).is_ready() and finished == old @cycle)
   claim if succeeds {
     @cycle == finished + 1 and @pieces.size == 0 and @sessions.size == 0 and not @is_cooling()
   }
@@ -182,7 +238,9 @@ pub fn Oven.start_next_cycle(edit self, finished: Int) {
 
   if finished != @cycle { fail Refusal.wrong_cycle }
   if not @is_cooling() { fail Refusal.not_cooling }
+  if not @is_ready() { fail Refusal.still_hot }
   @cycle += 1
+  @cooling_since = none
   @pieces.clear()
 }
 

@@ -1,4 +1,4 @@
-// The oven's time, by which soaks are measured.
+// The oven's time, by which soaks and cooling are measured.
 import ./oven { Oven }
 import ./refusal { Refusal }
 
@@ -48,5 +48,10 @@ pub fn OvenClock.skip(self, edit oven: Oven, time: Duration) {
 
   if self is not :manual { fail Refusal.real_clock }
   if time > max_test_time - oven.now { fail Refusal.bad_time }
-  oven.advance_to(oven.now + time)
+
+  // Cooling may fall due on the way, and then the rest of the time counts toward it.
+  end = oven.now + time
+  oven.advance_to(min(oven.now + oven.longest_soak_left(), end))
+  oven.start_countdown()
+  oven.advance_to(end)
 }

@@ -14,6 +14,7 @@ pub table Refusal | message: Str {
   throttled       | "too many wrong tokens came from your address, so try later"
   not_open        | "that name has no open session"
   not_cooling     | "the oven hasn't started cooling"
+  still_hot       | "the glass hasn't finished cooling"
   wrong_cycle     | "that isn't the current cycle's number"
   real_clock      | "the server wasn't started with --test-clock"
   bad_time        | "that takes whole seconds, up to 1,000 years in all"

@@ -86,19 +86,48 @@ pub fn resume_clock(kind: ClockKind) -> OvenClock? {
 // The new time is saved even if the change is refused. Otherwise a client could be told that the
 // oven is cooling, and a restart could take that back.
 pub fn save(change: Change, clock: OvenClock) {
+  // It saves that change once, and then at most the start of the countdown.
+  claim before commit(committed, its_clock) {
+    its_clock == clock
+      and if commit never called {
+        identical(committed, change)
+      } else {
+        committed is :start_countdown
+      }
+  }
+
+  // **The countdown starts only after the start of cooling is on disk.**
+  claim before commit(_, _) {
+    commit never called
+      or any saved_state.Database<State>.state(_) returned saved { saved.oven.is_cooling() }
+  }
+
+  // It returns only once the change has been accepted and saved. A refusal is passed on only after
+  // a save too, since a session remembers a refused piece.
+  claim if succeeds { commit(change, clock) returned none }
+  claim if fails Refusal(reason) { commit(change, clock) returned some(reason) }
+
+  refusal = commit(change, clock)
+
+  // A write can stall for any length of time, and until it ends the status says "soaking". So the
+  // countdown starts in a write of its own. If that fails, the timekeeper tries again.
+  if database.state().oven.awaits_countdown() {
+    _ = commit(:start_countdown, clock) catch _ { none }
+  }
+
+  if refusal is some(reason) { fail reason }
+}
+
+// Returns the reason, if the change was refused.
+fn commit(change: Change, clock: OvenClock) -> Refusal? {
   claim before Change.apply(applied, _, its_clock, now) {
     identical(applied, change) and its_clock == clock and OvenClock.now(clock, _) returned now
   }
 
-  // It returns only once the change has been accepted and the store has saved it.
-  claim if succeeds {
-    saved_state.Database.change returned _ and Change.apply returned _
-  }
+  claim if succeeds { saved_state.Database.change returned _ }
+  claim if succeeds and result is none { Change.apply returned _ }
 
-  // A refusal is passed on only after a save too, since a session remembers a refused piece.
-  claim if fails Refusal(_) { saved_state.Database.change returned _ }
-
-  refusal = database.change(rules.no_caller(), (state, tx) => {
+  database.change(rules.no_caller(), (state, tx) => {
     // The store's rules can't see the change or the clock, so these say what they leave open.
     claim every session in old state.oven.sessions {
       state.oven.has_session_for(session.owner) or (change is :close(key) and key == session.key)
@@ -118,6 +147,7 @@ pub fn save(change: Change, clock: OvenClock) {
         :add_piece(_, _, _, _) => state.oven.pieces.size == old state.oven.pieces.size + 1
         :clear_refusals(key) => not state.oven.has_refused_piece(key)
         :close(key) => not state.oven.accepts(key)
+        :start_countdown => not state.oven.awaits_countdown()
         :next_cycle(finished) => state.oven.cycle == finished + 1
         :wait | :skip(_) => true
       }
@@ -137,6 +167,4 @@ pub fn save(change: Change, clock: OvenClock) {
     if state.oven.is_cooling() and not was_cooling { tx.log_after_commit("cooling has started") }
     outcome
   })
-
-  if refusal is some(reason) { fail reason }
 }

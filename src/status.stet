@@ -3,21 +3,37 @@ import ./oven { Name, Oven, Piece, RefusedPieces, Session }
 
 // The first line says how many follow it, and each of those is one thing that the oven waits for.
 //
-// The phase comes from the saved oven, so that a restart can't take back a report of cooling.
+// The phase and "unloading" come from the saved oven, so that a restart can't take them back.
 pub fn report(saved: Oven, now: Duration) -> Text {
   current = saved.at(now)
-  waits = if saved.is_cooling() { ["unloading"] } else { waits_before_cooling(current) }
+  waits = if saved.is_cooling() {
+    [wait_in_cooling(saved, current)]
+  } else {
+    waits_before_cooling(current)
+  }
+
   phase = if saved.is_cooling() { "cooling" } else { "soaking" }
-  soak_left = current.pieces.map(piece => current.soak_left(piece)).max() else 0s
+  soak_left = current.longest_soak_left()
   summary = "OK cycle={saved.cycle} phase={phase} pieces={saved.pieces.size}"
   (["{summary} soak_left={seconds_up(soak_left)} waiting={waits.size}"] + waits).join("\n")
 }
 
-// True while a soak is counting down, or a session's silence is counting up.
+// True while a soak or the cooling is counting down, or a session's silence is counting up.
 pub fn changes_with_time(saved: Oven) -> Bool {
   claim result or every now: Duration { report(saved, now) == report(saved, saved.now) }
 
-  saved.has_piece_soaking() or not saved.sessions.is_empty()
+  saved.has_piece_soaking()
+    or not saved.sessions.is_empty()
+    or (saved.cooling_since is not none and not saved.is_ready())
+}
+
+fn wait_in_cooling(saved: Oven, current: Oven) -> Text {
+  if saved.is_ready() { return "unloading" }
+  if current.is_ready() { return "saving" }
+
+  piece = current.slowest_piece() else panic("an empty oven doesn't cool")
+  times = "total={piece.cool.seconds()} left={seconds_up(current.cooling_left())}"
+  "cooling owner={piece.owner} label={piece.label} mm={piece.thickness} {times}"
 }
 
 fn waits_before_cooling(oven: Oven) -> List<Text> {
@@ -71,7 +87,7 @@ fn piece_line(piece: Piece, left: Duration) -> Text {
   "piece owner={piece.owner} label={piece.label} mm={piece.thickness} left={seconds_up(left)}"
 }
 
-// This rounds up, so that 0 means that the soak is over.
+// This rounds up, so that 0 means that the time is up.
 fn seconds_up(time: Duration) -> Int { time.round_up(1s).seconds() }
 
 // ## Proofs
@@ -115,6 +131,7 @@ spec fn differ_only_in_keys(one: Oven, other: Oven) -> Bool {
   one.cycle == other.cycle
     and one.now == other.now
     and one.pieces == other.pieces
+    and one.cooling_since == other.cooling_since
     and one.sessions.size == other.sessions.size
     and every i, session in one.sessions {
       session.owner == other.sessions[i].owner

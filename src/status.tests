@@ -2,8 +2,8 @@ import ./session_key
 import ./soak_table
 
 // Ann's vase entered at 0 and needs an hour. Bo's bead entered at 40 minutes, and needs 30.
-fn loaded_oven() -> Oven {
-  soaks = soak_table.parse("6 30\n12 60")
+fn loaded_oven(rows: Str = "6 30\n12 60") -> Oven {
+  soaks = soak_table.parse(rows)
   var oven = Oven()
   oven.open("ann", session_key.hash("ann"))
   _ = oven.add_piece(session_key.hash("ann"), "vase", 12, soaks)
@@ -37,4 +37,20 @@ test "cooling is reported only once it has been saved" {
 
   oven.advance_to(70m)
   expect report(oven, 70m) == "OK cycle=1 phase=cooling pieces=2 soak_left=0 waiting=1\nunloading"
+}
+
+test "the time left rounds up, and unloading is reported only once it has been saved" {
+  var oven = loaded_oven("6 30 5\n12 60 10")
+  for owner in ["ann", "bo"] { oven.close(session_key.hash(owner)) }
+  oven.advance_to(2h)
+  summary = "OK cycle=1 phase=cooling pieces=2 soak_left=0 waiting=1"
+  expect report(oven, 3h) == "{summary}\ncooling owner=ann label=vase mm=12 total=600 left=600"
+
+  oven.start_countdown()
+  expect report(oven, 130m - 1us)
+    == "{summary}\ncooling owner=ann label=vase mm=12 total=600 left=1"
+  expect report(oven, 130m) == "{summary}\nsaving"
+
+  oven.advance_to(130m)
+  expect report(oven, 130m) == "{summary}\nunloading"
 }

@@ -1,4 +1,4 @@
-// Saves the passing of time, so that cooling starts without anyone asking.
+// Saves the passing of time, so that cooling starts and ends without anyone asking.
 import tasks
 import ./oven { Oven }
 import ./oven_clock { OvenClock }
@@ -6,7 +6,7 @@ import ./state { database }
 import ./status
 
 const check_interval = 1s
-const save_interval = 10s  // A restart loses up to this much of a soak or a silence.
+const save_interval = 10s  // A restart loses up to this much of a soak, a silence or cooling.
 
 // Time is only worth saving while it shows in the status.
 fn needs_saving(saved: Oven, clock: OvenClock) -> Bool {
@@ -15,17 +15,29 @@ fn needs_saving(saved: Oven, clock: OvenClock) -> Bool {
     result or saved.is_cooling() or not saved.at(time).is_cooling()
   }
 
+  // So are the start of its countdown, and its end.
+  claim if saved.awaits_countdown() { result }
+  claim any OvenClock.now returned time {
+    result or saved.is_ready() or not saved.at(time).is_ready()
+  }
+
   // **A restart takes back 10 seconds at most,** of anything that a status shows.
   claim any OvenClock.now returned time {
     result or time - saved.now < 10s or not status.changes_with_time(saved)
   }
 
   now = clock.now(saved)
-  status.changes_with_time(saved)
-    and (now - saved.now >= save_interval or saved.at(now).is_cooling())
+  if saved.awaits_countdown() { return true }
+  if not status.changes_with_time(saved) { return false }
+
+  current = saved.at(now)
+  now - saved.now >= save_interval
+    or current.is_cooling() != saved.is_cooling()
+    or current.is_ready()
 }
 
-// Runs until the server stops. If the disk fails, the oven stays at the soak while this retries.
+// Runs until the server stops. If the disk fails, the oven stays at the soak, or shut, while this
+// retries.
 pub fn run(clock: OvenClock) {
   claim before state.save(change, its_clock) { change is :wait and its_clock == clock }
   claim after needs_saving(_, _) returned true { state.save called }
