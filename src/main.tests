@@ -604,6 +604,101 @@ test "with a table of two columns, the glass may come out as soon as cooling sta
   })
 }
 
+// A bead soaks for a minute and cools for two, on the real clock.
+fn with_bead_in(scene: fn()) {
+  with_server(soak_table: "6 1 2\n", () => {
+    load("ann", 3, "bead")
+    scene()
+  })
+}
+
+// Returns the cooling time that's left, in seconds.
+fn cooling_left() -> Int {
+  line = first_wait()
+  left = line.strip_prefix("cooling owner=ann label=bead mm=3 total=120 left=")
+  left?.to_int() else panic("got {line}")
+}
+
+test "neither a full disk nor an outage counts toward cooling, which ends without a request" {
+  with_bead_in(() => {
+    wait(50s)
+    set_disk_fault(:full)
+    for _ in 0..25 {
+      wait(10s)
+      expect status("phase") == "soaking"
+    }
+
+    set_disk_fault(:ok)
+    while status("phase") == "soaking" { wait(900ms) }
+    expect cooling_left() is 119 | 120
+
+    while cooling_left() > 60 { wait(500ms) }
+    close("onlooker")
+    kill()
+    wait(1h, jumps: 10)
+    start([])
+    expect 60 <= cooling_left() <= 72
+
+    close("onlooker")
+    wait(80s)
+    kill()
+    start([])
+    expect first_wait() == "unloading"
+  })
+}
+
+test "a write that stalls doesn't count toward cooling" {
+  with_bead_in(() => {
+    wait(55s)
+    set_disk_fault(:slow(20s))
+    wait(15s)
+    set_disk_fault(:ok)
+    expect first_wait() == "saving"
+
+    while status("phase") == "soaking" { wait(900ms) }
+    expect cooling_left() is 119 | 120
+    wait(118s)
+    expect refusal("sam", "NEXT {token} 1") == "still_hot"
+    wait(3s)
+    expect first_wait() == "unloading"
+  })
+}
+
+test "a real oven cools from the last CLOSE, whatever the machine's date does" {
+  with_bead_in(() => {
+    key = open("bo")
+    wait(5m)
+    expect send("bo", "CLOSE {key}") == "OK"
+    move_clock(each(24h, -24h))
+    wait(119s)
+    expect cooling_left() == 1
+    wait(2s)
+    expect first_wait() == "unloading"
+  })
+}
+
+test "the glass isn't said to be ready until that's on disk" {
+  with_bead_in(() => {
+    wait(170s)
+    set_disk_fault(:full)
+    wait(30s)
+    expect first_wait() == "saving"
+    expect refusal("sam", "NEXT {token} 1") == "down"
+    set_disk_fault(:ok)
+    expect becomes_true(5s, () => first_wait() == "unloading")
+  })
+}
+
+test "a NEXT that races with the end of cooling is accepted only after it" {
+  with_example_table(() => {
+    load("ann", 3)
+    advance(1_800 + 7_199)
+    (_, reply) =
+      simulate(only: [], () => tasks.all(() => advance(1), () => refusal("sam", "NEXT {token} 1")))
+    expect (reply, first_wait()) is ("still_hot", "unloading") | ("OK cycle=2", "first_piece")
+  })
+}
+
 // ## Stewards
 
 test "a steward takes over an abandoned session, declares what was left in it, and closes it" {
@@ -899,5 +994,39 @@ test "whatever fails, cooling does start, and isn't taken back once it has been 
     if report.contains("phase=cooling") { expect status("phase") == "cooling" }
     wait(12s)
     expect status("phase") == "cooling"
+  })
+}
+
+test "whatever fails as cooling starts, it takes its whole time, and then ends" {
+  with_bead_in(() => {
+    key = open("bo")
+    wait(5m, jumps: 10)
+    before_close = checkpoint()
+    _ = simulate(() => send("bo", "CLOSE {key}"))
+
+    // The CLOSE may not have been saved, and recovering from the fault may have taken a while.
+    if status("phase") == "soaking" { expect send("bo again", "CLOSE {key}") == "OK" }
+    left = cooling_left()
+    expect (120 - left) * 1_000 <= checkpoint().at - before_close.at
+    wait(1s * (left - 2))
+    expect first_wait().starts_with("cooling ")
+    wait(5s)
+    expect first_wait() == "unloading"
+  })
+}
+
+test "whatever fails, cooling does end, and that isn't taken back once it has been reported" {
+  with_bead_in(() => {
+    wait(179s)
+    report = simulate(() => {
+      wait(3s)
+      send("bo", "STATUS")
+    })
+
+    power_loss()
+    start([])
+    if report.contains("unloading") { expect first_wait() == "unloading" }
+    wait(12s)
+    expect first_wait() == "unloading"
   })
 }
