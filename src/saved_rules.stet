@@ -32,6 +32,21 @@ pub fn changes_cycle_after_cooling(before: Oven, after: Oven) -> Bool {
       and after.pieces.is_empty())
 }
 
+pub fn changes_cycle_once_cool(before: Oven, after: Oven) -> Bool {
+  since = before.cooling_since else after.now
+  after.cycle == before.cycle or before.pieces.all(piece => after.now - since >= piece.cool)
+}
+
+// A countdown that has started keeps its start, and a new one isn't dated before the last save.
+pub fn keeps_countdown(before: Oven, after: Oven) -> Bool {
+  if before.cooling_since is not none {
+    return after.cycle != before.cycle or after.cooling_since == before.cooling_since
+  }
+
+  since = after.cooling_since else return true
+  since >= before.now
+}
+
 // The oven doesn't cool while a session is open, so this keeps it at the soak.
 pub fn keeps_sessions_with_refused_pieces(before: Oven, after: Oven) -> Bool {
   before.sessions.all(

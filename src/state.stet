@@ -45,6 +45,18 @@ pub State is saved_state.Stored {
     )
     proved require kept_cycle
 
+    kept_cooling_time = tx.keeps_rule(
+      "the next cycle waits until every piece has cooled",
+      saved_rules.changes_cycle_once_cool(before.oven, after.oven),
+    )
+    proved require kept_cooling_time
+
+    kept_countdown = tx.keeps_rule(
+      "the countdown is never moved or backdated",
+      saved_rules.keeps_countdown(before.oven, after.oven),
+    )
+    proved require kept_countdown
+
     kept_sessions = tx.keeps_rule(
       "a change ends or edits one session at most",
       saved_rules.keeps_other_sessions(before.oven.sessions, after.oven.sessions),

@@ -24,10 +24,10 @@ fn saved(loading: [Name] = [], labels: [Name] = [], now: Duration = 0s, cycle: I
   State { oven }
 }
 
-fn Oven.load(edit self, labels: [Name]) {
+fn Oven.load(edit self, labels: [Name], rows: Str = "6 30") {
   key = session_key.hash("loader")
   @open("loader", key)
-  for label in labels { _ = @add_piece(key, label, 6, soak_table.parse("6 30")) }
+  for label in labels { _ = @add_piece(key, label, 6, soak_table.parse(rows)) }
   @close(key)
 }
 
@@ -74,6 +74,35 @@ test "the next cycle can't start early, or be skipped" {
 
   expect broken_rule(saved(labels: ["cup"]), saved(cycle: 3)) == rule
   expect broken_rule(saved(labels: ["cup"]), saved(labels: ["cup"], cycle: 2)) == rule
+}
+
+// A piece went in at time zero, to soak for 30 minutes and cool for an hour.
+fn cooling(since: Duration?, now: Duration) -> State {
+  var oven = Oven()
+  oven.load(["cup"], "6 30 60")
+  if since is some(time) {
+    oven.advance_to(time)
+    oven.start_countdown()
+  }
+
+  oven.advance_to(now)
+  State { oven }
+}
+
+test "the next cycle can't start while the glass is hot" {
+  expect broken_rule(cooling(40m, 40m), saved(now: 100m, cycle: 2)) is none
+
+  rule = "the next cycle waits until every piece has cooled"
+  expect broken_rule(cooling(40m, 40m), saved(now: 100m - 1us, cycle: 2)) == rule
+  expect broken_rule(cooling(none, 40m), saved(now: 24h, cycle: 2)) == rule
+}
+
+test "the countdown can't be moved, dropped or given a head start" {
+  expect broken_rule(cooling(each(none, some(40m)), 40m), cooling(40m, 50m)) is none
+
+  rule = "the countdown is never moved or backdated"
+  expect broken_rule(cooling(none, 40m), cooling(40m - 1us, 50m)) == rule
+  expect broken_rule(cooling(40m, 40m), cooling(each(none, some(39m), some(41m)), 50m)) == rule
 }
 
 test "one session may end, but not two" {
