@@ -25,6 +25,7 @@ A request is one line of words, of up to 1,024 bytes. The reply is `OK …`, whi
 | `CLEAR KEY` | `OK` | Says that each of your session's refused pieces has been taken out or declared again. The session stays open. |
 | `CLOSE KEY` | `OK` | Says that you've finished loading. It gets `ERR refused_piece` until any refused pieces are cleared. |
 | `STATUS` | see below | Says what the oven is waiting for. |
+| `LIST`, `LIST name` | see below | Says what's in the oven, and when it may come out. |
 | `SOAK mm` | `OK soak=3600` | Looks up a thickness in the table. |
 | `COOL mm` | `OK cool=36000` | Looks up its cooling time in the same way. |
 | `TAKEOVER TOKEN name` | `OK key=KEY` | A steward gives someone's open session a new key. The old one stops working. |
@@ -42,6 +43,11 @@ The first line of a status ends with `waiting=N`, and N lines follow it:
 | `cooling owner=ann label=vase mm=25 total=36000 left=35800` | the glass to cool. It names the piece with the longest cooling time: on a tie the thickest, and then the first in. `left` rounds up |
 | `saving` | the start or the end of cooling to be saved, which takes up to a second unless the disk is failing |
 | `unloading` | a steward's `NEXT`, since the glass may come out. The phase stays `cooling` until then |
+
+The first line of a list is `OK cycle=1 ready=no ready_in=37800 pieces=2`, and that many lines follow it. Each accepted piece of this cycle has one, in order of entry: `piece number=1 owner=ann label=vase mm=25 soak_left=200 cool=36000`.
+- `ready` is `yes` exactly when `STATUS` says `unloading`.
+- Before cooling, `ready_in` is the longest soak left plus the oven's cooling time, which is the earliest that the glass could come out. After that it's the cooling time left. It rounds up.
+- `LIST name` gives and counts only that person's lines, with the same numbers. `ready` and `ready_in` are still the whole oven's.
 
 Here a thin latecomer holds up a thick vase. The server has `--test-clock`, and `>` marks what the client sends.
 

@@ -4,6 +4,7 @@ import server/auth_throttle
 import server/config
 import server/saved_state
 import ./change { Change }
+import ./contents
 import ./oven_clock { OvenClock }
 import ./protocol { Request, StewardCommand }
 import ./refusal { Refusal }
@@ -50,13 +51,27 @@ pub fn run(request: Request, studio: Studio, socket: net.Conn) -> Text {
 
   claim if succeeds and request is :status { status.report returned result }
 
+  // So is a list.
+  claim before contents.report(oven, _, owner) {
+    request == :list(owner)
+      and any saved_state.Database<State>.state(_) returned saved { identical(saved.oven, oven) }
+  }
+
+  claim if succeeds and request is :list(_) { contents.report returned result }
+
   // **A change gets OK only once it has been saved.**
-  claim if succeeds and request is not :status | :soak(_) | :cool(_) { state.save returned _ }
+  claim if succeeds and request is not :status | :list(_) | :soak(_) | :cool(_) {
+    state.save returned _
+  }
 
   match request {
     :status => {
       saved = database.state()
       status.report(saved.oven, studio.clock.now(saved.oven))
+    }
+    :list(owner) => {
+      saved = database.state()
+      contents.report(saved.oven, studio.clock.now(saved.oven), owner)
     }
     :soak(thickness) => soak_reply(studio.soaks, thickness)
     :cool(thickness) => {
@@ -96,7 +111,7 @@ pub fn run(request: Request, studio: Studio, socket: net.Conn) -> Text {
 
 spec fn asks_for(request: Request, change: Change, table: SoakTable) -> Bool {
   match request {
-    :status | :soak(_) | :cool(_) => false
+    :status | :list(_) | :soak(_) | :cool(_) => false
     :open(owner) => change is :open(name, _) and name == owner
     :piece(key, thickness, label) => change == :add_piece(key, label, thickness, table)
     :clear(key) => change == :clear_refusals(key)

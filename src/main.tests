@@ -520,6 +520,8 @@ test "when one person closes the last session as another opens, only one of them
 // Returns the first thing that the oven is waiting for.
 fn first_wait() -> Text { send("onlooker", "STATUS").lines()[1] }
 
+fn list_summary() -> Text { send("onlooker", "LIST").lines()[0] }
+
 fn advance(seconds: Int) { expect send("test", "ADVANCE {seconds}") == "OK" }
 
 test "the glass may come out once the slowest piece has cooled, and not a second before" {
@@ -527,6 +529,11 @@ test "the glass may come out once the slowest piece has cooled, and not a second
     load("ann", 25, "vase")
     advance(7_000)
     load("bo", 3, "bead")
+    expect send("cy", "LIST") == """
+      OK cycle=1 ready=no ready_in=37800 pieces=2
+      piece number=1 owner=ann label=vase mm=25 soak_left=200 cool=36000
+      piece number=2 owner=bo label=bead mm=3 soak_left=1800 cool=7200
+      """
 
     advance(2_000)
     summary = "OK cycle=1 phase=cooling pieces=2 soak_left=0 waiting=1"
@@ -537,8 +544,10 @@ test "the glass may come out once the slowest piece has cooled, and not a second
 
     advance(1)
     expect send("bo", "STATUS") == "{summary}\nunloading"
+    expect list_summary() == "OK cycle=1 ready=yes ready_in=0 pieces=2"
     expect refusal("cy", "OPEN cy") == "cooling"
     expect send("sam", "NEXT {token} 1") == "OK cycle=2"
+    expect send("cy", "LIST") == "OK cycle=2 ready=no ready_in=0 pieces=0"
   })
 }
 
@@ -548,6 +557,7 @@ test "cooling counts from its start, however long ago the soaks ended" {
     expect send("ann", "PIECE {key} 3 bead") == "OK soak=1800"
     expect refusal("ann", "PIECE {key} 60 slab") == "too_thick"
     advance(100_000)
+    expect list_summary() == "OK cycle=1 ready=no ready_in=7200 pieces=1"
     expect refusal("sam", "NEXT {token} 1") == "not_cooling"
 
     for verb in ["CLEAR", "CLOSE"] { expect send("ann", "{verb} {key}") == "OK" }
@@ -569,6 +579,16 @@ test "of pieces that cool equally long, the status names the thickest, and then 
     for key in [ann, bo] { expect send("ann", "CLOSE {key}") == "OK" }
     advance(7_200)
     expect first_wait() == "cooling owner=bo label=bowl mm=24 total=36000 left=36000"
+
+    // One person's list keeps the whole oven's numbers and times.
+    expect send("ann", "LIST ann") == """
+      OK cycle=1 ready=no ready_in=36000 pieces=2
+      piece number=1 owner=ann label=cup mm=20 soak_left=0 cool=36000
+      piece number=3 owner=ann label=jug mm=24 soak_left=0 cool=36000
+      """
+    expect send("ann", "LIST Ann") == "OK cycle=1 ready=no ready_in=36000 pieces=0"
+    expect refusal("ann", "LIST ann bo") == "usage"
+    expect refusal("ann", "LIST {"a".repeat(41)}") == "bad_name"
   })
 }
 
@@ -683,9 +703,24 @@ test "the glass isn't said to be ready until that's on disk" {
     set_disk_fault(:full)
     wait(30s)
     expect first_wait() == "saving"
+    expect list_summary() == "OK cycle=1 ready=no ready_in=0 pieces=1"
     expect refusal("sam", "NEXT {token} 1") == "down"
     set_disk_fault(:ok)
     expect becomes_true(5s, () => first_wait() == "unloading")
+    expect list_summary() == "OK cycle=1 ready=yes ready_in=0 pieces=1"
+  })
+}
+
+test "a list's times round up, and wait for cooling to be saved" {
+  with_bead_in(() => {
+    set_disk_fault(:full)
+    wait(20s)
+    expect send("bo", "LIST") == """
+      OK cycle=1 ready=no ready_in=160 pieces=1
+      piece number=1 owner=ann label=bead mm=3 soak_left=40 cool=120
+      """
+    wait(3m)
+    expect list_summary() == "OK cycle=1 ready=no ready_in=120 pieces=1"
   })
 }
 

@@ -8,6 +8,7 @@ import ./soak_table { Millimeters }
 
 pub type Request =
   | status
+  | list(owner: Name?)
   | soak(thickness: Millimeters)
   | cool(thickness: Millimeters)
   | open(owner: VisibleName)
@@ -19,7 +20,7 @@ pub type Request =
 
 pub type StewardCommand = take_over(owner: Name) | next_cycle(finished: Int)
 
-type Verb = status | soak | cool | open | piece | clear | close | advance | takeover | next
+type Verb = status | list | soak | cool | open | piece | clear | close | advance | takeover | next
 
 pub fn parse(line: [u8]) -> Request fails Refusal {
   // **A request is what its line says,** so nothing else is ever taken for a CLOSE.
@@ -30,6 +31,8 @@ pub fn parse(line: [u8]) -> Request fails Refusal {
   verb = Verb.from_name(first.lower_ascii()) else fail Refusal.unknown
   match (verb, words[1..]) {
     (:status, []) => :status
+    (:list, []) => :list(none)
+    (:list, [owner]) => :list(parse_name(owner))
     (:soak, [thickness]) => :soak(parse_thickness(thickness))
     (:cool, [thickness]) => :cool(parse_thickness(thickness))
     (:open, [owner]) => :open(VisibleName.of(parse_name(owner)) else fail Refusal.bad_name)
@@ -52,6 +55,8 @@ spec fn spells(words: [Str], request: Request) -> Bool {
   verb = first.lower_ascii()
   match (request, words[1..]) {
     (:status, []) => verb == "status"
+    (:list(owner), []) => verb == "list" and owner is none
+    (:list(some(owner)), [name]) => verb == "list" and name == owner
     (:soak(thickness), [mm]) => verb == "soak" and mm.parse_digits(10) == thickness
     (:cool(thickness), [mm]) => verb == "cool" and mm.parse_digits(10) == thickness
     (:open(owner), [name]) => verb == "open" and name == owner

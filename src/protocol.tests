@@ -32,6 +32,13 @@ test "an invisible character doesn't stop a piece or a takeover" {
   expect parse("TAKEOVER t ann\u{200b}") == :steward("t", :take_over("ann\u{200b}"))
 }
 
+test "LIST takes one name or none, and any name that TAKEOVER does" {
+  expect parse("list") == :list(none)
+  expect parse("LIST ann\u{200b}") == :list("ann\u{200b}")
+  expect parse("LIST ann bo") fails :usage
+  expect parse("LIST {each("a".repeat(41), "\u{1b}[2J")}") fails :bad_name
+}
+
 test "a command with a word too many or too few is refused" {
   line = each(
     "STATUS",

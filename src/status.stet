@@ -88,7 +88,7 @@ fn piece_line(piece: Piece, left: Duration) -> Text {
 }
 
 // This rounds up, so that 0 means that the time is up.
-fn seconds_up(time: Duration) -> Int { time.round_up(1s).seconds() }
+pub fn seconds_up(time: Duration) -> Int { time.round_up(1s).seconds() }
 
 // ## Proofs
 

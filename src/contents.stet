@@ -1,0 +1,33 @@
+// Lists what's in the oven, and says when it may come out.
+import ./oven { Name, Oven, Piece }
+import ./status { seconds_up }
+
+// The first line is about the whole oven, and says how many follow it. With an owner, only that
+// person's pieces do.
+//
+// `ready` comes from the saved oven, so that a restart can't take it back.
+pub fn report(saved: Oven, now: Duration, owner: Name?) -> Text {
+  current = saved.at(now)
+  lines = piece_lines(current, owner)
+  ready = if saved.is_ready() { "yes" } else { "no" }
+  ready_in = seconds_up(current.longest_soak_left() + current.cooling_left())
+  (["OK cycle={saved.cycle} ready={ready} ready_in={ready_in} pieces={lines.size}"] + lines).join(
+    "\n"
+  )
+}
+
+fn piece_lines(oven: Oven, owner: Name?) -> List<Text> {
+  var lines = List<Text>()
+  for index, piece in oven.pieces {
+    if owner is none or owner == piece.owner {
+      lines.push(piece_line(index + 1, piece, oven.soak_left(piece)))
+    }
+  }
+
+  lines
+}
+
+fn piece_line(number: Int, piece: Piece, soak_left: Duration) -> Text {
+  times = "soak_left={seconds_up(soak_left)} cool={piece.cool.seconds()}"
+  "piece number={number} owner={piece.owner} label={piece.label} mm={piece.thickness} {times}"
+}
