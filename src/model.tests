@@ -1,16 +1,17 @@
 // Compares the whole server with a model that's written from SPEC.md and README.md. The model calls
-// none of the server's code, and counts each soak down where the server keeps times of entry.
+// none of the server's code, and counts each soak and the cooling down where the server keeps
+// times.
 import server/scenarios { close, power_loss, start, write_bytes }
 import ./main
 
 type Person = ann | bo | cy | di
 
-table Glass | mm: Int | soak: Int? {
-  bead      | 6       | 60
-  cup       | 7       | 120
-  vase      | 25      | 300
-  slab      | 26      | none
-  block     | 10_000  | none
+table Glass | mm: Int | soak: Int? | cool: Int {
+  bead      | 6       | 60         | 120
+  cup       | 7       | 120        | 120
+  vase      | 25      | 300        | 360
+  slab      | 26      | none       | 0
+  block     | 10_000  | none       | 0
 }
 
 table Pause | seconds: Int {
@@ -34,11 +35,13 @@ type Step =
   | power_cut
 
 data Loader { person: Person, quiet: Int = 0, refused: List<Glass> = [] }
-data Item { person: Person, glass: Glass, left: Int }
+data Item { person: Person, glass: Glass, left: Int, cool: Int }
 
 data Model {
+  has_third_column: Bool,
   cycle: Int = 1,
   is_cooling: Bool = false,
+  cooling_left: Int = 0,
   loaders: List<Loader> = [],
   items: List<Item> = [],
 }
@@ -65,7 +68,13 @@ fn Model.run(edit self, step: Step) -> Text {
         return "too_thick"
       }
 
-      @items.push(Item { person, glass, left: soak })
+      @items.push(Item {
+        person,
+        glass,
+        left: soak,
+        cool: if @has_third_column { glass.cool } else { 0 },
+      })
+
       @loaders[place].quiet = 0
       reply = "OK soak={soak}"
     }
@@ -86,20 +95,36 @@ fn Model.run(edit self, step: Step) -> Text {
       reply = "OK key=KEY"
     }
     :pause(pause) => {
-      for edit item in @items { item.left = max(item.left - pause.seconds, 0) }
+      for _ in 0..pause.seconds { @pass_one_second() }
       for edit loader in @loaders { loader.quiet += pause.seconds }
     }
     :next_cycle => {
       if not @is_cooling { return "not_cooling" }
-      self = Model { cycle: @cycle + 1 }
+      if @cooling_left > 0 { return "still_hot" }
+      self = Model { has_third_column: @has_third_column, cycle: @cycle + 1 }
       reply = "OK cycle={@cycle}"
     }
     :power_cut => {}
   }
 
-  if @loaders.is_empty() and @longest_left() == 0 { @is_cooling = true }
+  @cool_if_due()
   reply
 }
+
+fn Model.pass_one_second(edit self) {
+  for edit item in @items { item.left = max(item.left - 1, 0) }
+  @cooling_left = max(@cooling_left - 1, 0)
+  @cool_if_due()
+}
+
+fn Model.cool_if_due(edit self) {
+  if not @is_cooling and @loaders.is_empty() and @longest_left() == 0 {
+    @is_cooling = true
+    @cooling_left = @longest_cooling()
+  }
+}
+
+fn Model.longest_cooling(self) -> Int { @items.map(item => item.cool).max() else 0 }
 
 fn Model.longest_left(self) -> Int? { @items.map(item => item.left).max() }
 
@@ -114,16 +139,38 @@ fn Model.status(self) -> Text {
     }
   }
 
-  for Item { person, glass, left } in @items {
+  for Item { person, glass, left, .. } in @items {
     if left > 0 {
       waits.add("piece owner={person.name} label={glass.name} mm={glass.mm} left={left}\n")
     }
   }
 
   if @items.is_empty() { waits.add("first_piece\n") }
-  if @is_cooling { waits.add("unloading\n") }
+  if @cooling_left > 0 {
+    slowest = @items.filter(item => item.cool == @longest_cooling())
+    Item { person, glass, cool, .. } = slowest.sorted_by(item => -item.glass.mm)[0]
+    waits.add(
+      "cooling owner={person.name} label={glass.name} mm={glass.mm} total={cool} left={@cooling_left}\n"
+    )
+  } else if @is_cooling {
+    waits.add("unloading\n")
+  }
+
   phase = if @is_cooling { "cooling" } else { "soaking" }
   "OK cycle={@cycle} phase={phase} pieces={@items.size} soak_left={@longest_left() else 0} waiting={waits.count("\n")}\n{waits}"
+}
+
+fn Model.list(self, people: [Person]) -> Text {
+  var lines = ""
+  for index, item in @items {
+    if not people.has(item.person) { continue }
+    lines.add("piece number={index + 1} owner={item.person.name} label={item.glass.name} ")
+    lines.add("mm={item.glass.mm} soak_left={item.left} cool={item.cool}\n")
+  }
+
+  ready = if @status().ends_with("\nunloading\n") { "yes" } else { "no" }
+  ready_in = if @is_cooling { @cooling_left } else { (@longest_left() else 0) + @longest_cooling() }
+  "OK cycle={@cycle} ready={ready} ready_in={ready_in} pieces={lines.count("\n")}\n{lines}"
 }
 
 const token = "0a1b2c3d4e5f60718293a4b5c6d7e8f9"
@@ -186,10 +233,24 @@ const ending: List<Step> = Person.all.map(person => Step.close(person))
   + Person.all.flat_map(person => [Step.clear(person), Step.close(person)])
   + [:open(:bo), :next_cycle]
 
+const unloading: List<Step> = [
+  :pause(:long),
+  :pause(:almost),
+  :next_cycle,
+  :pause(:instant),
+  :next_cycle,
+]
+
 type Round = List<Step> where it.size <= 12
 
-test "the server agrees with the model" (first: Round, second: Round) with scenarios {
+test "the server agrees with the model" (
+  first: Round,
+  while_cooling: Round,
+  second: Round,
+  has_third_column: Bool,
+) with scenarios {
   set_time_limit(120s)
+  rows = if has_third_column { "6 1 2\n12 2 2\n25 5 6\n" } else { "6 1\n12 2\n25 5\n" }
   scenarios.run(
     main.main,
     settings: [
@@ -200,13 +261,14 @@ test "the server agrees with the model" (first: Round, second: Round) with scena
       "soak.txt",
       "--test-clock",
     ],
-    files: [("soak.txt", "6 1\n12 2\n25 5\n")],
+    files: [("soak.txt", rows)],
     () => {
-      var model = Model {}, client = Client {}
-      for step in opening + first + ending + second + ending {
+      var model = Model { has_third_column }, client = Client {}
+      for step in opening + first + ending + while_cooling + unloading + second + ending {
         outcome = client.run(step, model.cycle)
         expect outcome == model.run(step)
-        expect send("STATUS") == model.status()
+        expect send("STATUS\nLIST\nLIST ann")
+          == model.status() + model.list(Person.all) + model.list([:ann])
       }
     },
   )
