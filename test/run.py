@@ -5,6 +5,7 @@ The test runner starts this in an empty folder, and sets PROGRAM and PORT.
 """
 import os
 import resource
+import shutil
 import socket
 import subprocess
 import time
@@ -51,6 +52,10 @@ class Client:
         count = int(self.expect("STATUS", f"OK {summary} waiting="))
         return [self.stream.readline() for _ in range(count)]
 
+    def expect_list(self, summary, request="LIST"):
+        count = int(self.expect(request, f"OK {summary} pieces="))
+        return [self.stream.readline() for _ in range(count)]
+
 
 def load(person):
     """Leaves the session open, and returns its key."""
@@ -83,7 +88,7 @@ def fill_connections(max_files):
 
 
 with open("soak.txt", "w") as table:
-    table.write("6 30\n10000 60\n")
+    table.write("6 30 120\n10000 60 1000000\n")
 
 # With no steward, or a token that's short or can't be sent, the server stops before it makes its data folder.
 for stewards in ["sam:1234", f"sam:{TOKEN[:15]}", f"sam:{'z' * 257}", "sam:0123456789 abcdefghij",
@@ -124,6 +129,18 @@ try:
     client.expect("ADVANCE 3599", "OK")
     assert len(client.expect_status("cycle=1 phase=soaking pieces=2000 soak_left=1")) == MAX_PIECES
     client.expect("ADVANCE 1", "OK")
+    [wait] = client.expect_status("cycle=1 phase=cooling pieces=2000 soak_left=0")
+    assert wait.endswith(" mm=10000 total=60000000 left=60000000\n"), wait
+
+    # Everyone asks for the longest list at once.
+    with ThreadPoolExecutor(MAX_SESSIONS) as pool:
+        lists = pool.map(lambda _: Client().expect_list("cycle=1 ready=no ready_in=60000000"), keys)
+        assert all(len(pieces) == MAX_PIECES for pieces in lists)
+    assert len(client.expect_list("cycle=1 ready=no ready_in=60000000", f"LIST {7:040}")) == 10
+
+    client.expect("ADVANCE 59999999", "OK")
+    Client().expect(f"NEXT {TOKEN} 1", "ERR still_hot")
+    client.expect("ADVANCE 1", "OK")
     assert client.expect_status("cycle=1 phase=cooling pieces=2000 soak_left=0") == ["unloading\n"]
     Client().expect("OPEN late", "ERR cooling")
     client.expect(f"NEXT {TOKEN} 1", "OK cycle=2")
@@ -153,5 +170,34 @@ try:
     waits = client.expect_status("cycle=1 phase=soaking pieces=2000 soak_left=1800")
     assert len(waits) == 2002
     assert waits[:2] == ["session owner=ann quiet=0\n", "refused owner=ann count=1 label=last mm=3\n"]
+
+    # The last piece of a full oven decides when it may be opened.
+    server.kill()
+    server.wait()
+    with open("soak.txt", "w") as table:
+        table.write("6 30 120\n12 60 240\n19 90 420\n25 120 600\n50 240 2160\n")
+    server = start_server(data="block")
+    client = Client()
+    key = client.expect("OPEN ann", "OK key=")
+    for _ in range(MAX_PIECES - 1):
+        client.expect(f"PIECE {key} 3 bead", "OK soak=1800")
+    client.expect(f"PIECE {key} 50 block", "OK soak=14400")
+    client.expect(f"CLOSE {key}", "OK")
+    pieces = client.expect_list("cycle=1 ready=no ready_in=144000")
+    assert len(pieces) == 2000
+    assert pieces[-1] == "piece number=2000 owner=ann label=block mm=50 soak_left=14400 cool=129600\n"
+    client.expect("ADVANCE 144000", "OK")
+    assert client.expect_status("cycle=1 phase=cooling pieces=2000 soak_left=0") == ["unloading\n"]
+
+    # The last build without cooling times saved this oven while it was cooling a vase.
+    server.kill()
+    server.wait()
+    shutil.copytree(os.path.join(os.path.dirname(__file__), "data-before-cooling-times"), "older")
+    server = start_server(data="older")
+    client = Client()
+    assert client.expect_status("cycle=1 phase=cooling pieces=1 soak_left=0") == ["unloading\n"]
+    pieces = client.expect_list("cycle=1 ready=yes ready_in=0")
+    assert pieces == ["piece number=1 owner=ann label=vase mm=25 soak_left=0 cool=0\n"]
+    client.expect(f"NEXT {TOKEN} 1", "OK cycle=2")
 finally:
     server.kill()
