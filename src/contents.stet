@@ -1,6 +1,6 @@
 // Lists what's in the oven, and says when it may come out.
 import ./oven { Name, Oven, Piece }
-import ./status { seconds_up }
+import ./status { differ_only_in_keys, seconds_up }
 
 // The first line is about the whole oven, and says how many follow it. With an owner, only that
 // person's pieces do.
@@ -17,6 +17,15 @@ pub fn report(saved: Oven, now: Duration, owner: Name?) -> Text {
 }
 
 fn piece_lines(oven: Oven, owner: Name?) -> List<Text> {
+  // **Every piece that was asked for has a line,** numbered by its entry, and there are no others.
+  claim every index, piece in oven.pieces {
+    if owner is none or owner == piece.owner {
+      result.has(piece_line(index + 1, piece, oven.soak_left(piece)))
+    }
+  }
+
+  claim result.size == oven.pieces.count(piece => owner is none or owner == piece.owner)
+
   var lines = List<Text>()
   for index, piece in oven.pieces {
     if owner is none or owner == piece.owner {
@@ -30,4 +39,24 @@ fn piece_lines(oven: Oven, owner: Name?) -> List<Text> {
 fn piece_line(number: Int, piece: Piece, soak_left: Duration) -> Text {
   times = "soak_left={seconds_up(soak_left)} cool={piece.cool.seconds()}"
   "piece number={number} owner={piece.owner} label={piece.label} mm={piece.thickness} {times}"
+}
+
+// ## Proofs
+
+// **A list says that the glass may come out exactly when that has been saved.**
+pub proof fn ready_is_true(saved: Oven, now: Duration, owner: Name?) {
+  claim if saved.is_ready() {
+    report(saved, now, owner).starts_with("OK cycle={saved.cycle} ready=yes ")
+  }
+
+  claim if not saved.is_ready() {
+    report(saved, now, owner).starts_with("OK cycle={saved.cycle} ready=no ")
+  }
+}
+
+// **A list says nothing about anyone's key.**
+pub proof fn keys_are_hidden(one: Oven, other: Oven, now: Duration, owner: Name?) {
+  require differ_only_in_keys(one, other)
+
+  claim report(one, now, owner) == report(other, now, owner)
 }

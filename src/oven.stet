@@ -122,6 +122,9 @@ pub fn Oven.soak_left(self, piece: Piece) -> Duration {
 }
 
 pub fn Oven.longest_soak_left(self) -> Duration {
+  claim every piece in @pieces { @soak_left(piece) <= result }
+  claim result == 0s or any piece in @pieces { @soak_left(piece) == result }
+
   @pieces.map(piece => @soak_left(piece)).max() else 0s
 }
 
@@ -199,6 +202,9 @@ pub fn Oven.is_ready(self) -> Bool {
 
 // True if there's cooling to be timed, and its countdown hasn't started.
 pub fn Oven.awaits_countdown(self) -> Bool {
+  // **An oven never waits for cooling that isn't being timed,** unless this says so.
+  claim result == (@is_cooling() and not @is_ready() and @cooling_since is none)
+
   @cooling_since is none and @is_cooling() and @cooling_time() > 0s
 }
 

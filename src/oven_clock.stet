@@ -46,6 +46,13 @@ pub fn OvenClock.skip(self, edit oven: Oven, time: Duration) {
   // No client can hurry a real oven.
   claim if self is not :manual { fails and identical(oven, old oven) }
 
+  // The countdown starts at the moment that cooling is due.
+  claim if succeeds and old oven.cooling_since is none and oven.cooling_since is some(since) {
+    since == old oven.now + (old oven).longest_soak_left()
+  }
+
+  claim if succeeds and time >= 0s { not oven.awaits_countdown() }
+
   if self is not :manual { fail Refusal.real_clock }
   if time > max_test_time - oven.now { fail Refusal.bad_time }
 

@@ -6,12 +6,7 @@ import ./oven { Name, Oven, Piece, RefusedPieces, Session }
 // The phase and "unloading" come from the saved oven, so that a restart can't take them back.
 pub fn report(saved: Oven, now: Duration) -> Text {
   current = saved.at(now)
-  waits = if saved.is_cooling() {
-    [wait_in_cooling(saved, current)]
-  } else {
-    waits_before_cooling(current)
-  }
-
+  waits = wait_lines(saved, current)
   phase = if saved.is_cooling() { "cooling" } else { "soaking" }
   soak_left = current.longest_soak_left()
   summary = "OK cycle={saved.cycle} phase={phase} pieces={saved.pieces.size}"
@@ -25,6 +20,13 @@ pub fn changes_with_time(saved: Oven) -> Bool {
   saved.has_piece_soaking()
     or not saved.sessions.is_empty()
     or (saved.cooling_since is not none and not saved.is_ready())
+}
+
+fn wait_lines(saved: Oven, current: Oven) -> List<Text> {
+  // **It says that the glass may come out exactly when that has been saved.**
+  claim result.has("unloading") == saved.is_ready()
+
+  if saved.is_cooling() { [wait_in_cooling(saved, current)] } else { waits_before_cooling(current) }
 }
 
 fn wait_in_cooling(saved: Oven, current: Oven) -> Text {
@@ -103,6 +105,11 @@ pub proof fn phase_is_true(saved: Oven, now: Duration) {
   }
 }
 
+// **Once it's saved that the glass may come out, every status says so.**
+pub proof fn unloading_is_reported(saved: Oven, now: Duration) {
+  claim if saved.is_ready() { report(saved, now).ends_with(" waiting=1\nunloading") }
+}
+
 proof fn count_session_lines(sessions: [Session], now: Duration) {
   claim sessions.flat_map(session => session_lines(session, now)).size
     == sessions.size + sessions.count(session => session.refused is not none)
@@ -127,7 +134,7 @@ proof fn waits_hide_keys(one: Oven, other: Oven) {
   claim waits_before_cooling(one) == waits_before_cooling(other)
 }
 
-spec fn differ_only_in_keys(one: Oven, other: Oven) -> Bool {
+pub spec fn differ_only_in_keys(one: Oven, other: Oven) -> Bool {
   one.cycle == other.cycle
     and one.now == other.now
     and one.pieces == other.pieces
