@@ -18,7 +18,7 @@ None.
 ## Other rules
 - An empty oven doesn't cool. If every session closes and no piece was accepted, it stays at the soak, so that opening and closing a session can't lock everyone out.
 - The next cycle begins when a steward says that the oven is unloaded and back at the soak. While cooling time is left, that gets `ERR still_hot`, unless it has another error.
-- On the real clock, cooling counts from when its start is on disk, so a full or slow disk never shortens it. When one `ADVANCE` passes the moment that cooling is due, the rest of it counts toward cooling.
+- On the real clock, cooling counts from when its start is on disk, so a full or slow disk never shortens it. The countdown takes one more write just after that, and if the disk fails in between, `left` stays at `total` until it works again. When one `ADVANCE` passes the moment that cooling is due, the rest of it counts toward cooling.
 - Time doesn't count toward a soak or toward cooling while the server is down, since a power cut may have stopped the oven too. Each goes on from where it stopped.
 - A name has one open session at a time, and may open another after closing it.
 - A name or a label is one printable word of at most 40 bytes. Its case matters, though a command's doesn't. Labels may repeat. `OPEN` refuses a name with an invisible character, even a joiner or an emoji's variation selector.

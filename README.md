@@ -1,6 +1,6 @@
 # Annealer
 
-A TCP line server for a glass studio's shared annealing oven. Each person opens a session, declares pieces as they go in, and closes it. Cooling starts when every session is closed and every piece has soaked, counting from its own entry. The server keeps the record and doesn't drive the oven: a person or a controller acts on `STATUS`.
+A TCP line server for a glass studio's shared annealing oven. Each person opens a session, declares pieces as they go in, and closes it. Cooling starts when every session is closed and every piece has soaked, counting from its own entry. The glass may come out once the longest cooling time of any piece has passed since then. The server keeps the record and doesn't drive the oven: a person or a controller acts on `STATUS`. It reads no thermometer, so it knows only how much time has passed.
 
 ## Running it
 
@@ -8,7 +8,7 @@ A TCP line server for a glass studio's shared annealing oven. Each person opens 
     export STEWARDS="sam:$(od -An -N16 -tx1 /dev/urandom | tr -d ' ')"
     tmp/main --listen 127.0.0.1:7000 --soak-table soak-table.example
 
-- `--soak-table` names the studio's table. Each line has a thickness in millimeters, its soak in minutes and its cooling time in minutes, from thinnest to thickest, and `#` begins a comment. A piece between two rows gets the thicker row's times. The cooling time may be left out of every row, and is then 0.
+- `--soak-table` names the studio's table. Each line has a thickness in millimeters, its soak in minutes and its cooling time in minutes, from thinnest to thickest, and `#` begins a comment. A piece between two rows gets the thicker row's times. The cooling time may be left out of every row, and is then 0, as it is for pieces that were saved before the server timed cooling. A piece keeps the time that it was given, so **add the column between cycles**: the oven won't wait for those already inside to cool.
 - `STEWARDS` lists `name:token` pairs, with commas between them. It can also be a JSON object that maps each token to a name. Stewards recover abandoned sessions and start the next cycle. There has to be at least one, and each token has to be one word of 16 to 256 bytes, or the server exits with 2 before it listens or touches its data. Length alone doesn't make a token random, so make each one as above.
 - `DATA` names the folder where the oven is saved, which is `data` by default. If that's missing, the server starts with an empty oven. So after the first start, set `DATA_THERE=1`, and it will refuse to.
 - `--test-clock` stops time, so that only `ADVANCE` moves it. A data folder is used always with this flag, or never.
@@ -75,6 +75,14 @@ Here a thin latecomer holds up a thick vase. The server has `--test-clock`, and 
     OK
     > OPEN cy
     ERR cooling the oven is cooling, so wait for the next cycle
+    > STATUS
+    OK cycle=1 phase=cooling pieces=2 soak_left=0 waiting=1
+    cooling owner=ann label=vase mm=25 total=36000 left=36000
+    > ADVANCE 36000
+    OK
+    > LIST bo
+    OK cycle=1 ready=yes ready_in=0 pieces=1
+    piece number=2 owner=bo label=bead mm=3 soak_left=0 cool=7200
 
 ### When something goes wrong
 - **Your connection drops.** Your session is still open. Connect again, and use the same key.
@@ -82,54 +90,61 @@ Here a thin latecomer holds up a thick vase. The server has `--test-clock`, and 
 - **Your piece gets `ERR too_thick` or `ERR full`.** Your session remembers that, on disk, and can't be closed. Take the piece out or declare it again, and then send `CLEAR`. Nothing else forgets a refusal: not an accepted piece, a `TAKEOVER` or a restart with another table. `SOAK` tells you beforehand whether a piece is too thick, and records nothing.
 - **You mistype a `PIECE`.** A malformed line, a bad label, or a thickness outside 1 to 10,000 whole millimeters records nothing, even though one over 10,000 gets `ERR too_thick`. The oven won't wait for that piece, so send the line again before you close.
 - **Someone loses their key, or leaves without closing.** A steward sends `TAKEOVER`, and either hands them the new key, or looks in the oven, declares anything that they hadn't, clears any refused pieces, and closes the session.
-- **The power is cut.** Downtime doesn't count toward a soak, which goes on from where it stopped. But the server can't see that a power cut has chilled the oven. So someone must open a session before cooling starts, and declare the pieces again once it's hot.
+- **The power is cut.** Downtime doesn't count toward a soak or toward cooling, which go on from where they stopped. But the server can't see that a power cut has chilled the oven. So someone must open a session before cooling starts, and declare the pieces again once it's hot.
 
 ## What's proved
 **The oven**
 - It's cooling exactly when no session is open, it has a piece, and every piece has had its whole soak since its own entry.
+- It's ready exactly when it's cooling, and its countdown has run for every piece's cooling time. Only then is `NEXT` accepted, and nothing else takes that back.
+- The countdown never starts before the oven is cooling. An `ADVANCE` starts it at the moment that cooling is due.
 - A name has one open session, and a key opens one session.
 - A new session's name has no character that Unicode lists as invisible or unprintable.
 - `OPEN` and `TAKEOVER` give the session a key that's made of 16 new random bytes, and reply with that key.
 - A session ends only by a `CLOSE` with its key, and gets another key only by a `TAKEOVER` of its name. Either way, the old key stops working.
-- An accepted piece is recorded with its label, its thickness, the present time and the name that its key belongs to. It gets the table's shortest soak for glass at least that thick, and never less than a thinner row's.
+- An accepted piece is recorded with its label, its thickness, the present time and the name that its key belongs to. It gets the table's shortest soak and cooling time for glass at least that thick, and never less than a thinner row's.
 - The oven's rules refuse a change only for the reasons given here and in NOTES.md, and then nothing changes but the time and a session's record of its refused piece.
 - A well-formed `PIECE` with an open session's key is either accepted or remembered as refused. The session then can't end, and the oven doesn't cool, until after a `CLEAR` with that session's key.
 
 **Whatever is saved.** These hold for every change to the store, which also checks them as it runs.
 - Within a cycle no piece is dropped or altered, and no new one is dated in the past.
-- Nothing gets into a cooling oven. The next cycle starts only from cooling, and has no pieces.
+- Nothing gets into a cooling oven. The next cycle starts only once the countdown has run for every piece's cooling time, and has no pieces.
+- Within a cycle the start of the countdown never moves, and it isn't dated before the last save.
 - A session that has a refused piece doesn't end.
 - One change ends or edits one session at most.
 - Time never goes back, and data never moves between the real clock and the test clock.
 
 **Starting**
-- The server opens its data and listens only after checking that each token it found in `STEWARDS` is one word of 16 to 256 bytes. Finding them is only tested.
+- The server opens its data and listens only after checking that there's a steward, and that each token it found in `STEWARDS` is one word of 16 to 256 bytes. Finding them is only tested.
 
 **From a line to the disk**
 - A line is only ever read as the request that it spells. None is skipped or run twice, and none is run after an error on its connection.
-- A request saves only the change that it asks for, and gets `OK` only after the store has confirmed it. Nothing else changes the oven, apart from the passing of time.
+- A request saves only the change that it asks for, and gets `OK` only after the store has confirmed it. Nothing else changes the oven, apart from the passing of time and the start of the countdown.
+- On the real clock, the countdown starts only after the store has shown that cooling is on disk.
 - A refused piece is in what's saved, and its refusal is passed on only after the store has confirmed that.
 - `TAKEOVER` and `NEXT` change nothing unless the library's check has passed their token.
 - The real clock counts the machine's steady time from the last time that was saved, and no request moves it further.
-- Whenever the check that runs each second finds that cooling is due, it tries to save that. It also tries once 10 seconds are unsaved, if losing them would change the status.
-- A soak table that's accepted has exactly the rows on the file's lines.
+- Whenever the check that runs each second finds that cooling is due to start or to end, it tries to save that. It also tries once 10 seconds are unsaved, if losing them would change the status.
+- A soak table that's accepted has exactly the rows on the file's lines. They all have a cooling time or none does, and a thicker row's is never shorter.
 
 **Replies**
 - `STATUS` gives the phase of the saved oven. The list that its other lines are made from has every open session, each one's refused pieces and every unfinished soak.
-- A status doesn't depend on anyone's key. Nor does whether a change is refused, or why, unless it presents that key. This says nothing about how long a reply takes.
+- That list has `unloading`, and `LIST` says `ready=yes`, exactly when the saved oven is ready.
+- The lines that `LIST` is made from are one for each piece that was asked for, numbered by its entry.
+- A status or a list doesn't depend on anyone's key. Nor does whether a change is refused, or why, unless it presents that key. This says nothing about how long a reply takes.
 
 The proofs take the library's word for the store, the splitting of lines, the clock, random bytes, Unicode's tables, SHA-256 and the check of a token. That a new key isn't already in use is checked on every call: a repeat would panic, and save nothing.
 
 ## What's only tested
 - That a well-formed request or table gets past its parser, whatever the table's line endings, and that `main` passes on the right table and clock.
 - That the tokens that are checked are the ones that the library reads from `STEWARDS`, that each can be sent, and that a refusal to start prints none of them.
-- That each request gets its reply, how the other replies are worded, and the figures and lines of `STATUS`, such as `quiet` and the count of refusals.
-- That cooling starts within about a second without a request, and that soaks and silences go on from where they were after a restart.
+- That each request gets its reply, how the other replies are worded, and the figures and lines of `STATUS` and `LIST`, such as `quiet`, `left`, `ready_in`, the count of refusals and the order of the lines.
+- That cooling and its countdown start, and end, within about a second without a request, and that soaks, silences and cooling go on from where they were after a restart.
 - That dropped connections, crashes and disk faults lose nothing that was confirmed, and that requests at the same time take turns.
+- That data from before the server timed cooling still opens.
 - That keys and tokens stay out of the log, that keys stay off the disk, and that a near miss at either is told no more than a wild guess.
 - `ERR throttled`, `ERR busy`, and closing a connection after a silent hour.
 
-The tests run the real `main` on a simulated network, disk and clock, and compare its replies to four people, and each whole `STATUS`, with a plain model. test/run.py fills the built server from 200 clients at once, has it refuse a piece from each, and runs it out of connections.
+The tests run the real `main` on a simulated network, disk and clock, and compare its replies to four people, and each whole `STATUS` and `LIST`, with a plain model. test/run.py fills the built server from 200 clients at once, has it refuse a piece from each, and runs it out of connections.
 
 ## The code
-In src/, talk.stet reads each line, protocol.stet parses it, and commands.stet carries it out. The rules are in oven.stet, change.stet lists the changes that a command can ask for, and state.stet saves each one, under the rules in saved_rules.stet. timekeeper.stet starts cooling when nobody is asking, and stewards.stet checks the tokens at the start. refusal.stet lists the reasons for refusing a request, and secrecy.stet has only a proof.
+In src/, talk.stet reads each line, protocol.stet parses it, and commands.stet carries it out. The rules are in oven.stet, change.stet lists the changes that a command can ask for, and state.stet saves each one, under the rules in saved_rules.stet. status.stet and contents.stet word `STATUS` and `LIST`. timekeeper.stet starts and ends cooling when nobody is asking, and stewards.stet checks the tokens at the start. refusal.stet lists the reasons for refusing a request, and secrecy.stet has only a proof.

@@ -19,7 +19,7 @@ import ./stewards
 import ./talk
 import ./timekeeper
 
-// **Only a request changes the oven,** apart from the passing of time.
+// **Only a request changes the oven,** apart from the passing of time and its countdown.
 claim never uses saved_state.Database.change except [state.save, state.resume_clock]
 claim never uses state.save except [commands.run, timekeeper.run]
 claim never uses commands.run except [talk.handle_connection]
