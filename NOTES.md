@@ -1,7 +1,7 @@
 # Notes
 
 ## Open questions
-None.
+- What should `CORRECT` do when it comes too late? Its ticket doesn't mention an oven that's already cooling. A correction is accepted then too, except where it would break rule 2, 4 or 10: if the piece hadn't had its new soak when cooling started, or if the glass may already come out and hasn't cooled for the new time. Those get `ERR cooling`, and the piece keeps its old thickness and times. So the server doesn't hold the oven shut for that piece, and the steward has to.
 
 ## Rules that must always hold
 1. The oven never starts to cool while somebody may still be loading.
@@ -14,6 +14,8 @@ None.
 8. The server never runs without a steward, or with a steward's token that's short or can't be sent.
 9. The server never says that the glass may come out, or starts the next cycle, before the oven has cooled for as long as every piece was given, even after a power cut.
 10. Once that time is up, it does say so, and never takes it back.
+11. Only a steward can correct a piece, and that changes nothing about any other piece.
+12. A correction that got `OK` is never lost, even after a power cut.
 
 ## Other rules
 - An empty oven doesn't cool. If every session closes and no piece was accepted, it stays at the soak, so that opening and closing a session can't lock everyone out.
@@ -23,10 +25,13 @@ None.
 - A name has one open session at a time, and may open another after closing it.
 - A name or a label is one printable word of at most 40 bytes. Its case matters, though a command's doesn't. Labels may repeat. `OPEN` refuses a name with an invisible character, even a joiner or an emoji's variation selector.
 - Names are compared byte by byte. So "José" typed in two ways, or "ann" with a Cyrillic "а", can be two sessions, and a steward has to copy the name from `STATUS` to get the right one.
-- An accepted piece can't be withdrawn or corrected, even by a steward. If it was declared too thin, declare it again. If it was declared too thick, everyone waits for the longer soak.
+- An accepted piece can't be withdrawn, even by a steward. A steward can correct its thickness, as often as needed. It then gets the running table's soak and cooling time, and keeps its number, owner, label and time of entry. No session changes.
+- A correction that leaves nothing to wait for starts cooling, which counts from then. One that's made while the oven is cooling doesn't restart the countdown, so the glass may be ready at once.
+- For a correction, a piece's soak ended when the countdown started. That's later than the start of cooling only if the disk failed just then, or if an older build left the oven cooling with no cooling time.
+- A `CORRECT` that's refused changes no piece, and doesn't count as a refused piece. One that's accepted is logged with the steward, the piece's number and its new thickness.
 - Glass that's thicker than the table's last row is refused, since any soak for it would be a guess.
 - `CLEAR` gets `OK` even if the session has no refusals, and `ERR no_session` if its key opens no session. Neither it nor a refusal changes `quiet`.
-- A piece keeps the soak and the cooling time that it was given, even if the server restarts with another table.
+- A piece keeps the soak and the cooling time that it was given, even if the server restarts with another table, until it's corrected.
 - `LIST name` refuses only a name that `TAKEOVER` would, so it takes one with an invisible character.
 - The server doesn't start if the table is empty or out of order, if a thicker row has a shorter soak or cooling time, or if only some rows have a cooling time. A row may have up to 10,000 mm, and 1 to 1,000,000 minutes for each time, and may end with LF, CR LF or CR.
 - The oven tracks up to 200 open sessions, and 2,000 pieces in a cycle. More get `ERR full`.
