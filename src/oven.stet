@@ -200,12 +200,13 @@ pub fn Oven.is_ready(self) -> Bool {
   @is_cooling() and @cooling_left() == 0s
 }
 
-// True if there's cooling to be timed, and its countdown hasn't started.
+// True if the oven is cooling, and its countdown hasn't started. There's one even if no piece has a
+// cooling time, since its start says when the soak ended.
 pub fn Oven.awaits_countdown(self) -> Bool {
   // **An oven never waits for cooling that isn't being timed,** unless this says so.
-  claim result == (@is_cooling() and not @is_ready() and @cooling_since is none)
+  claim result == (@is_cooling() and @cooling_since is none)
 
-  @cooling_since is none and @is_cooling() and @cooling_time() > 0s
+  @cooling_since is none and @is_cooling()
 }
 
 // Does nothing unless the oven awaits it.

@@ -76,6 +76,17 @@ test "the oven's cooling time is its slowest piece's, which on a tie is the thic
   expect oven.cooling_time() == 601m and oven.slowest_piece()?.owner == "ed"
 }
 
+test "the start of cooling is recorded even if no piece has a cooling time" {
+  var oven = Oven()
+  oven.open("ann", key_of("ann"))
+  _ = oven.add_piece(key_of("ann"), "cup", 6, soak_table.parse("6 30"))
+  oven.advance_to(1h)
+  oven.close(key_of("ann"))
+  expect oven.is_ready()
+  oven.start_countdown()
+  expect oven.is_ready() and oven.cooling_since == 1h
+}
+
 test "a key that's in use is never given out again" {
   var oven = Oven()
   oven.open("ann", key_of("ann"))
