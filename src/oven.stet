@@ -74,14 +74,14 @@ pub type Oven {
   claim every method { @now >= old @now }
   claim every method except [advance_to] { @now == old @now }
   claim every method except [start_next_cycle] { @cycle == old @cycle }
-  claim every method except [add_piece, start_next_cycle] { @pieces == old @pieces }
+  claim every method except [add_piece, correct, start_next_cycle] { @pieces == old @pieces }
   claim every method except [start_countdown, start_next_cycle] {
     @cooling_since == old @cooling_since
   }
 
   // **Cooling lasts until the next cycle,** and nothing gets in.
   claim every method except [start_next_cycle] {
-    if (old self).is_cooling() { @is_cooling() and @pieces == old @pieces }
+    if (old self).is_cooling() { @is_cooling() and @pieces.size == old @pieces.size }
   }
 
   // **Glass that may come out stays that way,** until the next cycle.
@@ -89,8 +89,9 @@ pub type Oven {
     if (old self).is_ready() { @is_ready() }
   }
 
-  // **No piece is forgotten,** and its entry, its soak and its cooling time never change.
-  claim every method except [start_next_cycle] {
+  // **No piece is forgotten,** and only a correction changes its thickness or its times.
+  claim every method except [start_next_cycle] { keeps_entries(old @pieces, @pieces) }
+  claim every method except [correct, start_next_cycle] {
     @pieces.size >= old @pieces.size and @pieces[..old @pieces.size] == old @pieces
   }
 
@@ -249,6 +250,71 @@ pub fn Oven.start_next_cycle(edit self, finished: Int) {
   @cycle += 1
   @cooling_since = none
   @pieces.clear()
+}
+
+// ## Corrections
+
+// Gives a piece another thickness, and the table's times for that. Pieces are numbered from 1.
+pub fn Oven.correct(edit self, number: Int, thickness: Millimeters, soaks: SoakTable) {
+  claim succeeds == (old self).can_correct(number, thickness, soaks)
+  claim if succeeds { corrects(old @pieces, @pieces, number, thickness, soaks) }
+  claim @sessions == old @sessions
+  claim if fails { identical(self, old self) }
+
+  // **Repeating a correction is harmless,** even if it started the cooling.
+  claim if succeeds { @can_correct(number, thickness, soaks) }
+
+  if not (1 <= number <= @pieces.size) { fail Refusal.no_piece }
+  Row { soak, cool, .. } = soaks.row_for(thickness) else fail Refusal.too_thick
+  corrected = Piece { ..@pieces[number - 1], thickness, soak, cool }
+  if @is_too_late_for(corrected) { fail Refusal.cooling }
+  @pieces[number - 1] = corrected
+}
+
+// True if these times would send a cooling oven back to the soak, or take back that the glass may
+// come out. Time spent cooling doesn't count toward a soak.
+fn Oven.is_too_late_for(self, piece: Piece) -> Bool {
+  since = @cooling_since else @now
+  (@is_cooling() and since - piece.entered < piece.soak)
+    or (@is_ready() and @now - since < piece.cool)
+}
+
+pub spec fn Oven.can_correct(self, number: Int, thickness: Millimeters, soaks: SoakTable) -> Bool {
+  piece = @pieces.get(number - 1) else return false
+  soak = soaks.soak_for(thickness) else return false
+  cool = soaks.cool_for(thickness) else return false
+  micros_soaked = @now.micros() - piece.entered.micros() - @micros_cooled()
+  (not @is_cooling() or micros_soaked >= soak.micros())
+    and (not @is_ready() or @micros_cooled() >= cool.micros())
+}
+
+// True if that piece has this thickness and the table's times for it, and nothing else differs.
+pub spec fn corrects(
+  before: [Piece],
+  after: [Piece],
+  number: Int,
+  thickness: Millimeters,
+  soaks: SoakTable,
+) -> Bool {
+  1 <= number <= before.size and after.size == before.size and every i, was in before {
+    if i + 1 == number {
+      is_same_entry(was, after[i])
+        and after[i].thickness == thickness
+        and soaks.soak_for(thickness) == after[i].soak
+        and soaks.cool_for(thickness) == after[i].cool
+    } else {
+      after[i] == was
+    }
+  }
+}
+
+// True if each piece still has its number, its owner, its label and its time of entry.
+pub spec fn keeps_entries(before: [Piece], after: [Piece]) -> Bool {
+  after.size >= before.size and every i, was in before { is_same_entry(was, after[i]) }
+}
+
+spec fn is_same_entry(one: Piece, other: Piece) -> Bool {
+  one.owner == other.owner and one.label == other.label and one.entered == other.entered
 }
 
 // ## Sessions

@@ -16,6 +16,7 @@ pub table Refusal | message: Str {
   not_cooling     | "the oven hasn't started cooling"
   still_hot       | "the glass hasn't finished cooling"
   wrong_cycle     | "that isn't the current cycle's number"
+  no_piece        | "no piece in this cycle has that number"
   real_clock      | "the server wasn't started with --test-clock"
   bad_time        | "that takes whole seconds, up to 1,000 years in all"
 }
