@@ -11,8 +11,32 @@ fn cools_by(oven: Oven, time: Duration) -> Bool {
     and oven.pieces.all(piece => time - piece.entered >= piece.soak)
 }
 
+// True if the oven, left alone, has given every piece its cooling time by then.
+fn has_cooled_by(oven: Oven, time: Duration) -> Bool {
+  since = oven.cooling_since else time
+  oven.pieces.all(piece => time - since >= piece.cool)
+}
+
+// Only a piece's thickness and its times can be corrected.
 pub fn keeps_pieces(before: Oven, after: Oven) -> Bool {
-  after.cycle != before.cycle or after.pieces.first_items(before.pieces.size) == before.pieces
+  if after.cycle != before.cycle { return true }
+  after.pieces.size >= before.pieces.size and every i, was in before.pieces {
+    after.pieces[i].owner == was.owner
+      and after.pieces[i].label == was.label
+      and after.pieces[i].entered == was.entered
+  }
+}
+
+// A change that alters a piece leaves the other pieces and the sessions as they were.
+pub fn alters_one_piece_alone(before: Oven, after: Oven) -> Bool {
+  if after.cycle != before.cycle { return true }
+  for at, piece in before.pieces {
+    if at < after.pieces.size and after.pieces[at] != piece {
+      return after.pieces[at + 1..] == before.pieces[at + 1..] and after.sessions == before.sessions
+    }
+  }
+
+  true
 }
 
 pub fn dates_new_pieces_now(before: Oven, after: Oven) -> Bool {
@@ -25,6 +49,16 @@ pub fn keeps_cooling(before: Oven, after: Oven) -> Bool {
     or (after.sessions.is_empty() and after.pieces.size == before.pieces.size)
 }
 
+pub fn stays_out_of_soak(before: Oven, after: Oven) -> Bool {
+  after.cycle != before.cycle or not cools_by(before, after.now) or cools_by(after, after.now)
+}
+
+pub fn stays_ready(before: Oven, after: Oven) -> Bool {
+  after.cycle != before.cycle
+    or not (cools_by(before, after.now) and has_cooled_by(before, after.now))
+    or has_cooled_by(after, after.now)
+}
+
 pub fn changes_cycle_after_cooling(before: Oven, after: Oven) -> Bool {
   after.cycle == before.cycle
     or (after.cycle.checked_sub(1) == before.cycle
@@ -33,8 +67,7 @@ pub fn changes_cycle_after_cooling(before: Oven, after: Oven) -> Bool {
 }
 
 pub fn changes_cycle_once_cool(before: Oven, after: Oven) -> Bool {
-  since = before.cooling_since else after.now
-  after.cycle == before.cycle or before.pieces.all(piece => after.now - since >= piece.cool)
+  after.cycle == before.cycle or has_cooled_by(before, after.now)
 }
 
 // A countdown that has started keeps its start, and a new one isn't dated before the last save.

@@ -27,6 +27,12 @@ pub State is saved_state.Stored {
     )
     proved require kept_pieces
 
+    kept_other_pieces = tx.keeps_rule(
+      "a correction changes one piece and no session",
+      saved_rules.alters_one_piece_alone(before.oven, after.oven),
+    )
+    proved require kept_other_pieces
+
     kept_entries = tx.keeps_rule(
       "a soak starts as its piece is saved",
       saved_rules.dates_new_pieces_now(before.oven, after.oven),
@@ -38,6 +44,18 @@ pub State is saved_state.Stored {
       saved_rules.keeps_cooling(before.oven, after.oven),
     )
     proved require kept_cooling
+
+    kept_phase = tx.keeps_rule(
+      "a cooling oven doesn't go back to the soak",
+      saved_rules.stays_out_of_soak(before.oven, after.oven),
+    )
+    proved require kept_phase
+
+    kept_ready = tx.keeps_rule(
+      "glass that may come out stays that way",
+      saved_rules.stays_ready(before.oven, after.oven),
+    )
+    proved require kept_ready
 
     kept_cycle = tx.keeps_rule(
       "the next cycle starts empty, and only from cooling",

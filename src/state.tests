@@ -41,6 +41,31 @@ test "a piece can't be dropped, swapped or reordered" {
     == "no piece is forgotten during its cycle"
 }
 
+test "a piece can't be given another owner or time of entry" {
+  (owner, entered): (Name, Duration) = each(("ann", 0s), ("loader", 1us))
+  var after = saved(now: entered)
+  after.oven.open(owner, session_key.hash(owner))
+  _ = after.oven.add_piece(session_key.hash(owner), "cup", 6, soak_table.parse("6 30"))
+  expect broken_rule(saved(labels: ["cup"]), after) == "no piece is forgotten during its cycle"
+}
+
+test "one piece may be corrected, but nothing else may change with it" {
+  before = saved(["ann"], ["cup", "vase", "jug"])
+  soaks = soak_table.parse("12 60 240")
+  var after = copy before
+  after.oven.correct(2, 12, soaks)
+  expect broken_rule(before, after) is none
+
+  match each("earlier piece", "later piece", "new piece", "session") {
+    "earlier piece" => after.oven.correct(1, 12, soaks)
+    "later piece" => after.oven.correct(3, 12, soaks)
+    "new piece" => after.oven.load(["bowl"])
+    else => after.oven.close(session_key.hash("ann"))
+  }
+
+  expect broken_rule(before, after) == "a correction changes one piece and no session"
+}
+
 test "a piece can't be given a head start" {
   expect broken_rule(saved(labels: ["cup"]), saved(labels: ["cup", "vase"])) is none
   expect broken_rule(saved(labels: ["cup"]), saved(labels: ["cup", "vase"], now: 1us))
@@ -59,6 +84,15 @@ test "a piece can't get into a cooling oven" {
   _ = after.oven.add_piece(session_key.hash("ann"), "late", 6, soak_table.parse("6 30"))
   after.oven.close(session_key.hash("ann"))
   expect broken_rule(saved(labels: ["cup"], now: 30m), after) == "nothing gets into a cooling oven"
+}
+
+test "a correction can't send a cooling oven back to the soak" {
+  before = saved(labels: ["cup"])
+  var after = copy before
+  after.oven.correct(1, 12, soak_table.parse("12 60"))
+  expect broken_rule(before, State { oven: after.oven.at(30m - 1us) }) is none
+  expect broken_rule(before, State { oven: after.oven.at(30m) })
+    == "a cooling oven doesn't go back to the soak"
 }
 
 test "the next cycle can't start early, or be skipped" {
@@ -95,6 +129,15 @@ test "the next cycle can't start while the glass is hot" {
   rule = "the next cycle waits until every piece has cooled"
   expect broken_rule(cooling(40m, 40m), saved(now: 100m - 1us, cycle: 2)) == rule
   expect broken_rule(cooling(none, 40m), saved(now: 24h, cycle: 2)) == rule
+}
+
+test "a correction can't take back that the glass may come out" {
+  before = cooling(40m, 40m)
+  var after = copy before
+  after.oven.correct(1, 12, soak_table.parse("12 30 120"))
+  expect broken_rule(before, State { oven: after.oven.at(each(100m - 1us, 160m)) }) is none
+  expect broken_rule(before, State { oven: after.oven.at(each(100m, 160m - 1us)) })
+    == "glass that may come out stays that way"
 }
 
 test "the countdown can't be moved, dropped or given a head start" {
