@@ -2,7 +2,9 @@
 // the claims here cover every command.
 must only panic explicitly
 
-import ./oven { Name, Oven, VisibleName, adds_refusal, max_pieces, max_sessions }
+import ./oven {
+  Name, Oven, VisibleName, adds_refusal, corrects, keeps_entries, max_pieces, max_sessions,
+}
 import ./oven_clock { OvenClock, max_test_time }
 import ./refusal { Refusal }
 import ./session_key { KeyHash }
@@ -15,6 +17,7 @@ pub type Change =
   | clear_refusals(key: KeyHash)
   | close(key: KeyHash)
   | take_over(owner: Name, key: KeyHash)
+  | correct(number: Int, thickness: Millimeters, soaks: SoakTable)
   | start_countdown
   | next_cycle(finished: Int)
   | skip(time: Duration)
@@ -55,14 +58,21 @@ pub fn Change.apply(self, edit oven: Oven, clock: OvenClock, now: Duration) fail
 
   // **Only the next cycle takes pieces out or ends cooling.**
   claim if self is not :next_cycle(_) {
-    (old oven.pieces).is_prefix_of(oven.pieces) and oven.cycle == old oven.cycle
+    keeps_entries(old oven.pieces, oven.pieces) and oven.cycle == old oven.cycle
   }
 
   claim if self is not :next_cycle(_) and present.is_cooling() {
-    oven.is_cooling() and oven.pieces == old oven.pieces
+    oven.is_cooling() and oven.pieces.size == old oven.pieces.size
   }
 
-  claim if self is not :add_piece(_, _, _, _) | :next_cycle(_) { oven.pieces == old oven.pieces }
+  // **Only a correction alters a piece.**
+  claim if self is not :correct(_, _, _) | :next_cycle(_) {
+    (old oven.pieces).is_prefix_of(oven.pieces)
+  }
+
+  claim if self is not :add_piece(_, _, _, _) | :correct(_, _, _) | :next_cycle(_) {
+    oven.pieces == old oven.pieces
+  }
 
   // **No request hurries a real oven.**
   claim oven.now == present.now or (self is :skip(_) and clock is :manual)
@@ -89,6 +99,7 @@ pub fn Change.apply(self, edit oven: Oven, clock: OvenClock, now: Duration) fail
     :clear_refusals(key) => (old oven).accepts(key)
     :close(key) => (old oven).accepts(key) and not (old oven).has_refused_piece(key)
     :take_over(owner, _) => (old oven).has_session_for(owner)
+    :correct(number, thickness, soaks) => present.can_correct(number, thickness, soaks)
     :next_cycle(finished) => present.is_ready() and finished == old oven.cycle
     :skip(time) => clock is :manual and time <= max_test_time - present.now
   }
@@ -121,6 +132,8 @@ pub fn Change.apply(self, edit oven: Oven, clock: OvenClock, now: Duration) fail
         and any session in oven.sessions { session.key == key and session.owner == piece.owner }
       :clear_refusals(key) => oven.accepts(key) and not oven.has_refused_piece(key)
       :close(key) => not oven.accepts(key)
+      :correct(number, thickness, soaks) => oven.sessions == old oven.sessions
+        and corrects(old oven.pieces, oven.pieces, number, thickness, soaks)
       :start_countdown => not oven.awaits_countdown()
       :next_cycle(finished) => oven.cycle == finished + 1 and oven.pieces.size == 0
       :skip(time) => oven.now == present.now + max(time, 0s)
@@ -135,6 +148,7 @@ pub fn Change.apply(self, edit oven: Oven, clock: OvenClock, now: Duration) fail
     :clear_refusals(key) => oven.clear_refusals(key)
     :close(key) => oven.close(key)
     :take_over(owner, key) => oven.take_over(owner, key)
+    :correct(number, thickness, soaks) => oven.correct(number, thickness, soaks)
     :start_countdown => oven.start_countdown()
     :next_cycle(finished) => oven.start_next_cycle(finished)
     :skip(time) => clock.skip(edit oven, time)

@@ -24,9 +24,9 @@ pub fn run(request: Request, studio: Studio, socket: net.Conn) -> Text {
 
   claim state.save.calls.size <= 1
 
-  // **Only a steward takes over a session or starts the next cycle.**
+  // **Only a steward takes over a session, corrects a piece or starts the next cycle.**
   claim before state.save(change, _) {
-    if change is :take_over(_, _) | :next_cycle(_) {
+    if change is :take_over(_, _) | :correct(_, _, _) | :next_cycle(_) {
       request is :steward(token, _)
         and auth_throttle.verify_token_text(socket, token, studio.stewards) returned :valid(_)
     }
@@ -102,7 +102,7 @@ pub fn run(request: Request, studio: Studio, socket: net.Conn) -> Text {
     :steward(token, command) => match auth_throttle.verify_token_text(
       socket, token, studio.stewards,
     ) {
-      :valid(steward) => run_as_steward(steward, command, studio.clock)
+      :valid(steward) => run_as_steward(steward, command, studio)
       :invalid => fail Refusal.denied
       :try_later => fail Refusal.throttled
     }
@@ -118,6 +118,7 @@ spec fn asks_for(request: Request, change: Change, table: SoakTable) -> Bool {
     :close(key) => change == :close(key)
     :advance(time) => change == :skip(time)
     :steward(_, :take_over(owner)) => change is :take_over(name, _) and name == owner
+    :steward(_, :correct(number, thickness)) => change == :correct(number, thickness, table)
     :steward(_, :next_cycle(finished)) => change == :next_cycle(finished)
   }
 }
@@ -127,16 +128,22 @@ fn soak_reply(soaks: SoakTable, thickness: Millimeters) -> Text {
   "OK soak={soak.seconds()}"
 }
 
-fn run_as_steward(steward: Str, command: StewardCommand, clock: OvenClock) -> Text {
+fn run_as_steward(steward: Str, command: StewardCommand, studio: Studio) -> Text {
   match command {
     :take_over(owner) => {
       key = session_key.generate()
-      state.save(:take_over(owner, session_key.hash(key)), clock)
+      state.save(:take_over(owner, session_key.hash(key)), studio.clock)
       Log.line("steward {steward} took over the session of {owner}")
       "OK key={key}"
     }
+    :correct(number, thickness) => {
+      state.save(:correct(number, thickness, studio.soaks), studio.clock)
+      Log.line("steward {steward} corrected piece {number} to {thickness} mm")
+      row = studio.soaks.row_for(thickness) else panic("the correction was accepted")
+      "OK soak={row.soak.seconds()} cool={row.cool.seconds()}"
+    }
     :next_cycle(finished) => {
-      state.save(:next_cycle(finished), clock)
+      state.save(:next_cycle(finished), studio.clock)
       cycle = finished + 1
       Log.line("steward {steward} started cycle {cycle}")
       "OK cycle={cycle}"

@@ -30,6 +30,7 @@ claim never uses Oven.add_piece except [Change.apply]
 claim never uses Oven.clear_refusals except [Change.apply]
 claim never uses Oven.close except [Change.apply]
 claim never uses Oven.take_over except [Change.apply]
+claim never uses Oven.correct except [Change.apply]
 claim never uses Oven.start_countdown except [Change.apply]
 claim never uses Oven.start_next_cycle except [Change.apply]
 

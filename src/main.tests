@@ -781,6 +781,7 @@ test "a public address is throttled after 30 wrong tokens, which doesn't lock ou
     _ = open("ann")
     for _ in 0..30 { expect refusal_from_afar("TAKEOVER guess ann") == "denied" }
     expect refusal_from_afar("TAKEOVER guess ann") == "throttled"
+    expect refusal_from_afar("CORRECT guess 1 6") == "throttled"
     expect refusal_from_afar("NEXT guess 1") == "throttled"
     expect refusal_from_afar("TAKEOVER {token} ann").starts_with("OK key=")
 
@@ -808,6 +809,7 @@ test "a near miss at a key or a token is told no more than a wild guess" {
 
     for guess in ["guess", secret[..31], "{secret}0", "{secret[..31]}x", "sam", key] {
       expect send("bo", "TAKEOVER {guess} ann") == "ERR denied that isn't a steward's token"
+      expect send("bo", "CORRECT {guess} 1 6") == "ERR denied that isn't a steward's token"
       expect send("bo", "NEXT {guess} 1") == "ERR denied that isn't a steward's token"
     }
 
@@ -863,6 +865,124 @@ test "when two stewards start the next cycle as someone opens, it starts once an
     expect replies[2] == "cooling" or replies[2].starts_with("OK key=")
     expect status("cycle") == "2"
     expect send("onlooker", "STATUS").contains("owner=bo") == (replies[2] != "cooling")
+  })
+}
+
+// ## Corrections
+
+// Returns the word that says why Sam's correction was refused, or else the whole reply.
+fn correct(number: Int, thickness: Int) -> Text {
+  refusal("sam", "CORRECT {token} {number} {thickness}")
+}
+
+test "a steward corrects a piece whose owner has gone, and that outlasts a restart" {
+  with_example_table(() => {
+    load("ann", 50, "bead")
+    advance(600)
+    expect correct(1, 5) == "OK soak=1800 cool=7200"
+    if each(true, false) { kill() } else { power_loss() }
+    start([])
+    expect send("bo", "LIST") == """
+      OK cycle=1 ready=no ready_in=8400 pieces=1
+      piece number=1 owner=ann label=bead mm=5 soak_left=1200 cool=7200
+      """
+
+    expect send("bo", "ADVANCE 1200") == "OK"
+    expect first_wait() == "cooling owner=ann label=bead mm=5 total=7200 left=7200"
+  })
+}
+
+test "a correction keeps the time already soaked, changes no session, and can be repeated" {
+  with_example_table(() => {
+    key = open("ann")
+    expect send("ann", "PIECE {key} 2 vase") == "OK soak=1800"
+    advance(3_000)
+    for _ in 0..2 { expect correct(1, 25) == "OK soak=7200 cool=36000" }
+    expect send("bo", "STATUS") == """
+      OK cycle=1 phase=soaking pieces=1 soak_left=4200 waiting=2
+      session owner=ann quiet=3000
+      piece owner=ann label=vase mm=25 left=4200
+      """
+  })
+}
+
+test "a correction that leaves nothing to wait for starts the cooling, which counts from then" {
+  with_example_table(() => {
+    key = open("ann")
+    expect send("ann", "PIECE {key} 50 bead") == "OK soak=14400"
+    expect send("ann", "PIECE {key} 12 cup") == "OK soak=3600"
+    expect send("ann", "CLOSE {key}") == "OK"
+    advance(10_000)
+    expect correct(1, 5) == "OK soak=1800 cool=7200"
+    expect send("bo", "STATUS") == """
+      OK cycle=1 phase=cooling pieces=2 soak_left=0 waiting=1
+      cooling owner=ann label=cup mm=12 total=14400 left=14400
+      """
+
+    // A repeat doesn't start it again.
+    advance(400)
+    expect correct(1, 5) == "OK soak=1800 cool=7200"
+    expect first_wait() == "cooling owner=ann label=cup mm=12 total=14400 left=14000"
+  })
+}
+
+test "a correction that's refused changes no piece, and isn't a refused piece" {
+  with_example_table(() => {
+    key = open("ann")
+    expect send("ann", "PIECE {key} 6 cup") == "OK soak=1800"
+    for number in ["0", "2", "cup"] {
+      expect refusal("sam", "CORRECT {token} {number} 12") == "no_piece"
+    }
+
+    expect correct(1, 51) == "too_thick"
+    expect correct(1, 0) == "bad_thickness"
+    expect refusal("sam", "CORRECT {token} 1") == "usage"
+    expect refusal("ann", "CORRECT {key} 1 12") == "denied"
+    expect send("bo", "LIST").lines()[1..]
+      == ["piece number=1 owner=ann label=cup mm=6 soak_left=1800 cool=7200"]
+    expect send("ann", "CLOSE {key}") == "OK"
+  })
+}
+
+test "a correction uses the running server's table, for that piece alone" {
+  with_example_table(() => {
+    key = open("ann")
+    for label in ["vase", "jug"] {
+      expect send("ann", "PIECE {key} 25 {label}") == "OK soak=7200"
+    }
+
+    kill()
+    write_file("soak.txt", "50 60 60\n")
+    start([])
+    expect correct(2, 25) == "OK soak=3600 cool=3600"
+    expect send("bo", "LIST") == """
+      OK cycle=1 ready=no ready_in=43200 pieces=2
+      piece number=1 owner=ann label=vase mm=25 soak_left=7200 cool=36000
+      piece number=2 owner=ann label=jug mm=25 soak_left=3600 cool=3600
+      """
+  })
+}
+
+test "a refused piece has no number to correct, and a correction doesn't clear it" {
+  with_example_table(() => {
+    key = open("ann")
+    expect send("ann", "PIECE {key} 6 cup") == "OK soak=1800"
+    expect refusal("ann", "PIECE {key} 60 slab") == "too_thick"
+    expect correct(2, 6) == "no_piece"
+    expect correct(1, 7) == "OK soak=3600 cool=14400"
+    expect refusal("ann", "CLOSE {key}") == "refused_piece"
+  })
+}
+
+test "the log has each correction that was made, and never the token" {
+  with_example_table(() => {
+    since = checkpoint()
+    load("ann", 50)
+    expect correct(1, 5) == "OK soak=1800 cool=7200"
+    expect correct(2, 5) == "no_piece"
+    expect since.places_reached("steward sam corrected piece 1 to 5 mm") == [:log]
+    expect not since.was_logged("corrected piece 2")
+    expect since.places_reached(token) == []
   })
 }
 

@@ -18,9 +18,24 @@ pub type Request =
   | advance(time: Duration)
   | steward(token: Text, command: StewardCommand)
 
-pub type StewardCommand = take_over(owner: Name) | next_cycle(finished: Int)
+pub type StewardCommand =
+  | take_over(owner: Name)
+  | correct(number: Int, thickness: Millimeters)
+  | next_cycle(finished: Int)
 
-type Verb = status | list | soak | cool | open | piece | clear | close | advance | takeover | next
+type Verb =
+  | status
+  | list
+  | soak
+  | cool
+  | open
+  | piece
+  | clear
+  | close
+  | advance
+  | takeover
+  | correct
+  | next
 
 pub fn parse(line: [u8]) -> Request fails Refusal {
   // **A request is what its line says,** so nothing else is ever taken for a CLOSE.
@@ -43,6 +58,10 @@ pub fn parse(line: [u8]) -> Request fails Refusal {
     (:advance, [seconds]) =>
       :advance(Duration.from_seconds(seconds.parse_digits(10) else fail Refusal.bad_time))
     (:takeover, [token, owner]) => :steward(token, :take_over(parse_name(owner)))
+    (:correct, [token, piece, thickness]) => {
+      number = piece.parse_digits(10) else fail Refusal.no_piece
+      :steward(token, :correct(number, parse_thickness(thickness)))
+    }
     (:next, [token, cycle]) =>
       :steward(token, :next_cycle(cycle.parse_digits(10) else fail Refusal.wrong_cycle))
     else => fail Refusal.usage
@@ -71,6 +90,10 @@ spec fn spells(words: [Str], request: Request) -> Bool {
       and Duration.from_seconds(count) == time
     (:steward(token, :take_over(owner)), [given, name]) =>
       verb == "takeover" and given == token and name == owner
+    (:steward(token, :correct(number, thickness)), [given, piece, mm]) => verb == "correct"
+      and given == token
+      and piece.parse_digits(10) == number
+      and mm.parse_digits(10) == thickness
     (:steward(token, :next_cycle(finished)), [given, cycle]) =>
       verb == "next" and given == token and cycle.parse_digits(10) == finished
     else => false
