@@ -986,6 +986,100 @@ test "the log has each correction that was made, and never the token" {
   })
 }
 
+test "a thinner piece shortens the cooling that's under way, even to nothing" {
+  with_example_table(() => {
+    load("ann", 50, "bead")
+    advance(14_400 + 10_000)
+    expect correct(1, 12) == "OK soak=3600 cool=14400"
+    expect first_wait() == "cooling owner=ann label=bead mm=12 total=14400 left=4400"
+    expect correct(1, 50) == "OK soak=14400 cool=129600"
+    expect first_wait() == "cooling owner=ann label=bead mm=50 total=129600 left=119600"
+
+    for _ in 0..2 { expect correct(1, 5) == "OK soak=1800 cool=7200" }
+    expect first_wait() == "unloading"
+    expect send("sam", "NEXT {token} 1") == "OK cycle=2"
+    expect correct(1, 5) == "no_piece"
+  })
+}
+
+test "a correction can't send a cooling oven back to the soak, or count its cooling as a soak" {
+  with_server(flags: ["--test-clock"], soak_table: each(example_table, "6 30\n12 60\n"), () => {
+    load("ann", 6)
+    advance(each(1_800, 3_600, 100_000))
+    before = send("bo", "STATUS\nLIST")
+    expect correct(1, 12) == "cooling"
+    expect send("bo", "STATUS\nLIST") == before
+    expect refusal("bo", "OPEN bo") == "cooling"
+  })
+}
+
+test "a correction can't take back that the glass may come out" {
+  with_example_table(() => {
+    key = open("ann")
+    expect send("ann", "PIECE {key} 6 cup") == "OK soak=1800"
+    advance(3_600)
+    expect send("ann", "CLOSE {key}") == "OK"
+    advance(7_200)
+    expect correct(1, 12) == "cooling"
+    expect first_wait() == "unloading"
+
+    advance(7_200)
+    expect correct(1, 12) == "OK soak=3600 cool=14400"
+    expect first_wait() == "unloading"
+  })
+}
+
+test "on the real clock, a correction starts the cooling, and a longer soak holds it up" {
+  with_server(soak_table: "6 1 2\n12 5 9\n", () => {
+    load("ann", 3, "bead")
+    wait(50s)
+    expect correct(1, 12) == "OK soak=300 cool=540"
+    wait(200s)
+    expect status("phase") == "soaking"
+    expect correct(1, 3) == "OK soak=60 cool=120"
+    expect cooling_left() == 120
+    wait(122s)
+    expect first_wait() == "unloading"
+  })
+}
+
+test "a correction that can't be saved gets ERR down" {
+  with_example_table(() => {
+    load("ann", 50)
+    set_disk_fault(:full)
+    expect correct(1, 5) == "down"
+    expect status("mm") == "50"
+  })
+}
+
+test "a longer soak that races with the last CLOSE is either refused or waited for" {
+  with_example_table(() => {
+    key = open("ann")
+    expect send("ann", "PIECE {key} 6 cup") == "OK soak=1800"
+    advance(1_800)
+    (closed, corrected) =
+      simulate(only: [], () => tasks.all(() => send("ann", "CLOSE {key}"), () => correct(1, 12)))
+    expect closed == "OK"
+    expect (corrected, status("phase"), status("mm")) is ("cooling", "cooling", "6")
+      | ("OK soak=3600 cool=14400", "soaking", "12")
+  })
+}
+
+test "corrections at the same time take turns" {
+  with_example_table(() => {
+    for label in ["cup", "jug"] { load("ann", 6, label) }
+    requests = ["CORRECT {token} 1 12", "CORRECT {token} 1 25", "CORRECT {token} 2 19"]
+    replies = simulate(only: [], () => tasks.map_index(3, i => send("client-{i}", requests[i])))
+    expect replies
+      == ["OK soak=3600 cool=14400", "OK soak=7200 cool=36000", "OK soak=5400 cool=25200"]
+
+    lines = send("bo", "LIST").lines().map(line => copy line)
+    expect lines[1] is "piece number=1 owner=ann label=cup mm=12 soak_left=3600 cool=14400"
+      | "piece number=1 owner=ann label=cup mm=25 soak_left=7200 cool=36000"
+    expect lines[2] == "piece number=2 owner=ann label=jug mm=19 soak_left=5400 cool=25200"
+  })
+}
+
 // ## The test clock
 
 test "the test clock moves only when it's told to, and is saved" {
@@ -1117,6 +1211,31 @@ test "whatever fails, a TAKEOVER leaves one session, and a confirmed one has ret
       expect refusal("ann again", "CLOSE {old_key}") == "no_session"
       expect send("sam again", "CLOSE {key_in(reply)}") == "OK"
     }
+  })
+}
+
+test "whatever fails, a correction is made whole or not at all, and a confirmed one is kept" {
+  with_example_table(() => {
+    load("ann", 50, "bead")
+    load("bo", 12)
+    advance(10_000)
+    reply = simulate(() => send("sam", "CORRECT {token} 1 5"))
+
+    power_loss()
+    start([])
+    expect send("test again", "ADVANCE 400") == "OK"
+    corrected = """
+      OK cycle=1 ready=no ready_in=14000 pieces=2
+      piece number=1 owner=ann label=bead mm=5 soak_left=0 cool=7200
+      piece number=2 owner=bo label=cup mm=12 soak_left=0 cool=14400
+      """
+    as_declared = """
+      OK cycle=1 ready=no ready_in=133600 pieces=2
+      piece number=1 owner=ann label=bead mm=50 soak_left=4000 cool=129600
+      piece number=2 owner=bo label=cup mm=12 soak_left=0 cool=14400
+      """
+    list = send("onlooker", "LIST")
+    expect list == corrected or (list == as_declared and not reply.starts_with("OK"))
   })
 }
 
