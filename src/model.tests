@@ -21,6 +21,8 @@ table Pause | seconds: Int {
   long      | 300
 }
 
+type PieceNumber = Int where 0 <= it <= 3
+
 type Step =
   | open(Person)
   | piece(Person, Glass)
@@ -30,17 +32,19 @@ type Step =
   | clear_by_old_key(Person)
   | close_by_old_key(Person)
   | take_over(Person)
+  | correct(PieceNumber, Glass)
   | pause(Pause)
   | next_cycle
   | power_cut
 
 data Loader { person: Person, quiet: Int = 0, refused: List<Glass> = [] }
-data Item { person: Person, glass: Glass, left: Int, cool: Int }
+data Item { person: Person, glass: Glass, mm: Int, soaked: Int = 0, left: Int, cool: Int }
 
 data Model {
   has_third_column: Bool,
   cycle: Int = 1,
   is_cooling: Bool = false,
+  cooled: Int = 0,
   cooling_left: Int = 0,
   loaders: List<Loader> = [],
   items: List<Item> = [],
@@ -68,13 +72,7 @@ fn Model.run(edit self, step: Step) -> Text {
         return "too_thick"
       }
 
-      @items.push(Item {
-        person,
-        glass,
-        left: soak,
-        cool: if @has_third_column { glass.cool } else { 0 },
-      })
-
+      @items.push(Item { person, glass, mm: glass.mm, left: soak, cool: @cooling_for(glass) })
       @loaders[place].quiet = 0
       reply = "OK soak={soak}"
     }
@@ -94,6 +92,17 @@ fn Model.run(edit self, step: Step) -> Text {
       @loaders[place].quiet = 0
       reply = "OK key=KEY"
     }
+    :correct(number, like) => {
+      if number == 0 or number > @items.size { return "no_piece" }
+      soak = like.soak else return "too_thick"
+      cool = @cooling_for(like)
+      item = copy @items[number - 1]
+      if @is_cooling and item.soaked < soak { return "cooling" }
+      if @is_cooling and @cooling_left == 0 and @cooled < cool { return "cooling" }
+      @items[number - 1] = Item { ..item, mm: like.mm, left: max(soak - item.soaked, 0), cool }
+      if @is_cooling { @cooling_left = max(@longest_cooling() - @cooled, 0) }
+      reply = "OK soak={soak} cool={cool}"
+    }
     :pause(pause) => {
       for _ in 0..pause.seconds { @pass_one_second() }
       for edit loader in @loaders { loader.quiet += pause.seconds }
@@ -111,8 +120,20 @@ fn Model.run(edit self, step: Step) -> Text {
   reply
 }
 
+fn Model.cooling_for(self, glass: Glass) -> Int {
+  if @has_third_column { glass.cool } else { 0 }
+}
+
 fn Model.pass_one_second(edit self) {
-  for edit item in @items { item.left = max(item.left - 1, 0) }
+  if @is_cooling {
+    @cooled += 1
+  } else {
+    for edit item in @items {
+      item.soaked += 1
+      item.left = max(item.left - 1, 0)
+    }
+  }
+
   @cooling_left = max(@cooling_left - 1, 0)
   @cool_if_due()
 }
@@ -139,18 +160,18 @@ fn Model.status(self) -> Text {
     }
   }
 
-  for Item { person, glass, left, .. } in @items {
+  for Item { person, glass, mm, left, .. } in @items {
     if left > 0 {
-      waits.add("piece owner={person.name} label={glass.name} mm={glass.mm} left={left}\n")
+      waits.add("piece owner={person.name} label={glass.name} mm={mm} left={left}\n")
     }
   }
 
   if @items.is_empty() { waits.add("first_piece\n") }
   if @cooling_left > 0 {
     slowest = @items.filter(item => item.cool == @longest_cooling())
-    Item { person, glass, cool, .. } = slowest.sorted_by(item => -item.glass.mm)[0]
+    Item { person, glass, mm, cool, .. } = slowest.sorted_by(item => -item.mm)[0]
     waits.add(
-      "cooling owner={person.name} label={glass.name} mm={glass.mm} total={cool} left={@cooling_left}\n"
+      "cooling owner={person.name} label={glass.name} mm={mm} total={cool} left={@cooling_left}\n"
     )
   } else if @is_cooling {
     waits.add("unloading\n")
@@ -165,7 +186,7 @@ fn Model.list(self, people: [Person]) -> Text {
   for index, item in @items {
     if not people.has(item.person) { continue }
     lines.add("piece number={index + 1} owner={item.person.name} label={item.glass.name} ")
-    lines.add("mm={item.glass.mm} soak_left={item.left} cool={item.cool}\n")
+    lines.add("mm={item.mm} soak_left={item.left} cool={item.cool}\n")
   }
 
   ready = if @status().ends_with("\nunloading\n") { "yes" } else { "no" }
@@ -199,6 +220,7 @@ fn Client.run(edit self, step: Step, cycle: Int) -> Text {
     :clear_by_old_key(person) => "CLEAR {@old_keys[Int(person)]}"
     :close_by_old_key(person) => "CLOSE {@old_keys[Int(person)]}"
     :take_over(person) => "TAKEOVER {token} {person.name}"
+    :correct(number, like) => "CORRECT {token} {number} {like.mm}"
     :pause(pause) => "ADVANCE {pause.seconds}"
     :next_cycle => "NEXT {token} {cycle}"
     :power_cut => {
@@ -238,6 +260,7 @@ const unloading: List<Step> = [
   :pause(:almost),
   :next_cycle,
   :pause(:instant),
+  :correct(1, :cup),
   :next_cycle,
 ]
 
