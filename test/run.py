@@ -66,6 +66,13 @@ def load(person):
     return key
 
 
+def correct(first):
+    """Gives one connection's share of the pieces a thickness that goes by their number."""
+    client = Client()
+    for number in range(first, MAX_PIECES + 1, MAX_SESSIONS):
+        client.expect(f"CORRECT {TOKEN} {number} {10001 - number}", "OK soak=3600 cool=60000000")
+
+
 def clear_and_close(key):
     Client().expect(f"CLOSE {key}", "ERR refused_piece")
     client = Client()
@@ -114,6 +121,12 @@ try:
     with ThreadPoolExecutor(MAX_SESSIONS) as pool:
         list(pool.map(lambda key: Client().expect(f"PIECE {key} 10000 {'x' * 40}", "ERR full"), keys))
 
+    started = time.monotonic()
+    with ThreadPoolExecutor(MAX_SESSIONS) as pool:
+        list(pool.map(correct, range(1, MAX_SESSIONS + 1)))
+    print(f"corrected every piece in {time.monotonic() - started:.1f} s")
+    Client().expect(f"CORRECT {TOKEN} {MAX_PIECES + 1} 6", "ERR no_piece")
+
     server.kill()
     server.wait()
     server = start_server()
@@ -121,6 +134,8 @@ try:
     client = Client()
     waits = client.expect_status("cycle=1 phase=soaking pieces=2000 soak_left=3600")
     assert len(waits) == 2 * MAX_SESSIONS + MAX_PIECES
+    pieces = client.expect_list("cycle=1 ready=no ready_in=60003600")
+    assert [piece.split()[4] for piece in pieces] == [f"mm={10000 - i}" for i in range(MAX_PIECES)]
 
     keys[0] = client.expect(f"TAKEOVER {TOKEN} {0:040}", "OK key=")
     with ThreadPoolExecutor(MAX_SESSIONS) as pool:
@@ -198,6 +213,7 @@ try:
     assert client.expect_status("cycle=1 phase=cooling pieces=1 soak_left=0") == ["unloading\n"]
     pieces = client.expect_list("cycle=1 ready=yes ready_in=0")
     assert pieces == ["piece number=1 owner=ann label=vase mm=25 soak_left=0 cool=0\n"]
+    Client().expect(f"CORRECT {TOKEN} 1 25", "ERR cooling")  # A cooling time would take back `ready`.
     client.expect(f"NEXT {TOKEN} 1", "OK cycle=2")
 finally:
     server.kill()
