@@ -8,8 +8,8 @@ A TCP line server for a glass studio's shared annealing oven. Each person opens 
     export STEWARDS="sam:$(od -An -N16 -tx1 /dev/urandom | tr -d ' ')"
     tmp/main --listen 127.0.0.1:7000 --soak-table soak-table.example
 
-- `--soak-table` names the studio's table. Each line has a thickness in millimeters, its soak in minutes and its cooling time in minutes, from thinnest to thickest, and `#` begins a comment. A piece between two rows gets the thicker row's times. The cooling time may be left out of every row, and is then 0, as it is for pieces that were saved before the server timed cooling. A piece keeps the time that it was given, so **add the column between cycles**: the oven won't wait for those already inside to cool.
-- `STEWARDS` lists `name:token` pairs, with commas between them. It can also be a JSON object that maps each token to a name. Stewards recover abandoned sessions and start the next cycle. There has to be at least one, and each token has to be one word of 16 to 256 bytes, or the server exits with 2 before it listens or touches its data. Length alone doesn't make a token random, so make each one as above.
+- `--soak-table` names the studio's table. Each line has a thickness in millimeters, its soak in minutes and its cooling time in minutes, from thinnest to thickest, and `#` begins a comment. A piece between two rows gets the thicker row's times. The cooling time may be left out of every row, and is then 0, as it is for pieces that were saved before the server timed cooling. A piece keeps the time that it was given, so **add the column between cycles**: the oven won't wait for those already inside to cool, unless a steward corrects each of them.
+- `STEWARDS` lists `name:token` pairs, with commas between them. It can also be a JSON object that maps each token to a name. Stewards recover abandoned sessions, correct thicknesses and start the next cycle. There has to be at least one, and each token has to be one word of 16 to 256 bytes, or the server exits with 2 before it listens or touches its data. Length alone doesn't make a token random, so make each one as above.
 - `DATA` names the folder where the oven is saved, which is `data` by default. If that's missing, the server starts with an empty oven. So after the first start, set `DATA_THERE=1`, and it will refuse to.
 - `--test-clock` stops time, so that only `ADVANCE` moves it. A data folder is used always with this flag, or never.
 
@@ -29,6 +29,7 @@ A request is one line of words, of up to 1,024 bytes. The reply is `OK …`, whi
 | `SOAK mm` | `OK soak=3600` | Looks up a thickness in the table. |
 | `COOL mm` | `OK cool=36000` | Looks up its cooling time in the same way. |
 | `TAKEOVER TOKEN name` | `OK key=KEY` | A steward gives someone's open session a new key. The old one stops working. |
+| `CORRECT TOKEN number mm` | `OK soak=1800 cool=7200` | A steward gives the piece with that number in `LIST` another thickness, and the table's times for it. The time that it has already soaked counts. Any other number gets `ERR no_piece`. |
 | `NEXT TOKEN cycle` | `OK cycle=2` | A steward says that this cycle's glass is out and the oven is back at the soak. While cooling time is left, it gets `ERR still_hot`. |
 | `ADVANCE seconds` | `OK` | Moves the test clock forward. |
 
@@ -89,6 +90,8 @@ Here a thin latecomer holds up a thick vase. The server has `--test-clock`, and 
 - **You get `ERR down`, or no reply.** The change may or may not have been saved, so look at `STATUS`. It's safe to send it again, but a repeated `PIECE` counts as a second piece or a second refusal, and a repeated `ADVANCE` moves the clock again. If a repeated `OPEN` gets `ERR already_open`, its key is lost.
 - **Your piece gets `ERR too_thick` or `ERR full`.** Your session remembers that, on disk, and can't be closed. Take the piece out or declare it again, and then send `CLEAR`. Nothing else forgets a refusal: not an accepted piece, a `TAKEOVER` or a restart with another table. `SOAK` tells you beforehand whether a piece is too thick, and records nothing.
 - **You mistype a `PIECE`.** A malformed line, a bad label, or a thickness outside 1 to 10,000 whole millimeters records nothing, even though one over 10,000 gets `ERR too_thick`. The oven won't wait for that piece, so send the line again before you close.
+- **A piece was accepted with the wrong thickness.** Don't declare it again, and it can't be withdrawn. Find its number in `LIST`, and ask a steward to send `CORRECT`, whether or not your session is still open. If that leaves nothing to wait for, cooling starts at once and can't be undone, so check the number and the thickness first. Numbers start again at 1 in each cycle.
+- **The wrong thickness is noticed once the oven is cooling.** `CORRECT` still works, and the countdown keeps its start. But it gets `ERR cooling`, and changes nothing, if the piece hadn't had its new soak when cooling started, or if the glass may already come out and hasn't cooled for the new time. The server then won't wait for that piece. So the steward should keep the oven shut for as long as `COOL` says, and have the piece annealed again if its soak was short.
 - **Someone loses their key, or leaves without closing.** A steward sends `TAKEOVER`, and either hands them the new key, or looks in the oven, declares anything that they hadn't, clears any refused pieces, and closes the session.
 - **The power is cut.** Downtime doesn't count toward a soak or toward cooling, which go on from where they stopped. But the server can't see that a power cut has chilled the oven. So someone must open a session before cooling starts, and declare the pieces again once it's hot.
 
@@ -102,12 +105,15 @@ Here a thin latecomer holds up a thick vase. The server has `--test-clock`, and 
 - `OPEN` and `TAKEOVER` give the session a key that's made of 16 new random bytes, and reply with that key.
 - A session ends only by a `CLOSE` with its key, and gets another key only by a `TAKEOVER` of its name. Either way, the old key stops working.
 - An accepted piece is recorded with its label, its thickness, the present time and the name that its key belongs to. It gets the table's shortest soak and cooling time for glass at least that thick, and never less than a thinner row's.
+- An accepted correction gives that piece its thickness and the table's times for it. The piece keeps its number, owner, label and time of entry, and no other piece or session changes. Nothing else alters a piece.
+- A correction is accepted exactly when the piece and the table's row exist, and it isn't too late in one of the two ways given above. One that was accepted would be accepted again straight afterward.
 - The oven's rules refuse a change only for the reasons given here and in NOTES.md, and then nothing changes but the time and a session's record of its refused piece.
 - A well-formed `PIECE` with an open session's key is either accepted or remembered as refused. The session then can't end, and the oven doesn't cool, until after a `CLEAR` with that session's key.
 
 **Whatever is saved.** These hold for every change to the store, which also checks them as it runs.
-- Within a cycle no piece is dropped or altered, and no new one is dated in the past.
-- Nothing gets into a cooling oven. The next cycle starts only once the countdown has run for every piece's cooling time, and has no pieces.
+- Within a cycle no piece is dropped, or gets another number, owner, label or time of entry, and no new one is dated in the past.
+- A change that alters a piece changes no other piece, and no session.
+- Nothing gets into a cooling oven. Within a cycle it doesn't go back to the soak, and glass that may come out stays that way. The next cycle starts only once the countdown has run for every piece's cooling time, and has no pieces.
 - Within a cycle the start of the countdown never moves, and it isn't dated before the last save.
 - A session that has a refused piece doesn't end.
 - One change ends or edits one session at most.
@@ -121,7 +127,7 @@ Here a thin latecomer holds up a thick vase. The server has `--test-clock`, and 
 - A request saves only the change that it asks for, and gets `OK` only after the store has confirmed it. Nothing else changes the oven, apart from the passing of time and the start of the countdown.
 - On the real clock, the countdown starts only after the store has shown that cooling is on disk.
 - A refused piece is in what's saved, and its refusal is passed on only after the store has confirmed that.
-- `TAKEOVER` and `NEXT` change nothing unless the library's check has passed their token.
+- `TAKEOVER`, `CORRECT` and `NEXT` change nothing unless the library's check has passed their token.
 - The real clock counts the machine's steady time from the last time that was saved, and no request moves it further.
 - Whenever the check that runs each second finds that cooling is due to start or to end, it tries to save that. It also tries once 10 seconds are unsaved, if losing them would change the status.
 - A soak table that's accepted has exactly the rows on the file's lines. They all have a cooling time or none does, and a thicker row's is never shorter.
@@ -137,14 +143,14 @@ The proofs take the library's word for the store, the splitting of lines, the cl
 ## What's only tested
 - That a well-formed request or table gets past its parser, whatever the table's line endings, and that `main` passes on the right table and clock.
 - That the tokens that are checked are the ones that the library reads from `STEWARDS`, that each can be sent, and that a refusal to start prints none of them.
-- That each request gets its reply, how the other replies are worded, and the figures and lines of `STATUS` and `LIST`, such as `quiet`, `left`, `ready_in`, the count of refusals and the order of the lines.
+- That each request gets its reply, how the other replies are worded, and the figures and lines of `STATUS` and `LIST`, such as `quiet`, `left`, `ready_in`, the count of refusals and the order of the lines. So are the figures in the reply to `CORRECT`, and its line in the log.
 - That cooling and its countdown start, and end, within about a second without a request, and that soaks, silences and cooling go on from where they were after a restart.
 - That dropped connections, crashes and disk faults lose nothing that was confirmed, and that requests at the same time take turns.
 - That data from before the server timed cooling still opens.
 - That keys and tokens stay out of the log, that keys stay off the disk, and that a near miss at either is told no more than a wild guess.
 - `ERR throttled`, `ERR busy`, and closing a connection after a silent hour.
 
-The tests run the real `main` on a simulated network, disk and clock, and compare its replies to four people, and each whole `STATUS` and `LIST`, with a plain model. test/run.py fills the built server from 200 clients at once, has it refuse a piece from each, and runs it out of connections.
+The tests run the real `main` on a simulated network, disk and clock, and compare its replies to four people, and each whole `STATUS` and `LIST`, with a plain model. test/run.py fills the built server from 200 clients at once, has it refuse a piece from each, corrects every piece, and runs it out of connections.
 
 ## The code
 In src/, talk.stet reads each line, protocol.stet parses it, and commands.stet carries it out. The rules are in oven.stet, change.stet lists the changes that a command can ask for, and state.stet saves each one, under the rules in saved_rules.stet. status.stet and contents.stet word `STATUS` and `LIST`. timekeeper.stet starts and ends cooling when nobody is asking, and stewards.stet checks the tokens at the start. refusal.stet lists the reasons for refusing a request, and secrecy.stet has only a proof.
