@@ -106,7 +106,7 @@ Here a thin latecomer holds up a thick vase. The server has `--test-clock`, and 
 - A session ends only by a `CLOSE` with its key, and gets another key only by a `TAKEOVER` of its name. Either way, the old key stops working.
 - An accepted piece is recorded with its label, its thickness, the present time and the name that its key belongs to. It gets the table's shortest soak and cooling time for glass at least that thick, and never less than a thinner row's.
 - An accepted correction gives that piece its thickness and the table's times for it. The piece keeps its number, owner, label and time of entry, and no other piece or session changes. Nothing else alters a piece.
-- A correction is accepted exactly when the piece and the table's row exist, and it isn't too late in one of the two ways given above. One that was accepted would be accepted again straight afterward.
+- A correction is accepted exactly when the piece and the table's row exist, and it isn't too late in one of the two ways given above, where the soak is counted up to the start of the countdown. One that was accepted would be accepted again straight afterward.
 - The oven's rules refuse a change only for the reasons given here and in NOTES.md, and then nothing changes but the time and a session's record of its refused piece.
 - A well-formed `PIECE` with an open session's key is either accepted or remembered as refused. The session then can't end, and the oven doesn't cool, until after a `CLEAR` with that session's key.
 
