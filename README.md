@@ -96,6 +96,8 @@ Here a thin latecomer holds up a thick vase. The server has `--test-clock`, and 
 - **The power is cut.** Downtime doesn't count toward a soak or toward cooling, which go on from where they stopped. But the server can't see that a power cut has chilled the oven. So someone must open a session before cooling starts, and declare the pieces again once it's hot.
 
 ## What's proved
+These rules go by the time that the server has counted, and a restart forgets any that wasn't saved. That's normally up to 10 seconds. But once the glass may come out, the server stops saving the time by itself. So after a restart it can refuse a correction that the glass has cooled long enough for (see REVIEWS.md).
+
 **The oven**
 - It's cooling exactly when no session is open, it has a piece, and every piece has had its whole soak since its own entry.
 - It's ready exactly when it's cooling, and its countdown has run for every piece's cooling time. Only then is `NEXT` accepted, and nothing else takes that back.
@@ -106,9 +108,10 @@ Here a thin latecomer holds up a thick vase. The server has `--test-clock`, and 
 - A session ends only by a `CLOSE` with its key, and gets another key only by a `TAKEOVER` of its name. Either way, the old key stops working.
 - An accepted piece is recorded with its label, its thickness, the present time and the name that its key belongs to. It gets the table's shortest soak and cooling time for glass at least that thick, and never less than a thinner row's.
 - An accepted correction gives that piece its thickness and the table's times for it. The piece keeps its number, owner, label and time of entry, and no other piece or session changes. Nothing else alters a piece.
-- A correction is accepted exactly when the piece and the table's row exist, and it isn't too late in one of the two ways given above, where the soak is counted up to the start of the countdown. One that was accepted would be accepted again straight afterward.
+- A correction is accepted exactly when the piece exists, the table covers the thickness, and it isn't too late. It's too late if the oven is cooling and the piece hadn't had its new soak by the start of the countdown, or if the oven is ready and the countdown hasn't run for the new cooling time.
+- A correction that was accepted would be accepted again straight afterward.
 - The oven's rules refuse a change only for the reasons given here and in NOTES.md, and then nothing changes but the time and a session's record of its refused piece.
-- A well-formed `PIECE` with an open session's key is either accepted or remembered as refused. The session then can't end, and the oven doesn't cool, until after a `CLEAR` with that session's key.
+- A `PIECE` with an open session's key is either accepted or remembered as refused, unless it's turned away as mistyped, which includes a thickness over 10,000 mm. A session with a refused piece can't end, and the oven doesn't cool, until after a `CLEAR` with that session's key.
 
 **Whatever is saved.** These hold for every change to the store, which also checks them as it runs.
 - Within a cycle no piece is dropped, or gets another number, owner, label or time of entry, and no new one is dated in the past.
@@ -117,7 +120,7 @@ Here a thin latecomer holds up a thick vase. The server has `--test-clock`, and 
 - Within a cycle the start of the countdown never moves, and it isn't dated before the last save.
 - A session that has a refused piece doesn't end.
 - One change ends or edits one session at most.
-- Time never goes back, and data never moves between the real clock and the test clock.
+- The saved time never goes back, and data never moves between the real clock and the test clock.
 
 **Starting**
 - The server opens its data and listens only after checking that there's a steward, and that each token it found in `STEWARDS` is one word of 16 to 256 bytes. Finding them is only tested.
@@ -129,13 +132,13 @@ Here a thin latecomer holds up a thick vase. The server has `--test-clock`, and 
 - A refused piece is in what's saved, and its refusal is passed on only after the store has confirmed that.
 - `TAKEOVER`, `CORRECT` and `NEXT` change nothing unless the library's check has passed their token.
 - The real clock counts the machine's steady time from the last time that was saved, and no request moves it further.
-- Whenever the check that runs each second finds that cooling is due to start or to end, it tries to save that. It also tries once 10 seconds are unsaved, if losing them would change the status.
-- A soak table that's accepted has exactly the rows on the file's lines. They all have a cooling time or none does, and a thicker row's is never shorter.
+- Whenever the server's timer finds that cooling is due to start or to end, it tries to save that. It also tries to save the time once 10 seconds are unsaved, if losing them would change `STATUS`.
+- A soak table that's accepted has exactly the rows on the file's lines. They all have a cooling time or none does, and a thicker row's times are never shorter. Reading the file and splitting it into lines are only tested.
 
-**Replies**
-- `STATUS` gives the phase of the saved oven. The list that its other lines are made from has every open session, each one's refused pieces and every unfinished soak.
-- That list has `unloading`, and `LIST` says `ready=yes`, exactly when the saved oven is ready.
-- The lines that `LIST` is made from are one for each piece that was asked for, numbered by its entry.
+**Replies.** For the lines after a reply's first, what they say and that they all reach the reply are only tested.
+- `STATUS` says `phase=cooling` exactly when the saved oven is cooling, and `LIST` says `ready=yes` exactly when it's ready.
+- For `STATUS`, the server makes a line for each open session, each session with refused pieces and each unfinished soak. It makes the line `unloading` exactly when the saved oven is ready.
+- For `LIST`, it makes one line for each piece that was asked for.
 - A status or a list doesn't depend on anyone's key. Nor does whether a change is refused, or why, unless it presents that key. This says nothing about how long a reply takes.
 
 The proofs take the library's word for the store, the splitting of lines, the clock, random bytes, Unicode's tables, SHA-256 and the check of a token. That a new key isn't already in use is checked on every call: a repeat would panic, and save nothing.
@@ -143,8 +146,8 @@ The proofs take the library's word for the store, the splitting of lines, the cl
 ## What's only tested
 - That a well-formed request or table gets past its parser, whatever the table's line endings, and that `main` passes on the right table and clock.
 - That the tokens that are checked are the ones that the library reads from `STEWARDS`, that each can be sent, and that a refusal to start prints none of them.
-- That each request gets its reply, how the other replies are worded, and the figures and lines of `STATUS` and `LIST`, such as `quiet`, `left`, `ready_in`, the count of refusals and the order of the lines. So are the figures in the reply to `CORRECT`, and its line in the log.
-- That cooling and its countdown start, and end, within about a second without a request, and that soaks, silences and cooling go on from where they were after a restart.
+- That each request gets its reply, which error a refusal gets, how the other replies are worded, and the figures and lines of `STATUS` and `LIST`, such as `quiet`, `left`, `ready_in`, the count of refusals and the order of the lines. So are the times in the replies to `PIECE`, `SOAK`, `COOL` and `CORRECT`, and a correction's line in the log.
+- That cooling and its countdown start, and end, within about a second without a request, and that soaks, silences and unfinished cooling go on from where they were after a restart.
 - That dropped connections, crashes and disk faults lose nothing that was confirmed, and that requests at the same time take turns.
 - That data from before the server timed cooling still opens.
 - That keys and tokens stay out of the log, that keys stay off the disk, and that a near miss at either is told no more than a wild guess.
