@@ -28,3 +28,28 @@ All of it was on the built server, over sockets. Power cuts and throttling weren
 - Lines cut short, at 1,024 bytes or behind an error; HTTP; odd names, labels and numbers; wrong tokens, and odd forms of `STEWARDS`; tables that were cut short, or had a byte order mark or CR endings.
 - On the real clock, kills during a soak and during cooling, and a disk that failed as cooling fell due.
 - A second server on the same data, data behind a link, and data that was cut short, removed or replaced in use. Two such cases dropped a confirmed correction, each with a warning in the log: cutting the journal's last record after a kill, and swapping the folder for a copy just before the request. Five seconds after the swap, changes got `ERR down`. These are the store's limits under tampering, and aren't counted as bugs.
+
+## 2027-01-06, at 516352b
+A second review, which looked where the first didn't. It found no new bug, and seven more gaps for the owner to decide. The code hasn't changed since the first review, so that one's bug and gaps still stand.
+
+### For the owner to decide
+The numbers go on from the first review's. Gaps 8 to 11 could crack glass. Unless it says otherwise, each was seen with the test clock and the example table.
+
+8. **The countdown runs whether or not anyone has turned the oven down.** Ann declares `25 vase` and closes. After `ADVANCE 43200`, the first `STATUS` that anyone asks for says `unloading`, and `NEXT` is accepted. README.md lets a person act on `STATUS`, and one who goes home before the soak ends comes back to an oven that's still hot and is called ready. Should the countdown wait until someone says that the cooling has begun?
+9. **Nothing shows that there was a power cut, and README.md's remedy can have only seconds to work.** Use the real clock and the row `6 1 1`. Ann declares `6 cup` and closes. Kill the server at 52 s, and start it a minute later. Cooling starts about 10 s after that, and `OPEN` then gets `ERR cooling`. An outage during cooling is the same: the countdown goes on, and `NEXT` gets `ERR still_hot`, so nobody can give up the cycle and soak the glass again. Neither `STATUS`, `LIST` nor the log mentions the outage. Should a restart with glass inside show in `STATUS`, or hold the oven for a steward?
+10. **A thicker correction late in the cooling gets `OK`, as if the glass could still be cooled properly.** Ann declares `2 vase`, and closes after `ADVANCE 7200`. After `ADVANCE 7100`, 100 s of its 2-hour cooling are left. `CORRECT T 1 25` gets `OK`, and those 7,100 s count toward the 10 hours that 25 mm needs. If the oven was following the 2-hour figure, the vase has already cooled five times too fast, yet `LIST` ends with `ready=yes` and `cool=36000`. README.md advises annealing again only after `ERR cooling`. Should this warn the steward?
+11. **A piece that's declared with an old key leaves no trace.** Ann declares `3 bead`, and a steward takes over her session while she's still working. Her `PIECE KEY 50 block` gets `ERR no_session`. `STATUS` shows the steward nothing of it, `CLOSE` gets `OK`, and the oven is ready when the bead is. It's the same after her own `CLOSE`, and a piece that gets `ERR cooling` isn't shown to whoever unloads. Only the sender is told, as in gap 7.
+12. **A correction can take effect without a line in the log.** Delay the disk's sync by 8 s, send `CORRECT T 1 5` for a `50 block`, and then SIGTERM. The reply is `ERR down`. After a restart the block is 5 mm, and the log names no steward, piece or thickness. Kills in a stream of corrections did the same 60 times in 100. NOTES.md says that an accepted correction is logged. These never got `OK`, so it isn't counted as a bug. Is the log meant to be a full record?
+13. **Only the last refused piece can be named.** After `60 slab` and `70 brick`, `STATUS` has `count=2 label=brick mm=70`. The slab isn't in `STATUS`, `LIST` or the log, so a steward who takes over has to find it unaided before sending `CLEAR`.
+14. **A name or a label can look like the oven's state.** The labels `unloading` and `ready=yes`, and the name `phase=cooling`, are accepted and shown while the oven soaks. The replies are well formed, but a controller that searches them for those words would act early. README.md doesn't warn of that.
+
+### What else was tried
+All of it was on the built server, over loopback. Real power cuts and throttling still weren't tried.
+- A trace of system calls showed the sync before the `OK`, for `PIECE` and `CORRECT`. A sync that failed gave `ERR down` and changed nothing, and the server recovered. One that stalled for 40 s on the last `CLOSE` took nothing off the cooling.
+- 100 kills during corrections, and six handovers by `STET_TAKE_OVER` under four callers, lost nothing that was confirmed. 300 corrections whose connections were reset at once were all saved and logged.
+- 365 single flipped bits in the data files. Each time the server either exited with 4 or showed the same oven.
+- About 67,000 different characters in labels, which all came back unchanged after a kill. Also huge numbers, labels that look like HTTP, and a long or unfinished line behind good ones.
+- Real-clock data from the build before `CORRECT` (2997150), while soaking, cooling and ready, and back to that build again.
+- A full oven on the real clock, under a flood of `LIST`, `STATUS` and wrong keys. Cooling started and ended on time, and the slowest `STATUS` took 5 s. The data stayed near 6 MB, but a wrong key on the real clock still saves the whole oven, so 35,000 of them wrote about 4.7 GB.
+- 3,000 cycles and 400,000 polls on one connection, with no steady growth in memory or data.
+- A server that was frozen past the end of a soak gave the whole cooling afterward. A log that nobody read held nobody up, though it lost lines after some 28,000. Odd values of `DATA` and `DATA_THERE` did no harm.
