@@ -1043,6 +1043,21 @@ test "on the real clock, a correction starts the cooling, and a longer soak hold
   })
 }
 
+test "a correction that's sent again in the next cycle changes nobody else's piece" {
+  with_example_table(() => {
+    load("ann", 50, "bead")
+    request = "CORRECT {token} 1 5"
+    expect send("sam", request) == "OK soak=1800 cool=7200"
+    advance(9_000)
+    expect send("sam", "NEXT {token} 1") == "OK cycle=2"
+    load("bo", 50, "block")
+
+    expect refusal("sam", request) == "wrong_cycle"
+    expect send("bo", "LIST").lines()[1..]
+      == ["piece number=1 owner=bo label=block mm=50 soak_left=14400 cool=129600"]
+  })
+}
+
 test "a correction that can't be saved gets ERR down" {
   with_example_table(() => {
     load("ann", 50)
