@@ -21,6 +21,11 @@ table Pause | seconds: Int {
   long      | 300
 }
 
+table OtherCycle | offset: Int {
+  previous       | -1
+  following      | 1
+}
+
 type PieceNumber = Int where 0 <= it <= 3
 
 type Step =
@@ -33,6 +38,7 @@ type Step =
   | close_by_old_key(Person)
   | take_over(Person)
   | correct(PieceNumber, Glass)
+  | correct_in_other_cycle(OtherCycle, PieceNumber, Glass)
   | pause(Pause)
   | next_cycle
   | power_cut
@@ -103,6 +109,7 @@ fn Model.run(edit self, step: Step) -> Text {
       if @is_cooling { @cooling_left = max(@longest_cooling() - @cooled, 0) }
       reply = "OK soak={soak} cool={cool}"
     }
+    :correct_in_other_cycle(_, _, _) => return "wrong_cycle"
     :pause(pause) => {
       for _ in 0..pause.seconds { @pass_one_second() }
       for edit loader in @loaders { loader.quiet += pause.seconds }
@@ -209,6 +216,11 @@ fn send(request: Str) -> Text {
   reply.bytes().utf8_lossy()
 }
 
+// What a steward sends to correct a piece of that cycle.
+fn correction(_cycle: Int, number: Int, like: Glass) -> Text {
+  "CORRECT {token} {number} {like.mm}"
+}
+
 // Takes the step on the real server, and answers as Model.run does.
 fn Client.run(edit self, step: Step, cycle: Int) -> Text {
   reply = send(match step {
@@ -220,7 +232,8 @@ fn Client.run(edit self, step: Step, cycle: Int) -> Text {
     :clear_by_old_key(person) => "CLEAR {@old_keys[Int(person)]}"
     :close_by_old_key(person) => "CLOSE {@old_keys[Int(person)]}"
     :take_over(person) => "TAKEOVER {token} {person.name}"
-    :correct(number, like) => "CORRECT {token} {number} {like.mm}"
+    :correct(number, like) => correction(cycle, number, like)
+    :correct_in_other_cycle(other, number, like) => correction(cycle + other.offset, number, like)
     :pause(pause) => "ADVANCE {pause.seconds}"
     :next_cycle => "NEXT {token} {cycle}"
     :power_cut => {
@@ -248,6 +261,7 @@ const opening: List<Step> = [
   :open(:di),
   :piece(:di, :slab),
   :take_over(:ann),
+  :correct_in_other_cycle(:following, 1, :vase),
 ]
 
 const ending: List<Step> = Person.all.map(person => Step.close(person))
