@@ -16,6 +16,7 @@
 10. Once that time is up, it does say so, and never takes it back.
 11. Only a steward can correct a piece, and that changes nothing about any other piece.
 12. A correction that got `OK` is never lost, even after a power cut.
+13. A correction for one cycle never changes a piece of another.
 
 ## Other rules
 - An empty oven doesn't cool. If every session closes and no piece was accepted, it stays at the soak, so that opening and closing a session can't lock everyone out.

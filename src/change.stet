@@ -17,7 +17,7 @@ pub type Change =
   | clear_refusals(key: KeyHash)
   | close(key: KeyHash)
   | take_over(owner: Name, key: KeyHash)
-  | correct(number: Int, thickness: Millimeters, soaks: SoakTable)
+  | correct(cycle: Int, number: Int, thickness: Millimeters, soaks: SoakTable)
   | start_countdown
   | next_cycle(finished: Int)
   | skip(time: Duration)
@@ -66,11 +66,16 @@ pub fn Change.apply(self, edit oven: Oven, clock: OvenClock, now: Duration) fail
   }
 
   // **Only a correction alters a piece.**
-  claim if self is not :correct(_, _, _) | :next_cycle(_) {
+  claim if self is not :correct(_, _, _, _) | :next_cycle(_) {
     (old oven.pieces).is_prefix_of(oven.pieces)
   }
 
-  claim if self is not :add_piece(_, _, _, _) | :correct(_, _, _) | :next_cycle(_) {
+  claim if self is not :add_piece(_, _, _, _) | :correct(_, _, _, _) | :next_cycle(_) {
+    oven.pieces == old oven.pieces
+  }
+
+  // **A correction for one cycle never changes a piece of another.**
+  claim if self is :correct(cycle, _, _, _) and cycle != old oven.cycle {
     oven.pieces == old oven.pieces
   }
 
@@ -99,7 +104,8 @@ pub fn Change.apply(self, edit oven: Oven, clock: OvenClock, now: Duration) fail
     :clear_refusals(key) => (old oven).accepts(key)
     :close(key) => (old oven).accepts(key) and not (old oven).has_refused_piece(key)
     :take_over(owner, _) => (old oven).has_session_for(owner)
-    :correct(number, thickness, soaks) => present.can_correct(number, thickness, soaks)
+    :correct(cycle, number, thickness, soaks) =>
+      present.can_correct(cycle, number, thickness, soaks)
     :next_cycle(finished) => present.is_ready() and finished == old oven.cycle
     :skip(time) => clock is :manual and time <= max_test_time - present.now
   }
@@ -132,7 +138,7 @@ pub fn Change.apply(self, edit oven: Oven, clock: OvenClock, now: Duration) fail
         and any session in oven.sessions { session.key == key and session.owner == piece.owner }
       :clear_refusals(key) => oven.accepts(key) and not oven.has_refused_piece(key)
       :close(key) => not oven.accepts(key)
-      :correct(number, thickness, soaks) => oven.sessions == old oven.sessions
+      :correct(_, number, thickness, soaks) => oven.sessions == old oven.sessions
         and corrects(old oven.pieces, oven.pieces, number, thickness, soaks)
       :start_countdown => not oven.awaits_countdown()
       :next_cycle(finished) => oven.cycle == finished + 1 and oven.pieces.size == 0
@@ -148,7 +154,7 @@ pub fn Change.apply(self, edit oven: Oven, clock: OvenClock, now: Duration) fail
     :clear_refusals(key) => oven.clear_refusals(key)
     :close(key) => oven.close(key)
     :take_over(owner, key) => oven.take_over(owner, key)
-    :correct(number, thickness, soaks) => oven.correct(number, thickness, soaks)
+    :correct(cycle, number, thickness, soaks) => oven.correct(cycle, number, thickness, soaks)
     :start_countdown => oven.start_countdown()
     :next_cycle(finished) => oven.start_next_cycle(finished)
     :skip(time) => clock.skip(edit oven, time)

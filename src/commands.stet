@@ -26,7 +26,7 @@ pub fn run(request: Request, studio: Studio, socket: net.Conn) -> Text {
 
   // **Only a steward takes over a session, corrects a piece or starts the next cycle.**
   claim before state.save(change, _) {
-    if change is :take_over(_, _) | :correct(_, _, _) | :next_cycle(_) {
+    if change is :take_over(_, _) | :correct(_, _, _, _) | :next_cycle(_) {
       request is :steward(token, _)
         and auth_throttle.verify_token_text(socket, token, studio.stewards) returned :valid(_)
     }
@@ -118,7 +118,8 @@ spec fn asks_for(request: Request, change: Change, table: SoakTable) -> Bool {
     :close(key) => change == :close(key)
     :advance(time) => change == :skip(time)
     :steward(_, :take_over(owner)) => change is :take_over(name, _) and name == owner
-    :steward(_, :correct(number, thickness)) => change == :correct(number, thickness, table)
+    :steward(_, :correct(cycle, number, thickness)) =>
+      change == :correct(cycle, number, thickness, table)
     :steward(_, :next_cycle(finished)) => change == :next_cycle(finished)
   }
 }
@@ -136,8 +137,8 @@ fn run_as_steward(steward: Str, command: StewardCommand, studio: Studio) -> Text
       Log.line("steward {steward} took over the session of {owner}")
       "OK key={key}"
     }
-    :correct(number, thickness) => {
-      state.save(:correct(number, thickness, studio.soaks), studio.clock)
+    :correct(cycle, number, thickness) => {
+      state.save(:correct(cycle, number, thickness, studio.soaks), studio.clock)
       Log.line("steward {steward} corrected piece {number} to {thickness} mm")
       row = studio.soaks.row_for(thickness) else panic("the correction was accepted")
       "OK soak={row.soak.seconds()} cool={row.cool.seconds()}"

@@ -781,7 +781,7 @@ test "a public address is throttled after 30 wrong tokens, which doesn't lock ou
     _ = open("ann")
     for _ in 0..30 { expect refusal_from_afar("TAKEOVER guess ann") == "denied" }
     expect refusal_from_afar("TAKEOVER guess ann") == "throttled"
-    expect refusal_from_afar("CORRECT guess 1 6") == "throttled"
+    expect refusal_from_afar("CORRECT guess 1 1 6") == "throttled"
     expect refusal_from_afar("NEXT guess 1") == "throttled"
     expect refusal_from_afar("TAKEOVER {token} ann").starts_with("OK key=")
 
@@ -809,7 +809,7 @@ test "a near miss at a key or a token is told no more than a wild guess" {
 
     for guess in ["guess", secret[..31], "{secret}0", "{secret[..31]}x", "sam", key] {
       expect send("bo", "TAKEOVER {guess} ann") == "ERR denied that isn't a steward's token"
-      expect send("bo", "CORRECT {guess} 1 6") == "ERR denied that isn't a steward's token"
+      expect send("bo", "CORRECT {guess} 1 1 6") == "ERR denied that isn't a steward's token"
       expect send("bo", "NEXT {guess} 1") == "ERR denied that isn't a steward's token"
     }
 
@@ -870,9 +870,9 @@ test "when two stewards start the next cycle as someone opens, it starts once an
 
 // ## Corrections
 
-// Returns the word that says why Sam's correction was refused, or else the whole reply.
+// Returns the word that says why Sam's correction in cycle 1 was refused, or else the whole reply.
 fn correct(number: Int, thickness: Int) -> Text {
-  refusal("sam", "CORRECT {token} {number} {thickness}")
+  refusal("sam", "CORRECT {token} 1 {number} {thickness}")
 }
 
 test "a steward corrects a piece whose owner has gone, and that outlasts a restart" {
@@ -931,13 +931,13 @@ test "a correction that's refused changes no piece, and isn't a refused piece" {
     key = open("ann")
     expect send("ann", "PIECE {key} 6 cup") == "OK soak=1800"
     for number in ["0", "2", "cup"] {
-      expect refusal("sam", "CORRECT {token} {number} 12") == "no_piece"
+      expect refusal("sam", "CORRECT {token} 1 {number} 12") == "no_piece"
     }
 
     expect correct(1, 51) == "too_thick"
     expect correct(1, 0) == "bad_thickness"
-    expect refusal("sam", "CORRECT {token} 1") == "usage"
-    expect refusal("ann", "CORRECT {key} 1 12") == "denied"
+    expect refusal("sam", "CORRECT {token} 1 1") == "usage"
+    expect refusal("ann", "CORRECT {key} 1 1 12") == "denied"
     expect send("bo", "LIST").lines()[1..]
       == ["piece number=1 owner=ann label=cup mm=6 soak_left=1800 cool=7200"]
     expect send("ann", "CLOSE {key}") == "OK"
@@ -998,7 +998,7 @@ test "a thinner piece shortens the cooling that's under way, even to nothing" {
     for _ in 0..2 { expect correct(1, 5) == "OK soak=1800 cool=7200" }
     expect first_wait() == "unloading"
     expect send("sam", "NEXT {token} 1") == "OK cycle=2"
-    expect correct(1, 5) == "no_piece"
+    expect refusal("sam", "CORRECT {token} 2 1 5") == "no_piece"
   })
 }
 
@@ -1046,15 +1046,21 @@ test "on the real clock, a correction starts the cooling, and a longer soak hold
 test "a correction that's sent again in the next cycle changes nobody else's piece" {
   with_example_table(() => {
     load("ann", 50, "bead")
-    request = "CORRECT {token} 1 5"
+    request = "CORRECT {token} 1 1 5"
     expect send("sam", request) == "OK soak=1800 cool=7200"
     advance(9_000)
     expect send("sam", "NEXT {token} 1") == "OK cycle=2"
     load("bo", 50, "block")
 
     expect refusal("sam", request) == "wrong_cycle"
+    for cycle in ["3", "two"] {
+      expect refusal("sam", "CORRECT {token} {cycle} 1 5") == "wrong_cycle"
+    }
+
+    expect refusal("sam", "CORRECT {token} 1 5") == "usage"
     expect send("bo", "LIST").lines()[1..]
       == ["piece number=1 owner=bo label=block mm=50 soak_left=14400 cool=129600"]
+    expect send("sam", "CORRECT {token} 2 1 25") == "OK soak=7200 cool=36000"
   })
 }
 
@@ -1083,7 +1089,7 @@ test "a longer soak that races with the last CLOSE is either refused or waited f
 test "corrections at the same time take turns" {
   with_example_table(() => {
     for label in ["cup", "jug"] { load("ann", 6, label) }
-    requests = ["CORRECT {token} 1 12", "CORRECT {token} 1 25", "CORRECT {token} 2 19"]
+    requests = ["CORRECT {token} 1 1 12", "CORRECT {token} 1 1 25", "CORRECT {token} 1 2 19"]
     replies = simulate(only: [], () => tasks.map_index(3, i => send("client-{i}", requests[i])))
     expect replies
       == ["OK soak=3600 cool=14400", "OK soak=7200 cool=36000", "OK soak=5400 cool=25200"]
@@ -1234,7 +1240,7 @@ test "whatever fails, a correction is made whole or not at all, and a confirmed 
     load("ann", 50, "bead")
     load("bo", 12)
     advance(10_000)
-    reply = simulate(() => send("sam", "CORRECT {token} 1 5"))
+    reply = simulate(() => send("sam", "CORRECT {token} 1 1 5"))
 
     power_loss()
     start([])

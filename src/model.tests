@@ -216,11 +216,6 @@ fn send(request: Str) -> Text {
   reply.bytes().utf8_lossy()
 }
 
-// What a steward sends to correct a piece of that cycle.
-fn correction(_cycle: Int, number: Int, like: Glass) -> Text {
-  "CORRECT {token} {number} {like.mm}"
-}
-
 // Takes the step on the real server, and answers as Model.run does.
 fn Client.run(edit self, step: Step, cycle: Int) -> Text {
   reply = send(match step {
@@ -232,8 +227,9 @@ fn Client.run(edit self, step: Step, cycle: Int) -> Text {
     :clear_by_old_key(person) => "CLEAR {@old_keys[Int(person)]}"
     :close_by_old_key(person) => "CLOSE {@old_keys[Int(person)]}"
     :take_over(person) => "TAKEOVER {token} {person.name}"
-    :correct(number, like) => correction(cycle, number, like)
-    :correct_in_other_cycle(other, number, like) => correction(cycle + other.offset, number, like)
+    :correct(number, like) => "CORRECT {token} {cycle} {number} {like.mm}"
+    :correct_in_other_cycle(other, number, like) =>
+      "CORRECT {token} {cycle + other.offset} {number} {like.mm}"
     :pause(pause) => "ADVANCE {pause.seconds}"
     :next_cycle => "NEXT {token} {cycle}"
     :power_cut => {

@@ -254,16 +254,18 @@ pub fn Oven.start_next_cycle(edit self, finished: Int) {
 
 // ## Corrections
 
-// Gives a piece another thickness, and the table's times for that. Pieces are numbered from 1.
-pub fn Oven.correct(edit self, number: Int, thickness: Millimeters, soaks: SoakTable) {
-  claim succeeds == (old self).can_correct(number, thickness, soaks)
+// Gives a piece another thickness, and the table's times for that. Pieces are numbered from 1 in
+// each cycle, so the caller names the cycle too.
+pub fn Oven.correct(edit self, cycle: Int, number: Int, thickness: Millimeters, soaks: SoakTable) {
+  claim succeeds == (old self).can_correct(cycle, number, thickness, soaks)
   claim if succeeds { corrects(old @pieces, @pieces, number, thickness, soaks) }
   claim @sessions == old @sessions
   claim if fails { identical(self, old self) }
 
   // **Repeating a correction is harmless,** even if it started the cooling.
-  claim if succeeds { @can_correct(number, thickness, soaks) }
+  claim if succeeds { @can_correct(cycle, number, thickness, soaks) }
 
+  if cycle != @cycle { fail Refusal.wrong_cycle }
   if not (1 <= number <= @pieces.size) { fail Refusal.no_piece }
   Row { soak, cool, .. } = soaks.row_for(thickness) else fail Refusal.too_thick
   corrected = Piece { ..@pieces[number - 1], thickness, soak, cool }
@@ -279,7 +281,14 @@ fn Oven.is_too_late_for(self, piece: Piece) -> Bool {
     or (@is_ready() and @now - since < piece.cool)
 }
 
-pub spec fn Oven.can_correct(self, number: Int, thickness: Millimeters, soaks: SoakTable) -> Bool {
+pub spec fn Oven.can_correct(
+  self,
+  cycle: Int,
+  number: Int,
+  thickness: Millimeters,
+  soaks: SoakTable,
+) -> Bool {
+  if cycle != @cycle { return false }
   piece = @pieces.get(number - 1) else return false
   soak = soaks.soak_for(thickness) else return false
   cool = soaks.cool_for(thickness) else return false

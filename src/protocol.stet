@@ -20,7 +20,7 @@ pub type Request =
 
 pub type StewardCommand =
   | take_over(owner: Name)
-  | correct(number: Int, thickness: Millimeters)
+  | correct(cycle: Int, number: Int, thickness: Millimeters)
   | next_cycle(finished: Int)
 
 type Verb =
@@ -58,12 +58,11 @@ pub fn parse(line: [u8]) -> Request fails Refusal {
     (:advance, [seconds]) =>
       :advance(Duration.from_seconds(seconds.parse_digits(10) else fail Refusal.bad_time))
     (:takeover, [token, owner]) => :steward(token, :take_over(parse_name(owner)))
-    (:correct, [token, piece, thickness]) => {
+    (:correct, [token, cycle, piece, thickness]) => {
       number = piece.parse_digits(10) else fail Refusal.no_piece
-      :steward(token, :correct(number, parse_thickness(thickness)))
+      :steward(token, :correct(parse_cycle(cycle), number, parse_thickness(thickness)))
     }
-    (:next, [token, cycle]) =>
-      :steward(token, :next_cycle(cycle.parse_digits(10) else fail Refusal.wrong_cycle))
+    (:next, [token, cycle]) => :steward(token, :next_cycle(parse_cycle(cycle)))
     else => fail Refusal.usage
   }
 }
@@ -90,8 +89,10 @@ spec fn spells(words: [Str], request: Request) -> Bool {
       and Duration.from_seconds(count) == time
     (:steward(token, :take_over(owner)), [given, name]) =>
       verb == "takeover" and given == token and name == owner
-    (:steward(token, :correct(number, thickness)), [given, piece, mm]) => verb == "correct"
+    (:steward(token, :correct(meant, number, thickness)), [given, cycle, piece, mm]) => verb
+        == "correct"
       and given == token
+      and cycle.parse_digits(10) == meant
       and piece.parse_digits(10) == number
       and mm.parse_digits(10) == thickness
     (:steward(token, :next_cycle(finished)), [given, cycle]) =>
@@ -110,5 +111,7 @@ fn parse_thickness(word: Str) -> Millimeters {
   if number > soak_table.max_thickness_mm { fail Refusal.too_thick }
   Millimeters.of(number) else fail Refusal.bad_thickness
 }
+
+fn parse_cycle(word: Str) -> Int { word.parse_digits(10) else fail Refusal.wrong_cycle }
 
 fn parse_name(word: Str) -> Name { Name.of(word) else fail Refusal.bad_name }

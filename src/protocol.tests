@@ -39,11 +39,12 @@ test "LIST takes one name or none, and any name that TAKEOVER does" {
   expect parse("LIST {each("a".repeat(41), "\u{1b}[2J")}") fails :bad_name
 }
 
-test "a correction has a piece's number, and a thickness as SOAK has" {
-  expect parse("correct t 2 12") == :steward("t", :correct(2, 12))
-  expect parse("CORRECT t {each("cup", "-1", "+1", "1.0", "9".repeat(20))} 12") fails :no_piece
-  expect parse("CORRECT t 1 6.5") fails :bad_thickness
-  expect parse("CORRECT t 1 10001") fails :too_thick
+test "a correction has a cycle, a piece's number, and a thickness as SOAK has" {
+  expect parse("correct t 3 2 12") == :steward("t", :correct(3, 2, 12))
+  expect parse("CORRECT t {each("two", "-1", "+1", "1.0", "9".repeat(20))} 1 12") fails :wrong_cycle
+  expect parse("CORRECT t 1 {each("cup", "-1", "+1", "1.0", "9".repeat(20))} 12") fails :no_piece
+  expect parse("CORRECT t 1 1 6.5") fails :bad_thickness
+  expect parse("CORRECT t 1 1 10001") fails :too_thick
 }
 
 test "a command with a word too many or too few is refused" {
@@ -56,7 +57,7 @@ test "a command with a word too many or too few is refused" {
     "CLOSE k",
     "ADVANCE 1",
     "TAKEOVER t ann",
-    "CORRECT t 1 12",
+    "CORRECT t 1 1 12",
     "NEXT t 1",
   )
   expect parse(line) succeeds

@@ -170,7 +170,7 @@ fn commit(change: Change, clock: OvenClock) -> Refusal? {
     }
 
     claim (old state.oven.pieces).is_prefix_of(state.oven.pieces)
-      or (result is none and change is :correct(_, _, _) | :next_cycle(_))
+      or (result is none and change is :correct(_, _, _, _) | :next_cycle(_))
 
     // A change that's accepted is in what's saved, once.
     claim if result is none {
@@ -180,7 +180,7 @@ fn commit(change: Change, clock: OvenClock) -> Refusal? {
         :add_piece(_, _, _, _) => state.oven.pieces.size == old state.oven.pieces.size + 1
         :clear_refusals(key) => not state.oven.has_refused_piece(key)
         :close(key) => not state.oven.accepts(key)
-        :correct(number, thickness, soaks) =>
+        :correct(_, number, thickness, soaks) =>
           corrects(old state.oven.pieces, state.oven.pieces, number, thickness, soaks)
         :start_countdown => not state.oven.awaits_countdown()
         :next_cycle(finished) => state.oven.cycle == finished + 1

@@ -70,7 +70,7 @@ def correct(first):
     """Gives one connection's share of the pieces a thickness that goes by their number."""
     client = Client()
     for number in range(first, MAX_PIECES + 1, MAX_SESSIONS):
-        client.expect(f"CORRECT {TOKEN} {number} {10001 - number}", "OK soak=3600 cool=60000000")
+        client.expect(f"CORRECT {TOKEN} 1 {number} {10001 - number}", "OK soak=3600 cool=60000000")
 
 
 def clear_and_close(key):
@@ -125,7 +125,7 @@ try:
     with ThreadPoolExecutor(MAX_SESSIONS) as pool:
         list(pool.map(correct, range(1, MAX_SESSIONS + 1)))
     print(f"corrected every piece in {time.monotonic() - started:.1f} s")
-    Client().expect(f"CORRECT {TOKEN} {MAX_PIECES + 1} 6", "ERR no_piece")
+    Client().expect(f"CORRECT {TOKEN} 1 {MAX_PIECES + 1} 6", "ERR no_piece")
 
     server.kill()
     server.wait()
@@ -213,7 +213,7 @@ try:
     assert client.expect_status("cycle=1 phase=cooling pieces=1 soak_left=0") == ["unloading\n"]
     pieces = client.expect_list("cycle=1 ready=yes ready_in=0")
     assert pieces == ["piece number=1 owner=ann label=vase mm=25 soak_left=0 cool=0\n"]
-    Client().expect(f"CORRECT {TOKEN} 1 25", "ERR cooling")  # A cooling time would take back `ready`.
+    Client().expect(f"CORRECT {TOKEN} 1 1 25", "ERR cooling")  # A cooling time would take back `ready`.
     client.expect(f"NEXT {TOKEN} 1", "OK cycle=2")
 finally:
     server.kill()
