@@ -1002,6 +1002,24 @@ test "a thinner piece shortens the cooling that's under way, even to nothing" {
   })
 }
 
+test "neither a slip nor another table lets a correction release hot glass" {
+  with_example_table(() => {
+    load("ann", 50, "block")
+    advance(22_000)
+    expect correct(1, 4) == "OK soak=1800 cool=129600"
+    expect first_wait() == "cooling owner=ann label=block mm=4 total=129600 left=122000"
+    expect refusal("sam", "NEXT {token} 1") == "still_hot"
+    expect correct(1, 45) == "OK soak=14400 cool=129600"
+
+    close("sam")
+    kill()
+    write_file("soak.txt", "50 240\n")
+    start([])
+    expect correct(1, 50) == "OK soak=14400 cool=129600"
+    expect send("bo", "LIST").lines()[0] == "OK cycle=1 ready=no ready_in=122000 pieces=1"
+  })
+}
+
 test "a correction can't send a cooling oven back to the soak, or count its cooling as a soak" {
   with_server(flags: ["--test-clock"], soak_table: each(example_table, "6 30\n12 60\n"), () => {
     load("ann", 6)
