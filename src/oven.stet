@@ -84,6 +84,11 @@ pub type Oven {
     if (old self).is_cooling() { @is_cooling() and @pieces.size == old @pieces.size }
   }
 
+  // **Once the oven is cooling, nothing lets the glass come out sooner.**
+  claim every method except [start_next_cycle] {
+    if (old self).is_cooling() { @cooling_time() >= (old self).cooling_time() }
+  }
+
   // **Glass that may come out stays that way,** until the next cycle.
   claim every method except [start_next_cycle] {
     if (old self).is_ready() { @is_ready() }

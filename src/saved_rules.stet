@@ -53,6 +53,12 @@ pub fn stays_out_of_soak(before: Oven, after: Oven) -> Bool {
   after.cycle != before.cycle or not cools_by(before, after.now) or cools_by(after, after.now)
 }
 
+pub fn keeps_cooling_times(before: Oven, after: Oven) -> Bool {
+  if after.cycle != before.cycle or not cools_by(before, after.now) { return true }
+  after.pieces.size >= before.pieces.size
+    and every i, was in before.pieces { after.pieces[i].cool >= was.cool }
+}
+
 pub fn stays_ready(before: Oven, after: Oven) -> Bool {
   after.cycle != before.cycle
     or not (cools_by(before, after.now) and has_cooled_by(before, after.now))

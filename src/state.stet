@@ -51,6 +51,12 @@ pub State is saved_state.Stored {
     )
     proved require kept_phase
 
+    kept_piece_cooling = tx.keeps_rule(
+      "no cooling time is shortened once the oven is cooling",
+      saved_rules.keeps_cooling_times(before.oven, after.oven),
+    )
+    proved require kept_piece_cooling
+
     kept_ready = tx.keeps_rule(
       "glass that may come out stays that way",
       saved_rules.stays_ready(before.oven, after.oven),

@@ -131,6 +131,15 @@ test "the next cycle can't start while the glass is hot" {
   expect broken_rule(cooling(none, 40m), saved(now: 24h, cycle: 2)) == rule
 }
 
+test "a cooling time can be shortened only before cooling starts, even if that hadn't been saved" {
+  before = cooling(none, 0s)
+  var after = copy before
+  after.oven.correct(1, 1, 6, soak_table.parse("6 30 59"))
+  expect broken_rule(before, State { oven: after.oven.at(30m - 1us) }) is none
+  expect broken_rule(before, State { oven: after.oven.at(30m) })
+    == "no cooling time is shortened once the oven is cooling"
+}
+
 test "a correction can't take back that the glass may come out" {
   before = cooling(40m, 40m)
   var after = copy before
