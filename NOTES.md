@@ -17,6 +17,7 @@
 11. Only a steward can correct a piece, and that changes nothing about any other piece.
 12. A correction that got `OK` is never lost, even after a power cut.
 13. A correction for one cycle never changes a piece of another.
+14. Once the oven is cooling, no correction lets the glass come out sooner.
 
 ## Other rules
 - An empty oven doesn't cool. If every session closes and no piece was accepted, it stays at the soak, so that opening and closing a session can't lock everyone out.
@@ -26,8 +27,8 @@
 - A name has one open session at a time, and may open another after closing it.
 - A name or a label is one printable word of at most 40 bytes. Its case matters, though a command's doesn't. Labels may repeat. `OPEN` refuses a name with an invisible character, even a joiner or an emoji's variation selector.
 - Names are compared byte by byte. So "José" typed in two ways, or "ann" with a Cyrillic "а", can be two sessions, and a steward has to copy the name from `STATUS` to get the right one.
-- An accepted piece can't be withdrawn, even by a steward. A steward can correct its thickness, as often as needed. It then gets the running table's soak and cooling time, and keeps its number, owner, label and time of entry. No session changes.
-- A correction that leaves nothing to wait for starts cooling, which counts from then. One that's made while the oven is cooling doesn't restart the countdown, so the glass may be ready at once.
+- An accepted piece can't be withdrawn, even by a steward. A steward can correct its thickness, as often as needed. It then gets the running table's soak and cooling time, unless that would shorten its cooling once the oven is cooling. It keeps its number, owner, label and time of entry. No session changes.
+- A correction that leaves nothing to wait for starts cooling, which counts from then. One that's made while the oven is cooling doesn't restart the countdown.
 - For a correction, a piece's soak ended when the countdown started. That's later than the start of cooling only if the disk failed just then, or if an older build left the oven cooling with no cooling time.
 - A `CORRECT` that's refused changes no piece, and doesn't count as a refused piece. One that's accepted is logged with the steward, the piece's number and its new thickness.
 - Glass that's thicker than the table's last row is refused, since any soak for it would be a guess.

@@ -3,7 +3,7 @@
 must only panic explicitly
 
 import ./oven {
-  Name, Oven, VisibleName, adds_refusal, corrects, keeps_entries, max_pieces, max_sessions,
+  Name, Oven, Piece, VisibleName, adds_refusal, corrects, keeps_entries, max_pieces, max_sessions,
 }
 import ./oven_clock { OvenClock, max_test_time }
 import ./refusal { Refusal }
@@ -23,8 +23,9 @@ pub type Change =
   | skip(time: Duration)
 
 // Brings the oven up to `now`, and then makes the change. A refusal leaves it at the new time, and
-// a refused piece is remembered.
-pub fn Change.apply(self, edit oven: Oven, clock: OvenClock, now: Duration) fails Refusal {
+// a refused piece is remembered. A correction returns its piece.
+pub fn Change.apply(self, edit oven: Oven, clock: OvenClock, now: Duration) -> Piece?
+    fails Refusal {
   spec present = (old oven).at(now)
 
   // **A session ends only by a close with its key,** and only a takeover gives it another key.
@@ -139,7 +140,8 @@ pub fn Change.apply(self, edit oven: Oven, clock: OvenClock, now: Duration) fail
       :clear_refusals(key) => oven.accepts(key) and not oven.has_refused_piece(key)
       :close(key) => not oven.accepts(key)
       :correct(_, number, thickness, soaks) => oven.sessions == old oven.sessions
-        and corrects(old oven.pieces, oven.pieces, number, thickness, soaks)
+        and corrects(present, oven.pieces, number, thickness, soaks)
+        and result == oven.pieces[number - 1]
       :start_countdown => not oven.awaits_countdown()
       :next_cycle(finished) => oven.cycle == finished + 1 and oven.pieces.size == 0
       :skip(time) => oven.now == present.now + max(time, 0s)
@@ -154,9 +156,12 @@ pub fn Change.apply(self, edit oven: Oven, clock: OvenClock, now: Duration) fail
     :clear_refusals(key) => oven.clear_refusals(key)
     :close(key) => oven.close(key)
     :take_over(owner, key) => oven.take_over(owner, key)
-    :correct(cycle, number, thickness, soaks) => oven.correct(cycle, number, thickness, soaks)
+    :correct(cycle, number, thickness, soaks) =>
+      return oven.correct(cycle, number, thickness, soaks)
     :start_countdown => oven.start_countdown()
     :next_cycle(finished) => oven.start_next_cycle(finished)
     :skip(time) => clock.skip(edit oven, time)
   }
+
+  none
 }

@@ -80,23 +80,23 @@ pub fn run(request: Request, studio: Studio, socket: net.Conn) -> Text {
     }
     :open(owner) => {
       key = session_key.generate()
-      state.save(:open(owner, session_key.hash(key)), studio.clock)
+      _ = state.save(:open(owner, session_key.hash(key)), studio.clock)
       "OK key={key}"
     }
     :piece(key, thickness, label) => {
-      state.save(:add_piece(key, label, thickness, studio.soaks), studio.clock)
+      _ = state.save(:add_piece(key, label, thickness, studio.soaks), studio.clock)
       soak_reply(studio.soaks, thickness)
     }
     :clear(key) => {
-      state.save(:clear_refusals(key), studio.clock)
+      _ = state.save(:clear_refusals(key), studio.clock)
       "OK"
     }
     :close(key) => {
-      state.save(:close(key), studio.clock)
+      _ = state.save(:close(key), studio.clock)
       "OK"
     }
     :advance(time) => {
-      state.save(:skip(time), studio.clock)
+      _ = state.save(:skip(time), studio.clock)
       "OK"
     }
     :steward(token, command) => match auth_throttle.verify_token_text(
@@ -133,18 +133,18 @@ fn run_as_steward(steward: Str, command: StewardCommand, studio: Studio) -> Text
   match command {
     :take_over(owner) => {
       key = session_key.generate()
-      state.save(:take_over(owner, session_key.hash(key)), studio.clock)
+      _ = state.save(:take_over(owner, session_key.hash(key)), studio.clock)
       Log.line("steward {steward} took over the session of {owner}")
       "OK key={key}"
     }
     :correct(cycle, number, thickness) => {
-      state.save(:correct(cycle, number, thickness, studio.soaks), studio.clock)
+      piece = state.save(:correct(cycle, number, thickness, studio.soaks), studio.clock)
+        else panic("a correction returns its piece")
       Log.line("steward {steward} corrected piece {number} to {thickness} mm")
-      row = studio.soaks.row_for(thickness) else panic("the correction was accepted")
-      "OK soak={row.soak.seconds()} cool={row.cool.seconds()}"
+      "OK soak={piece.soak.seconds()} cool={piece.cool.seconds()}"
     }
     :next_cycle(finished) => {
-      state.save(:next_cycle(finished), studio.clock)
+      _ = state.save(:next_cycle(finished), studio.clock)
       cycle = finished + 1
       Log.line("steward {steward} started cycle {cycle}")
       "OK cycle={cycle}"

@@ -986,16 +986,16 @@ test "the log has each correction that was made, and never the token" {
   })
 }
 
-test "a thinner piece shortens the cooling that's under way, even to nothing" {
+test "a thinner piece keeps its own cooling time, once the oven is cooling" {
   with_example_table(() => {
-    load("ann", 50, "bead")
+    load("ann", 50, "block")
+    load("bo", 12)
     advance(14_400 + 10_000)
-    expect correct(1, 12) == "OK soak=3600 cool=14400"
-    expect first_wait() == "cooling owner=ann label=bead mm=12 total=14400 left=4400"
-    expect correct(1, 50) == "OK soak=14400 cool=129600"
-    expect first_wait() == "cooling owner=ann label=bead mm=50 total=129600 left=119600"
+    expect correct(1, 12) == "OK soak=3600 cool=129600"
+    expect first_wait() == "cooling owner=ann label=block mm=12 total=129600 left=119600"
+    for _ in 0..2 { expect correct(2, 5) == "OK soak=1800 cool=14400" }
 
-    for _ in 0..2 { expect correct(1, 5) == "OK soak=1800 cool=7200" }
+    advance(119_600)
     expect first_wait() == "unloading"
     expect send("sam", "NEXT {token} 1") == "OK cycle=2"
     expect refusal("sam", "CORRECT {token} 2 1 5") == "no_piece"
@@ -1116,6 +1116,32 @@ test "corrections at the same time take turns" {
     expect lines[1] is "piece number=1 owner=ann label=cup mm=12 soak_left=3600 cool=14400"
       | "piece number=1 owner=ann label=cup mm=25 soak_left=7200 cool=36000"
     expect lines[2] == "piece number=2 owner=ann label=jug mm=19 soak_left=5400 cool=25200"
+  })
+}
+
+test "a correction that races with NEXT replies with its own piece's times, or is refused" {
+  with_example_table(() => {
+    load("ann", 50)
+    advance(144_000)
+    (next, corrected) =
+      simulate(only: [], () => tasks.all(() => send("kit", "NEXT {token} 1"), () => correct(1, 5)))
+    expect next == "OK cycle=2"
+    expect corrected is "OK soak=1800 cool=129600" | "wrong_cycle"
+  })
+}
+
+test "when a cooling piece is corrected twice at once, each reply has the time that it gave" {
+  with_example_table(() => {
+    load("ann", 12)
+    load("bo", 50)
+    advance(14_400)
+    (thinner, thicker) = simulate(
+      only: [],
+      () => tasks.all(() => send("kit", "CORRECT {token} 1 1 5"), () => correct(1, 25)),
+    )
+    expect thicker == "OK soak=7200 cool=36000"
+    expect (thinner, send("cy", "LIST").contains(" mm=5 ")) is ("OK soak=1800 cool=14400", false)
+      | ("OK soak=1800 cool=36000", true)
   })
 }
 

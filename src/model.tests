@@ -101,8 +101,9 @@ fn Model.run(edit self, step: Step) -> Text {
     :correct(number, like) => {
       if number == 0 or number > @items.size { return "no_piece" }
       soak = like.soak else return "too_thick"
-      cool = @cooling_for(like)
       item = copy @items[number - 1]
+      var cool = @cooling_for(like)
+      if @is_cooling and item.cool > cool { cool = item.cool }
       if @is_cooling and item.soaked < soak { return "cooling" }
       if @is_cooling and @cooling_left == 0 and @cooled < cool { return "cooling" }
       @items[number - 1] = Item { ..item, mm: like.mm, left: max(soak - item.soaked, 0), cool }

@@ -259,11 +259,18 @@ pub fn Oven.start_next_cycle(edit self, finished: Int) {
 
 // ## Corrections
 
-// Gives a piece another thickness, and the table's times for that. Pieces are numbered from 1 in
+// Gives a piece another thickness, and returns it with its new times. Pieces are numbered from 1 in
 // each cycle, so the caller names the cycle too.
-pub fn Oven.correct(edit self, cycle: Int, number: Int, thickness: Millimeters, soaks: SoakTable) {
+pub fn Oven.correct(
+  edit self,
+  cycle: Int,
+  number: Int,
+  thickness: Millimeters,
+  soaks: SoakTable,
+) -> Piece {
   claim succeeds == (old self).can_correct(cycle, number, thickness, soaks)
-  claim if succeeds { corrects(old @pieces, @pieces, number, thickness, soaks) }
+  claim if succeeds { corrects(old self, @pieces, number, thickness, soaks) }
+  claim if succeeds { result == @pieces[number - 1] }
   claim @sessions == old @sessions
   claim if fails { identical(self, old self) }
 
@@ -272,10 +279,17 @@ pub fn Oven.correct(edit self, cycle: Int, number: Int, thickness: Millimeters, 
 
   if cycle != @cycle { fail Refusal.wrong_cycle }
   if not (1 <= number <= @pieces.size) { fail Refusal.no_piece }
-  Row { soak, cool, .. } = soaks.row_for(thickness) else fail Refusal.too_thick
-  corrected = Piece { ..@pieces[number - 1], thickness, soak, cool }
+  row = soaks.row_for(thickness) else fail Refusal.too_thick
+  corrected = @with_thickness(@pieces[number - 1], thickness, row)
   if @is_too_late_for(corrected) { fail Refusal.cooling }
   @pieces[number - 1] = corrected
+  corrected
+}
+
+// A correction may itself be a slip, so it never shortens cooling that's under way.
+fn Oven.with_thickness(self, piece: Piece, thickness: Millimeters, row: Row) -> Piece {
+  cool = if @is_cooling() { max(piece.cool, row.cool) } else { row.cool }
+  Piece { ..piece, thickness, soak: row.soak, cool }
 }
 
 // True if these times would send a cooling oven back to the soak, or take back that the glass may
@@ -302,20 +316,21 @@ pub spec fn Oven.can_correct(
     and (not @is_ready() or @micros_cooled() >= cool.micros())
 }
 
-// True if that piece has this thickness and the table's times for it, and nothing else differs.
+// True if that piece has this thickness and the times that go with it, and no other piece differs.
 pub spec fn corrects(
-  before: [Piece],
+  before: Oven,
   after: [Piece],
   number: Int,
   thickness: Millimeters,
   soaks: SoakTable,
 ) -> Bool {
-  1 <= number <= before.size and after.size == before.size and every i, was in before {
+  1 <= number <= after.size and after.size == before.pieces.size and every i, was in before.pieces {
     if i + 1 == number {
       is_same_entry(was, after[i])
         and after[i].thickness == thickness
         and soaks.soak_for(thickness) == after[i].soak
-        and soaks.cool_for(thickness) == after[i].cool
+        and soaks.cool_for(thickness) is some(cool)
+        and after[i].cool == (if before.is_cooling() { max(was.cool, cool) } else { cool })
     } else {
       after[i] == was
     }

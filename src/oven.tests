@@ -92,7 +92,7 @@ test "a corrected piece counts the time that it has already soaked" {
   oven.advance_to(5m)
   oven.load("ann", 6)
   oven.advance_to(20m)
-  oven.correct(1, 1, 12, soaks())
+  _ = oven.correct(1, 1, 12, soaks())
   expect oven.pieces
     == [Piece { owner: "ann", label: "cup", thickness: 12, entered: 5m, soak: 1h, cool: 4h }]
   expect oven.longest_soak_left() == 45m
@@ -127,20 +127,20 @@ test "a cooling oven takes a correction only if the piece had had that soak when
   expect early.correct(1, 1, 12, soaks()) fails :cooling
 
   in_time.advance_to(2h)
-  in_time.correct(1, 1, 12, soaks())
+  _ = in_time.correct(1, 1, 12, soaks())
   expect in_time.is_cooling() and in_time.cooling_left() == 3h
 }
 
 test "a correction can make the glass wait longer, but only until it may come out" {
   var oven = cooling_from(1h)
   var still_hot = oven.at(3h - 1us)
-  still_hot.correct(1, 1, 12, soaks())
+  _ = still_hot.correct(1, 1, 12, soaks())
   expect still_hot.cooling_left() == 2h + 1us
 
   oven.advance_to(each(3h, 5h - 1us))
   expect oven.correct(1, 1, 12, soaks()) fails :cooling
   oven.advance_to(5h)
-  oven.correct(1, 1, 12, soaks())
+  _ = oven.correct(1, 1, 12, soaks())
   expect oven.is_ready()
 }
 

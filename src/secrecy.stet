@@ -36,6 +36,6 @@ fn with_key(take oven: Oven, owner: Name, key: KeyHash) -> Oven? {
 }
 
 fn refusal_of(change: Change, take oven: Oven, clock: OvenClock, now: Duration) -> Refusal? {
-  change.apply(edit oven, clock, now) catch reason { return reason }
+  _ = change.apply(edit oven, clock, now) catch reason { return reason }
   none
 }

@@ -3,7 +3,7 @@ import server/rules
 import server/saved_state
 import server/store
 import ./change { Change }
-import ./oven { Oven, corrects }
+import ./oven { Oven, Piece, corrects }
 import ./oven_clock { ClockKind, OvenClock }
 import ./refusal { Refusal }
 import ./saved_rules
@@ -117,11 +117,14 @@ pub fn resume_clock(kind: ClockKind) -> OvenClock? {
   if saved.clock_kind == kind { oven_clock.resume(kind, saved.oven) } else { none }
 }
 
-// Brings the oven up to the present, makes the change, and waits until it's on disk.
+type Outcome = accepted(corrected: Piece?) | refused(reason: Refusal)
+
+// Brings the oven up to the present, makes the change, and waits until it's on disk. A correction
+// returns its piece as it left it, since another change may have followed by then.
 //
 // The new time is saved even if the change is refused. Otherwise a client could be told that the
 // oven is cooling, and a restart could take that back.
-pub fn save(change: Change, clock: OvenClock) {
+pub fn save(change: Change, clock: OvenClock) -> Piece? {
   // It saves that change once, and then at most the start of the countdown.
   claim before commit(committed, its_clock) {
     its_clock == clock
@@ -140,28 +143,30 @@ pub fn save(change: Change, clock: OvenClock) {
 
   // It returns only once the change has been accepted and saved. A refusal is passed on only after
   // a save too, since a session remembers a refused piece.
-  claim if succeeds { commit(change, clock) returned none }
-  claim if fails Refusal(reason) { commit(change, clock) returned some(reason) }
+  claim if succeeds { commit(change, clock) returned :accepted(result) }
+  claim if fails Refusal(reason) { commit(change, clock) returned :refused(reason) }
 
-  refusal = commit(change, clock)
+  outcome = commit(change, clock)
 
   // A write can stall for any length of time, and until it ends the status says "soaking". So the
   // countdown starts in a write of its own. If that fails, the timekeeper tries again.
   if database.state().oven.awaits_countdown() {
-    _ = commit(:start_countdown, clock) catch _ { none }
+    _ = commit(:start_countdown, clock) catch _ {}
   }
 
-  if refusal is some(reason) { fail reason }
+  match outcome {
+    :accepted(corrected) => corrected
+    :refused(reason) => fail reason
+  }
 }
 
-// Returns the reason, if the change was refused.
-fn commit(change: Change, clock: OvenClock) -> Refusal? {
+fn commit(change: Change, clock: OvenClock) -> Outcome {
   claim before Change.apply(applied, _, its_clock, now) {
     identical(applied, change) and its_clock == clock and OvenClock.now(clock, _) returned now
   }
 
   claim if succeeds { saved_state.Database.change returned _ }
-  claim if succeeds and result is none { Change.apply returned _ }
+  claim if succeeds and result is :accepted(_) { Change.apply returned _ }
 
   database.change(rules.no_caller(), (state, tx) => {
     // The store's rules can't see the change or the clock, so these say what they leave open.
@@ -176,18 +181,23 @@ fn commit(change: Change, clock: OvenClock) -> Refusal? {
     }
 
     claim (old state.oven.pieces).is_prefix_of(state.oven.pieces)
-      or (result is none and change is :correct(_, _, _, _) | :next_cycle(_))
+      or (result is :accepted(_) and change is :correct(_, _, _, _) | :next_cycle(_))
 
     // A change that's accepted is in what's saved, once.
-    claim if result is none {
+    claim if result is :accepted(_) {
       match change {
         :open(owner, key) => state.oven.has_key_for(owner, key)
         :take_over(owner, key) => state.oven.has_key_for(owner, key)
         :add_piece(_, _, _, _) => state.oven.pieces.size == old state.oven.pieces.size + 1
         :clear_refusals(key) => not state.oven.has_refused_piece(key)
         :close(key) => not state.oven.accepts(key)
-        :correct(_, number, thickness, soaks) =>
-          corrects(old state.oven.pieces, state.oven.pieces, number, thickness, soaks)
+        :correct(_, number, thickness, soaks) => corrects(
+          (old state.oven).at(state.oven.now),
+          state.oven.pieces,
+          number,
+          thickness,
+          soaks,
+        ) and result == :accepted(state.oven.pieces[number - 1])
         :start_countdown => not state.oven.awaits_countdown()
         :next_cycle(finished) => state.oven.cycle == finished + 1
         :wait | :skip(_) => true
@@ -195,7 +205,7 @@ fn commit(change: Change, clock: OvenClock) -> Refusal? {
     }
 
     // So is a piece that's refused.
-    claim if result is not none and change is :add_piece(key, _, _, _) {
+    claim if result is :refused(_) and change is :add_piece(key, _, _, _) {
       state.oven.has_refused_piece(key) == (old state.oven).accepts(key)
     }
 
@@ -203,8 +213,11 @@ fn commit(change: Change, clock: OvenClock) -> Refusal? {
       or any OvenClock.now returned now { state.oven.now == max(old state.oven.now, now) }
 
     was_cooling = state.oven.is_cooling()
-    var outcome: Refusal? = none
-    change.apply(edit state.oven, clock, clock.now(state.oven)) catch reason { outcome = reason }
+    time = clock.now(state.oven)
+    outcome = Outcome.accepted(change.apply(edit state.oven, clock, time)) catch reason {
+      Outcome.refused(reason)
+    }
+
     if state.oven.is_cooling() and not was_cooling { tx.log_after_commit("cooling has started") }
     outcome
   })

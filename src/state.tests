@@ -53,12 +53,12 @@ test "one piece may be corrected, but nothing else may change with it" {
   before = saved(["ann"], ["cup", "vase", "jug"])
   soaks = soak_table.parse("12 60 240")
   var after = copy before
-  after.oven.correct(1, 2, 12, soaks)
+  _ = after.oven.correct(1, 2, 12, soaks)
   expect broken_rule(before, after) is none
 
   match each("earlier piece", "later piece", "new piece", "session") {
-    "earlier piece" => after.oven.correct(1, 1, 12, soaks)
-    "later piece" => after.oven.correct(1, 3, 12, soaks)
+    "earlier piece" => _ = after.oven.correct(1, 1, 12, soaks)
+    "later piece" => _ = after.oven.correct(1, 3, 12, soaks)
     "new piece" => after.oven.load(["bowl"])
     else => after.oven.close(session_key.hash("ann"))
   }
@@ -89,7 +89,7 @@ test "a piece can't get into a cooling oven" {
 test "a correction can't send a cooling oven back to the soak" {
   before = saved(labels: ["cup"])
   var after = copy before
-  after.oven.correct(1, 1, 12, soak_table.parse("12 60"))
+  _ = after.oven.correct(1, 1, 12, soak_table.parse("12 60"))
   expect broken_rule(before, State { oven: after.oven.at(30m - 1us) }) is none
   expect broken_rule(before, State { oven: after.oven.at(30m) })
     == "a cooling oven doesn't go back to the soak"
@@ -134,7 +134,7 @@ test "the next cycle can't start while the glass is hot" {
 test "a cooling time can be shortened only before cooling starts, even if that hadn't been saved" {
   before = cooling(none, 0s)
   var after = copy before
-  after.oven.correct(1, 1, 6, soak_table.parse("6 30 59"))
+  _ = after.oven.correct(1, 1, 6, soak_table.parse("6 30 59"))
   expect broken_rule(before, State { oven: after.oven.at(30m - 1us) }) is none
   expect broken_rule(before, State { oven: after.oven.at(30m) })
     == "no cooling time is shortened once the oven is cooling"
@@ -143,7 +143,7 @@ test "a cooling time can be shortened only before cooling starts, even if that h
 test "a correction can't take back that the glass may come out" {
   before = cooling(40m, 40m)
   var after = copy before
-  after.oven.correct(1, 1, 12, soak_table.parse("12 30 120"))
+  _ = after.oven.correct(1, 1, 12, soak_table.parse("12 30 120"))
   expect broken_rule(before, State { oven: after.oven.at(each(100m - 1us, 160m)) }) is none
   expect broken_rule(before, State { oven: after.oven.at(each(100m, 160m - 1us)) })
     == "glass that may come out stays that way"

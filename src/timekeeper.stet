@@ -45,7 +45,7 @@ pub fn run(clock: OvenClock) {
   var is_failing = false
   while tasks.sleep(check_interval) is :woke {
     if not needs_saving(database.state().oven, clock) { continue }
-    state.save(:wait, clock) catch e {
+    _ = state.save(:wait, clock) catch e {
       if not is_failing { Log.line("can't save the oven's time: {e}") }
       is_failing = true
       continue
