@@ -1020,6 +1020,50 @@ test "neither a slip nor another table lets a correction release hot glass" {
   })
 }
 
+test "a cooling oven waits for a piece that's found to be thicker, and marks its short soak" {
+  with_example_table(() => {
+    load("ann", 2, "vase")
+    advance(1_860)
+    for _ in 0..2 {
+      expect correct(1, 25) == "OK soak=7200 cool=36000 short_soak=yes"
+    }
+
+    expect refusal("bo", "OPEN bo") == "cooling"
+
+    for connection in ["sam", "test"] { close(connection) }
+    if each(true, false) { kill() } else { power_loss() }
+    start([])
+    expect send("bo", "STATUS") == """
+      OK cycle=1 phase=cooling pieces=1 soak_left=0 waiting=1
+      cooling owner=ann label=vase mm=25 total=36000 left=35940
+      """
+    vase = "piece number=1 owner=ann label=vase mm=25 soak_left=0 cool=36000 short_soak=yes"
+    expect send("bo", "LIST") == "OK cycle=1 ready=no ready_in=35940 pieces=1\n{vase}"
+    advance(35_940)
+    expect send("bo", "LIST") == "OK cycle=1 ready=yes ready_in=0 pieces=1\n{vase}"
+
+    // Each correction decides the mark afresh.
+    expect correct(1, 12) == "OK soak=3600 cool=36000 short_soak=yes"
+    expect correct(1, 6) == "OK soak=1800 cool=36000"
+    expect send("bo", "LIST").ends_with(" mm=6 soak_left=0 cool=36000")
+  })
+}
+
+test "two swapped thicknesses can be put right, even if the first correction starts the cooling" {
+  with_example_table(() => {
+    load("ann", 50, "bead")
+    load("ann", 5, "block")
+    advance(2_000)
+    expect correct(1, 5) == "OK soak=1800 cool=7200"
+    expect correct(2, 50) == "OK soak=14400 cool=129600 short_soak=yes"
+    expect send("bo", "LIST") == """
+      OK cycle=1 ready=no ready_in=129600 pieces=2
+      piece number=1 owner=ann label=bead mm=5 soak_left=0 cool=7200
+      piece number=2 owner=ann label=block mm=50 soak_left=0 cool=129600 short_soak=yes
+      """
+  })
+}
+
 test "a correction can't send a cooling oven back to the soak, or count its cooling as a soak" {
   with_server(flags: ["--test-clock"], soak_table: each(example_table, "6 30\n12 60\n"), () => {
     load("ann", 6)
