@@ -274,6 +274,12 @@ pub fn Oven.correct(
   claim @sessions == old @sessions
   claim if fails { identical(self, old self) }
 
+  // **Until the glass may come out, a steward can always make the oven wait** for the cooling that
+  // a piece really needs.
+  claim if cycle == @cycle and 1 <= number <= @pieces.size and not (old self).is_ready() {
+    if soaks.cool_for(thickness) is some(needed) { @cooling_time() >= needed }
+  }
+
   // **Repeating a correction is harmless,** even if it started the cooling.
   claim if succeeds { @can_correct(cycle, number, thickness, soaks) }
 
