@@ -1,11 +1,8 @@
 # Notes
 
-## Open questions
-- What should `CORRECT` do when it comes too late? Its ticket doesn't mention an oven that's already cooling. A correction is accepted then too, except where it would break rule 2, 4 or 10: if the piece hadn't had its new soak when cooling started, or if the glass may already come out and hasn't cooled for the new time. Those get `ERR cooling`, and the piece keeps its old thickness and times. So the server doesn't hold the oven shut for that piece, and the steward has to.
-
 ## Rules that must always hold
 1. The oven never starts to cool while somebody may still be loading.
-2. The oven never starts to cool before every piece has had its whole soak, counted from its own entry.
+2. The oven never starts to cool before every piece has had its whole soak, counted from its own entry. That goes by the thicknesses on record when cooling starts.
 3. Once everyone has finished and every piece has soaked, the oven does start to cool.
 4. Once the oven is cooling, nothing gets in, and it keeps cooling until a steward starts the next cycle.
 5. My session ends only when somebody closes it on purpose. A dropped connection, a long silence or a restart never does.
@@ -18,6 +15,7 @@
 12. A correction that got `OK` is never lost, even after a power cut.
 13. A correction for one cycle never changes a piece of another.
 14. Once the oven is cooling, no correction lets the glass come out sooner.
+15. Until the glass may come out, a steward can make the oven wait for the table's cooling time for any piece. If that piece's soak was short, the server says so.
 
 ## Other rules
 - An empty oven doesn't cool. If every session closes and no piece was accepted, it stays at the soak, so that opening and closing a session can't lock everyone out.

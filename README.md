@@ -91,7 +91,8 @@ Here a thin latecomer holds up a thick vase. The server has `--test-clock`, and 
 - **Your piece gets `ERR too_thick` or `ERR full`.** Your session remembers that, on disk, and can't be closed. Take the piece out or declare it again, and then send `CLEAR`. Nothing else forgets a refusal: not an accepted piece, a `TAKEOVER` or a restart with another table. `SOAK` tells you beforehand whether a piece is too thick, and records nothing.
 - **You mistype a `PIECE`.** A malformed line, a bad label, or a thickness outside 1 to 10,000 whole millimeters records nothing, even though one over 10,000 gets `ERR too_thick`. The oven won't wait for that piece, so send the line again before you close.
 - **A piece was accepted with the wrong thickness.** Don't declare it again, and it can't be withdrawn. Find its cycle and its number in `LIST`, and ask a steward to send `CORRECT`, whether or not your session is still open. If that leaves nothing to wait for, cooling starts at once and can't be undone, so check the number and the thickness first.
-- **The wrong thickness is noticed once the oven is cooling.** `CORRECT` still works, and the countdown keeps its start. The piece gets the longer of its present cooling time and the table's, which is the reply's `cool`. But it gets `ERR cooling`, and changes nothing, if the piece hadn't had its new soak when cooling started, or if the glass may already come out and hasn't cooled for the new time. The server then won't wait for that piece. So the steward should keep the oven shut for as long as `COOL` says, and have the piece annealed again if its soak was short.
+- **The wrong thickness is noticed once the oven is cooling.** `CORRECT` still works, and the countdown keeps its start. The piece gets the longer of its present cooling time and the table's, which is the reply's `cool`. If it hadn't had its new soak when cooling started, the reply and its line in `LIST` end with `short_soak=yes`, and it has to be annealed again. Its `soak_left` stays 0. Each correction decides that mark afresh.
+- **It's noticed once the glass may come out.** That's never taken back. If the glass hasn't cooled for the new time, `CORRECT` gets `ERR cooling` and changes nothing. Keep the oven shut, warn whoever unloads, and send the correction again until it gets `OK`.
 - **Someone loses their key, or leaves without closing.** A steward sends `TAKEOVER`, and either hands them the new key, or looks in the oven, declares anything that they hadn't, clears any refused pieces, and closes the session.
 - **The power is cut.** Downtime doesn't count toward a soak or toward cooling, which go on from where they stopped. But the server can't see that a power cut has chilled the oven. So someone must open a session before cooling starts, and declare the pieces again once it's hot.
 

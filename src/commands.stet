@@ -141,7 +141,8 @@ fn run_as_steward(steward: Str, command: StewardCommand, studio: Studio) -> Text
       piece = state.save(:correct(cycle, number, thickness, studio.soaks), studio.clock)
         else panic("a correction returns its piece")
       Log.line("steward {steward} corrected piece {number} to {thickness} mm")
-      "OK soak={piece.soak.seconds()} cool={piece.cool.seconds()}"
+      mark = contents.short_soak_mark(piece)
+      "OK soak={piece.soak.seconds()} cool={piece.cool.seconds()}{mark}"
     }
     :next_cycle(finished) => {
       _ = state.save(:next_cycle(finished), studio.clock)

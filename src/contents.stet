@@ -37,8 +37,13 @@ fn piece_lines(oven: Oven, owner: Name?) -> List<Text> {
 }
 
 fn piece_line(number: Int, piece: Piece, soak_left: Duration) -> Text {
-  times = "soak_left={seconds_up(soak_left)} cool={piece.cool.seconds()}"
+  times = "soak_left={seconds_up(soak_left)} cool={piece.cool.seconds()}{short_soak_mark(piece)}"
   "piece number={number} owner={piece.owner} label={piece.label} mm={piece.thickness} {times}"
+}
+
+// It ends a line about a piece that has to be annealed again.
+pub fn short_soak_mark(piece: Piece) -> Str {
+  if piece.has_short_soak { " short_soak=yes" } else { "" }
 }
 
 // ## Proofs

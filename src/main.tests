@@ -1065,13 +1065,29 @@ test "two swapped thicknesses can be put right, even if the first correction sta
 }
 
 test "a correction can't send a cooling oven back to the soak, or count its cooling as a soak" {
-  with_server(flags: ["--test-clock"], soak_table: each(example_table, "6 30\n12 60\n"), () => {
+  (rows, cool) = each((example_table, 14_400), ("6 30\n12 60\n", 0))
+  with_server(flags: ["--test-clock"], soak_table: rows, () => {
     load("ann", 6)
     advance(each(1_800, 3_600, 100_000))
+    expect correct(1, 12) == "OK soak=3600 cool={cool} short_soak=yes"
+    expect status("phase") == "cooling" and status("soak_left") == "0"
+    expect send("bo", "OPEN bo") == "ERR cooling the oven is cooling, so wait for the next cycle"
+  })
+}
+
+test "a correction that's too late to hold the glass says to keep the oven shut" {
+  with_example_table(() => {
+    load("ann", 2, "vase")
+    advance(16_199)
+    expect first_wait() == "unloading"
     before = send("bo", "STATUS\nLIST")
-    expect correct(1, 12) == "cooling"
+    expect send("sam", "CORRECT {token} 1 1 12")
+      == "ERR cooling the glass was called ready but hasn't cooled long enough for that thickness, so keep the oven shut"
     expect send("bo", "STATUS\nLIST") == before
-    expect refusal("bo", "OPEN bo") == "cooling"
+
+    advance(1)
+    expect correct(1, 12) == "OK soak=3600 cool=14400 short_soak=yes"
+    expect first_wait() == "unloading"
   })
 }
 
@@ -1135,7 +1151,7 @@ test "a correction that can't be saved gets ERR down" {
   })
 }
 
-test "a longer soak that races with the last CLOSE is either refused or waited for" {
+test "a longer soak that races with the last CLOSE is either marked or waited for" {
   with_example_table(() => {
     key = open("ann")
     expect send("ann", "PIECE {key} 6 cup") == "OK soak=1800"
@@ -1143,8 +1159,11 @@ test "a longer soak that races with the last CLOSE is either refused or waited f
     (closed, corrected) =
       simulate(only: [], () => tasks.all(() => send("ann", "CLOSE {key}"), () => correct(1, 12)))
     expect closed == "OK"
-    expect (corrected, status("phase"), status("mm")) is ("cooling", "cooling", "6")
-      | ("OK soak=3600 cool=14400", "soaking", "12")
+    expect (corrected, status("phase"), status("mm")) is (
+      "OK soak=3600 cool=14400 short_soak=yes",
+      "cooling",
+      "12",
+    ) | ("OK soak=3600 cool=14400", "soaking", "12")
   })
 }
 

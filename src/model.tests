@@ -44,7 +44,16 @@ type Step =
   | power_cut
 
 data Loader { person: Person, quiet: Int = 0, refused: List<Glass> = [] }
-data Item { person: Person, glass: Glass, mm: Int, soaked: Int = 0, left: Int, cool: Int }
+
+data Item {
+  person: Person,
+  glass: Glass,
+  mm: Int,
+  soaked: Int = 0,
+  left: Int,
+  cool: Int,
+  mark: Text = "",
+}
 
 data Model {
   has_third_column: Bool,
@@ -104,11 +113,12 @@ fn Model.run(edit self, step: Step) -> Text {
       item = copy @items[number - 1]
       var cool = @cooling_for(like)
       if @is_cooling and item.cool > cool { cool = item.cool }
-      if @is_cooling and item.soaked < soak { return "cooling" }
       if @is_cooling and @cooling_left == 0 and @cooled < cool { return "cooling" }
-      @items[number - 1] = Item { ..item, mm: like.mm, left: max(soak - item.soaked, 0), cool }
+      left = if @is_cooling { 0 } else { max(soak - item.soaked, 0) }
+      mark = if @is_cooling and item.soaked < soak { " short_soak=yes" } else { "" }
+      @items[number - 1] = Item { ..item, mm: like.mm, left, cool, mark }
       if @is_cooling { @cooling_left = max(@longest_cooling() - @cooled, 0) }
-      reply = "OK soak={soak} cool={cool}"
+      reply = "OK soak={soak} cool={cool}{mark}"
     }
     :correct_in_other_cycle(_, _, _) => return "wrong_cycle"
     :pause(pause) => {
@@ -194,7 +204,7 @@ fn Model.list(self, people: [Person]) -> Text {
   for index, item in @items {
     if not people.has(item.person) { continue }
     lines.add("piece number={index + 1} owner={item.person.name} label={item.glass.name} ")
-    lines.add("mm={item.mm} soak_left={item.left} cool={item.cool}\n")
+    lines.add("mm={item.mm} soak_left={item.left} cool={item.cool}{item.mark}\n")
   }
 
   ready = if @status().ends_with("\nunloading\n") { "yes" } else { "no" }
@@ -266,12 +276,23 @@ const ending: List<Step> = Person.all.map(person => Step.close(person))
   + Person.all.flat_map(person => [Step.clear(person), Step.close(person)])
   + [:open(:bo), :next_cycle]
 
+// In this cycle, cooling starts after the shortest soak, so a thicker correction finds it short.
+const short_soak: List<Step> = [
+  :open(:bo),
+  :piece(:bo, :bead),
+  :piece(:bo, :bead),
+  :close(:bo),
+  :pause(:minute),
+  :correct(2, :cup),
+]
+
 const unloading: List<Step> = [
   :pause(:long),
   :pause(:almost),
   :next_cycle,
   :pause(:instant),
   :correct(1, :cup),
+  :correct(2, :cup),
   :next_cycle,
 ]
 
@@ -298,7 +319,8 @@ test "the server agrees with the model" (
     files: [("soak.txt", rows)],
     () => {
       var model = Model { has_third_column }, client = Client {}
-      for step in opening + first + ending + while_cooling + unloading + second + ending {
+      cooling = while_cooling + unloading
+      for step in short_soak + cooling + opening + first + ending + cooling + second + ending {
         outcome = client.run(step, model.cycle)
         expect outcome == model.run(step)
         expect send("STATUS\nLIST\nLIST ann")

@@ -43,6 +43,7 @@ pub data Piece {
   entered: Duration,
   soak: Duration,
   cool: Duration = 0s,
+  has_short_soak: Bool = false,  // It was corrected to a soak that cooling had already cut short.
 }
 
 pub type Oven {
@@ -68,7 +69,13 @@ pub type Oven {
     0s <= since <= @now
       and @sessions.size == 0
       and @pieces.size > 0
-      and every piece in @pieces { since - piece.entered >= piece.soak }
+      and every piece in @pieces { piece.has_short_soak or since - piece.entered >= piece.soak }
+  }
+
+  // Only a cooling oven has a piece with a short soak.
+  claim if @pieces.any(piece => piece.has_short_soak) {
+    @sessions.size == 0
+      and every piece in @pieces { piece.has_short_soak or @now - piece.entered >= piece.soak }
   }
 
   claim every method { @now >= old @now }
@@ -77,6 +84,15 @@ pub type Oven {
   claim every method except [add_piece, correct, start_next_cycle] { @pieces == old @pieces }
   claim every method except [start_countdown, start_next_cycle] {
     @cooling_since == old @cooling_since
+  }
+
+  // **When cooling starts, every piece has had the whole soak that's then on record.**
+  claim every method {
+    if @is_cooling() and not (old self).is_cooling() {
+      every piece in @pieces {
+        @now.micros() >= piece.entered.micros() + piece.soak.micros()
+      }
+    }
   }
 
   // **Cooling lasts until the next cycle,** and nothing gets in.
@@ -118,12 +134,14 @@ pub fn Oven.new() -> Oven { Oven {} }
 
 // ## Soaking and cooling
 
-// It's zero once the piece has finished its soak.
+// It's zero once the piece has finished its soak, or cooling has cut that short.
 pub fn Oven.soak_left(self, piece: Piece) -> Duration {
-  claim if @pieces.has(piece) and piece.soak >= 0s {
+  claim if piece.has_short_soak { result == 0s }
+  claim if @pieces.has(piece) and piece.soak >= 0s and not piece.has_short_soak {
     result.micros() == max(piece.entered.micros() + piece.soak.micros() - @now.micros(), 0)
   }
 
+  if piece.has_short_soak { return 0s }
   max(piece.soak - (@now - piece.entered), 0s)
 }
 
@@ -142,10 +160,10 @@ pub fn Oven.is_cooling(self) -> Bool {
   claim if result { @sessions.size == 0 }
   claim if result { @pieces.size > 0 }
 
-  // **Every piece has had its whole soak,** from its own entry.
+  // **Every piece has had its whole soak,** from its own entry, or is marked as short of it.
   claim if result {
     every piece in @pieces {
-      @now.micros() >= piece.entered.micros() + piece.soak.micros()
+      piece.has_short_soak or @now.micros() >= piece.entered.micros() + piece.soak.micros()
     }
   }
 
@@ -195,6 +213,10 @@ pub fn Oven.cooling_left(self) -> Duration {
 
 pub spec fn Oven.micros_cooled(self) -> Int {
   if @cooling_since is some(since) { @now.micros() - since.micros() } else { 0 }
+}
+
+spec fn Oven.micros_soaked(self, piece: Piece) -> Int {
+  @now.micros() - piece.entered.micros() - @micros_cooled()
 }
 
 // True if the glass may come out.
@@ -287,23 +309,24 @@ pub fn Oven.correct(
   if not (1 <= number <= @pieces.size) { fail Refusal.no_piece }
   row = soaks.row_for(thickness) else fail Refusal.too_thick
   corrected = @with_thickness(@pieces[number - 1], thickness, row)
-  if @is_too_late_for(corrected) { fail Refusal.cooling }
+  if @is_too_late_for(corrected) { fail Refusal.already_ready }
   @pieces[number - 1] = corrected
   corrected
 }
 
-// A correction may itself be a slip, so it never shortens cooling that's under way.
+// A correction may itself be a slip, so it never shortens cooling that's under way. Time spent
+// cooling doesn't count toward a soak.
 fn Oven.with_thickness(self, piece: Piece, thickness: Millimeters, row: Row) -> Piece {
+  since = @cooling_since else @now
+  has_short_soak = @is_cooling() and since - piece.entered < row.soak
   cool = if @is_cooling() { max(piece.cool, row.cool) } else { row.cool }
-  Piece { ..piece, thickness, soak: row.soak, cool }
+  Piece { ..piece, thickness, soak: row.soak, cool, has_short_soak }
 }
 
-// True if these times would send a cooling oven back to the soak, or take back that the glass may
-// come out. Time spent cooling doesn't count toward a soak.
+// True if this piece's cooling time would take back that the glass may come out.
 fn Oven.is_too_late_for(self, piece: Piece) -> Bool {
   since = @cooling_since else @now
-  (@is_cooling() and since - piece.entered < piece.soak)
-    or (@is_ready() and @now - since < piece.cool)
+  @is_ready() and @now - since < piece.cool
 }
 
 pub spec fn Oven.can_correct(
@@ -313,12 +336,9 @@ pub spec fn Oven.can_correct(
   thickness: Millimeters,
   soaks: SoakTable,
 ) -> Bool {
-  if cycle != @cycle { return false }
-  piece = @pieces.get(number - 1) else return false
-  soak = soaks.soak_for(thickness) else return false
   cool = soaks.cool_for(thickness) else return false
-  micros_soaked = @now.micros() - piece.entered.micros() - @micros_cooled()
-  (not @is_cooling() or micros_soaked >= soak.micros())
+  cycle == @cycle
+    and 1 <= number <= @pieces.size
     and (not @is_ready() or @micros_cooled() >= cool.micros())
 }
 
@@ -337,6 +357,8 @@ pub spec fn corrects(
         and soaks.soak_for(thickness) == after[i].soak
         and soaks.cool_for(thickness) is some(cool)
         and after[i].cool == (if before.is_cooling() { max(was.cool, cool) } else { cool })
+        and after[i].has_short_soak
+          == (before.is_cooling() and before.micros_soaked(was) < after[i].soak.micros())
     } else {
       after[i] == was
     }

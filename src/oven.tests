@@ -121,14 +121,20 @@ fn cooling_from(closed: Duration) -> Oven {
   oven
 }
 
-test "a cooling oven takes a correction only if the piece had had that soak when cooling started" {
-  var early = cooling_from(1h - 1us), in_time = cooling_from(1h)
-  early.advance_to(2h)
-  expect early.correct(1, 1, 12, soaks()) fails :cooling
+test "a corrected piece is marked unless it had had its new soak when cooling started" {
+  (closed, is_short) = each((1h - 1us, true), (1h, false))
+  var oven = cooling_from(closed)
+  oven.advance_to(closed + 1h)
+  expect oven.correct(1, 1, 12, soaks()).has_short_soak == is_short
+  expect oven.is_cooling() and oven.cooling_left() == 3h
+}
 
-  in_time.advance_to(2h)
-  _ = in_time.correct(1, 1, 12, soaks())
-  expect in_time.is_cooling() and in_time.cooling_left() == 3h
+test "a short soak doesn't end cooling whose countdown is yet to start" {
+  var oven = Oven()
+  oven.load("ann", 6)
+  oven.advance_to(30m)
+  expect oven.correct(1, 1, 25, soaks()).has_short_soak
+  expect oven.awaits_countdown() and oven.longest_soak_left() == 0s and oven.cooling_left() == 10h
 }
 
 test "a correction can make the glass wait longer, but only until it may come out" {
@@ -138,7 +144,7 @@ test "a correction can make the glass wait longer, but only until it may come ou
   expect still_hot.cooling_left() == 2h + 1us
 
   oven.advance_to(each(3h, 5h - 1us))
-  expect oven.correct(1, 1, 12, soaks()) fails :cooling
+  expect oven.correct(1, 1, 12, soaks()) fails :already_ready
   oven.advance_to(5h)
   _ = oven.correct(1, 1, 12, soaks())
   expect oven.is_ready()

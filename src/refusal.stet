@@ -1,4 +1,4 @@
-// Why a request was refused. The client gets "ERR", the case's name and its message.
+// Why a request was refused. The client gets "ERR", its word and its message.
 pub table Refusal | message: Str {
   unknown         | "that isn't a command"
   usage           | "that command takes other arguments"
@@ -17,6 +17,12 @@ pub table Refusal | message: Str {
   still_hot       | "the glass hasn't finished cooling"
   wrong_cycle     | "that isn't the current cycle's number"
   no_piece        | "no piece in this cycle has that number"
+  already_ready   | "the glass was called ready but hasn't cooled long enough for that thickness, so keep the oven shut"
   real_clock      | "the server wasn't started with --test-clock"
   bad_time        | "that takes whole seconds, up to 1,000 years in all"
+}
+
+// The protocol has one word for all that comes too late, though the advice differs.
+pub fn Refusal.word(self) -> Str {
+  if self is :already_ready { "cooling" } else { @name }
 }

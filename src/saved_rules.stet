@@ -8,7 +8,7 @@ import ./oven { Oven, Session }
 fn cools_by(oven: Oven, time: Duration) -> Bool {
   oven.sessions.is_empty()
     and not oven.pieces.is_empty()
-    and oven.pieces.all(piece => time - piece.entered >= piece.soak)
+    and oven.pieces.all(piece => piece.has_short_soak or time - piece.entered >= piece.soak)
 }
 
 // True if the oven, left alone, has given every piece its cooling time by then.
@@ -41,6 +41,11 @@ pub fn alters_one_piece_alone(before: Oven, after: Oven) -> Bool {
 
 pub fn dates_new_pieces_now(before: Oven, after: Oven) -> Bool {
   every i in before.pieces.size..after.pieces.size { after.pieces[i].entered == after.now }
+}
+
+// A marked piece isn't waited for, so an earlier mark could start the cooling too soon.
+pub fn marks_short_soaks_only_in_cooling(before: Oven, after: Oven) -> Bool {
+  cools_by(before, after.now) or after.pieces.all(piece => not piece.has_short_soak)
 }
 
 pub fn keeps_cooling(before: Oven, after: Oven) -> Bool {

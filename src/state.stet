@@ -39,6 +39,12 @@ pub State is saved_state.Stored {
     )
     proved require kept_entries
 
+    kept_soaks = tx.keeps_rule(
+      "only a cooling oven has a piece with a short soak",
+      saved_rules.marks_short_soaks_only_in_cooling(before.oven, after.oven),
+    )
+    proved require kept_soaks
+
     kept_cooling = tx.keeps_rule(
       "nothing gets into a cooling oven",
       saved_rules.keeps_cooling(before.oven, after.oven),

@@ -95,6 +95,16 @@ test "a correction can't send a cooling oven back to the soak" {
     == "a cooling oven doesn't go back to the soak"
 }
 
+test "a piece can't be let off its soak before cooling has started" {
+  var after = saved(labels: ["cup"], now: 30m)
+  _ = after.oven.correct(1, 1, 12, soak_table.parse("12 60"))
+  var before = saved(labels: ["cup"])
+  expect broken_rule(before, after) is none
+
+  _ = before.oven.correct(1, 1, 12, soak_table.parse("12 60"))
+  expect broken_rule(before, after) == "only a cooling oven has a piece with a short soak"
+}
+
 test "the next cycle can't start early, or be skipped" {
   next = saved(now: 30m, cycle: 2)
   expect broken_rule(saved(labels: ["cup"]), next) is none

@@ -40,7 +40,7 @@ pub fn handle_connection(edit connection: listener.Connection, studio: Studio) {
     // behind a PIECE that wasn't recorded would let the oven cool before that piece had soaked.
     reply = commands.run(protocol.parse(line), studio, connection.socket) catch e {
       match e {
-        Refusal(reason) => connection.send("ERR {reason.name} {reason.message}\n")
+        Refusal(reason) => connection.send("ERR {reason.word()} {reason.message}\n")
         error.Error(failure) => {
           Log.line("can't save a change: {failure}")
           connection.send("ERR down that may not have been saved, so check the status\n")
