@@ -381,6 +381,31 @@ test "a refusal outlasts a restart with another table, and a takeover" {
   })
 }
 
+test "a mistyped piece is saved, counted and cleared like any other refusal" {
+  with_example_table(() => {
+    key = open("ann")
+    expect send("ann", "PIECE {key} 3 bead") == "OK soak=1800"
+    advance(1_800)
+    expect refusal("ann", "PIECE {key} 25 big vase") == "usage"
+    expect refusal("ann", "PIECE {key} 25.5 vase") == "bad_thickness"
+    expect refusal("ann", "PIECE {key} 25 {"a".repeat(41)}") == "bad_name"
+    expect refusal("ann", "PIECE {key} 10001 vase") == "too_thick"
+    kill()
+    start([])
+    expect send("bo", "STATUS") == """
+      OK cycle=1 phase=soaking pieces=1 soak_left=0 waiting=2
+      session owner=ann quiet=1800
+      refused owner=ann count=4 label=? mm=0
+      """
+
+    expect refusal("ann", "CLOSE {key}") == "refused_piece"
+    expect refusal("ann", "PIECE {key} 60 slab") == "too_thick"
+    expect send("bo", "STATUS").ends_with("\nrefused owner=ann count=5 label=slab mm=60")
+    expect send("ann", "PIECE {key} 25 vase") == "OK soak=7200"
+    for verb in ["CLEAR", "CLOSE"] { expect send("ann", "{verb} {key}") == "OK" }
+  })
+}
+
 test "a typing slip, a wrong key and SOAK record no refusal" {
   with_example_table(() => {
     key = open("ann")
