@@ -14,6 +14,18 @@ table Glass | mm: Int | soak: Int? | cool: Int {
   block     | 10_000  | none       | 0
 }
 
+// What follows the key in a mistyped PIECE.
+table Slip    | words: Str     | error: Str {
+  nothing     | ""             | "usage"
+  no_label    | "25"           | "usage"
+  two_labels  | "25 big vase"  | "usage"
+  fraction    | "25.5 vase"    | "bad_thickness"
+  zero        | "0 vase"       | "bad_thickness"
+  swapped     | "vase 25"      | "bad_thickness"
+  unprintable | "25 \u{1b}[2J" | "bad_name"
+  huge        | "10001 vase"   | "too_thick"
+}
+
 table Pause | seconds: Int {
   instant   | 1
   almost    | 59
@@ -31,9 +43,11 @@ type PieceNumber = Int where 0 <= it <= 3
 type Step =
   | open(Person)
   | piece(Person, Glass)
+  | slip(Person, Slip)
   | clear(Person)
   | close(Person)
   | piece_by_old_key(Person)
+  | slip_by_old_key(Person, Slip)
   | clear_by_old_key(Person)
   | close_by_old_key(Person)
   | take_over(Person)
@@ -43,7 +57,7 @@ type Step =
   | next_cycle
   | power_cut
 
-data Loader { person: Person, quiet: Int = 0, refused: List<Glass> = [] }
+data Loader { person: Person, quiet: Int = 0, refused: List<Text> = [] }
 
 data Item {
   person: Person,
@@ -83,13 +97,17 @@ fn Model.run(edit self, step: Step) -> Text {
       if @is_cooling { return "cooling" }
       place = @place_of(person) else return "no_session"
       soak = glass.soak else {
-        @loaders[place].refused.push(glass)
+        @loaders[place].refused.push("label={glass.name} mm={glass.mm}")
         return "too_thick"
       }
 
       @items.push(Item { person, glass, mm: glass.mm, left: soak, cool: @cooling_for(glass) })
       @loaders[place].quiet = 0
       reply = "OK soak={soak}"
+    }
+    :slip(person, slip) => {
+      if @place_of(person) is some(place) { @loaders[place].refused.push("label=? mm=0") }
+      return slip.error
     }
     :clear(person) => {
       place = @place_of(person) else return "no_session"
@@ -101,6 +119,7 @@ fn Model.run(edit self, step: Step) -> Text {
       _ = @loaders.remove(place)
     }
     :piece_by_old_key(_) => return if @is_cooling { "cooling" } else { "no_session" }
+    :slip_by_old_key(_, slip) => return slip.error
     :clear_by_old_key(_) | :close_by_old_key(_) => return "no_session"
     :take_over(person) => {
       place = @place_of(person) else return "not_open"
@@ -171,10 +190,8 @@ fn Model.status(self) -> Text {
   var waits = ""
   for Loader { person, quiet, refused } in @loaders {
     waits.add("session owner={person.name} quiet={quiet}\n")
-    if refused.last() is some(glass) {
-      waits.add(
-        "refused owner={person.name} count={refused.size} label={glass.name} mm={glass.mm}\n"
-      )
+    if refused.last() is some(latest) {
+      waits.add("refused owner={person.name} count={refused.size} {latest}\n")
     }
   }
 
@@ -232,9 +249,11 @@ fn Client.run(edit self, step: Step, cycle: Int) -> Text {
   reply = send(match step {
     :open(person) => "OPEN {person.name}"
     :piece(person, glass) => "PIECE {@keys[Int(person)]} {glass.mm} {glass.name}"
+    :slip(person, slip) => "PIECE {@keys[Int(person)]} {slip.words}"
     :clear(person) => "CLEAR {@keys[Int(person)]}"
     :close(person) => "CLOSE {@keys[Int(person)]}"
     :piece_by_old_key(person) => "PIECE {@old_keys[Int(person)]} 6 stray"
+    :slip_by_old_key(person, slip) => "PIECE {@old_keys[Int(person)]} {slip.words}"
     :clear_by_old_key(person) => "CLEAR {@old_keys[Int(person)]}"
     :close_by_old_key(person) => "CLOSE {@old_keys[Int(person)]}"
     :take_over(person) => "TAKEOVER {token} {person.name}"
@@ -267,7 +286,9 @@ const opening: List<Step> = [
   :pause(:instant),
   :open(:di),
   :piece(:di, :slab),
+  :slip(:di, :fraction),
   :take_over(:ann),
+  :slip_by_old_key(:ann, :two_labels),
   :correct_in_other_cycle(:following, 1, :vase),
 ]
 

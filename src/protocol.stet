@@ -41,6 +41,11 @@ pub fn parse(line: [u8]) -> Request fails Refusal {
   // **A request is what its line says,** so nothing else is ever taken for a CLOSE.
   claim if succeeds { line.utf8() is some(text) and spells(words_of(text), result) }
 
+  // **A PIECE with a key is never turned away here,** since its glass is already in the oven.
+  claim if line.utf8() is some(text) and words_of(text) is [command, _, ..] {
+    if command.lower_ascii() == "piece" { succeeds }
+  }
+
   words = words_of(line.utf8() else fail Refusal.unknown)
   first = words.first() else fail Refusal.unknown
   verb = Verb.from_name(first.lower_ascii()) else fail Refusal.unknown
