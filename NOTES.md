@@ -7,7 +7,7 @@
 4. Once the oven is cooling, nothing gets in, and it keeps cooling until a steward starts the next cycle.
 5. My session ends only when somebody closes it on purpose. A dropped connection, a long silence or a restart never does.
 6. A piece that the server has accepted is never forgotten before the oven is unloaded, even after a power cut.
-7. Once the server has refused my piece as too thick or for lack of room, the oven doesn't cool until someone with my session's key clears that, even after a power cut. A thickness over 10,000 mm is a typing slip, and not a piece.
+7. Once the server has refused my piece as mistyped, as too thick or for lack of room, the oven doesn't cool until someone with my session's key clears that, even after a power cut.
 8. The server never runs without a steward, or with a steward's token that's short or can't be sent.
 9. The server never says that the glass may come out, or starts the next cycle, before the oven has cooled for as long as every piece was given, even after a power cut.
 10. Once that time is up, it does say so, and never takes it back.
@@ -30,6 +30,7 @@
 - For a correction, a piece's soak ended when the countdown started. That's later than the start of cooling only if the disk failed just then, or if an older build left the oven cooling with no cooling time.
 - A `CORRECT` that's refused changes no piece, and doesn't count as a refused piece. One that's accepted is logged with the steward, the piece's number and its new thickness.
 - Glass that's thicker than the table's last row is refused, since any soak for it would be a guess.
+- A mistyped `PIECE`'s key is the word straight after `PIECE`. If that opens no session, the line gets the error for its slip, even while the oven is cooling or the disk is failing.
 - `CLEAR` gets `OK` even if the session has no refusals, and `ERR no_session` if its key opens no session. Neither it nor a refusal changes `quiet`.
 - A piece keeps the soak and the cooling time that it was given, even if the server restarts with another table, until it's corrected.
 - `LIST name` refuses only a name that `TAKEOVER` would, so it takes one with an invisible character.

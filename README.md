@@ -38,7 +38,7 @@ The first line of a status ends with `waiting=N`, and N lines follow it:
 | Line | The oven is waiting for |
 |-|-|
 | `session owner=ann quiet=600` | Ann to close her session. `quiet` counts from its last accepted `OPEN`, `PIECE` or `TAKEOVER` |
-| `refused owner=ann count=1 label=slab mm=60` | a `CLEAR` of the session on the line above. `count` is how many refusals that remembers, and `label` and `mm` are the latest one's. They don't count in `pieces` |
+| `refused owner=ann count=1 label=slab mm=60` | a `CLEAR` of the session on the line above. `count` is how many refusals that remembers, and `label` and `mm` are the latest one's, or `label=? mm=0` if it was mistyped, which includes a thickness over 10,000 mm. They don't count in `pieces` |
 | `piece owner=ann label=vase mm=25 left=900` | that piece to finish its soak |
 | `first_piece` | something to anneal |
 | `cooling owner=ann label=vase mm=25 total=36000 left=35800` | the glass to cool. It names the piece with the longest cooling time: on a tie the thickest, and then the first in. `left` rounds up |
@@ -89,7 +89,7 @@ Here a thin latecomer holds up a thick vase. The server has `--test-clock`, and 
 - **Your connection drops.** Your session is still open. Connect again, and use the same key.
 - **You get `ERR down`, or no reply.** The change may or may not have been saved, so look at `STATUS`. It's safe to send it again, but a repeated `PIECE` counts as a second piece or a second refusal, and a repeated `ADVANCE` moves the clock again. If a repeated `OPEN` gets `ERR already_open`, its key is lost.
 - **Your piece gets `ERR too_thick` or `ERR full`.** Your session remembers that, on disk, and can't be closed. Take the piece out or declare it again, and then send `CLEAR`. Nothing else forgets a refusal: not an accepted piece, a `TAKEOVER` or a restart with another table. `SOAK` tells you beforehand whether a piece is too thick, and records nothing.
-- **You mistype a `PIECE`.** A malformed line, a bad label, or a thickness outside 1 to 10,000 whole millimeters records nothing, even though one over 10,000 gets `ERR too_thick`. The oven won't wait for that piece, so send the line again before you close.
+- **You mistype a `PIECE`.** If it has your open session's key, and gets `ERR usage`, `bad_thickness`, `bad_name` or `too_thick`, it counts as a refused piece too. Send the line again, and then `CLEAR`. But nothing is recorded if the key is wrong or isn't the word after `PIECE`, or if the line is too long or isn't UTF-8. The oven won't wait for that piece, so make sure that each one has got `OK` before you close.
 - **A piece was accepted with the wrong thickness.** Don't declare it again, and it can't be withdrawn. Find its cycle and its number in `LIST`, and ask a steward to send `CORRECT`, whether or not your session is still open. If that leaves nothing to wait for, cooling starts at once and can't be undone, so check the number and the thickness first.
 - **The wrong thickness is noticed once the oven is cooling.** `CORRECT` still works, and the countdown keeps its start. The piece gets the longer of its present cooling time and the table's, which is the reply's `cool`. If it hadn't had its new soak when cooling started, the reply and its line in `LIST` end with `short_soak=yes`, and it has to be annealed again. Its `soak_left` stays 0. Each correction decides that mark afresh.
 - **It's noticed once the glass may come out.** That's never taken back. If the glass hasn't cooled for the new time, `CORRECT` gets `ERR cooling` and changes nothing. Keep the oven shut, warn whoever unloads, and send the correction again until it gets `OK`.

@@ -14,6 +14,7 @@ pub type Change =
   | wait  // Only time passes.
   | open(owner: VisibleName, key: KeyHash)
   | add_piece(key: KeyHash, label: Name, thickness: Millimeters, soaks: SoakTable)
+  | remember_slip(key: KeyHash)
   | clear_refusals(key: KeyHash)
   | close(key: KeyHash)
   | take_over(owner: Name, key: KeyHash)
@@ -95,7 +96,7 @@ pub fn Change.apply(self, edit oven: Oven, clock: OvenClock, now: Duration) -> P
 
   // A change is refused only for the reasons that README.md and NOTES.md give.
   claim succeeds == match self {
-    :wait | :start_countdown => true
+    :wait | :remember_slip(_) | :start_countdown => true
     :open(owner, _) => not present.is_cooling()
       and not (old oven).has_session_for(owner)
       and old oven.sessions.size < max_sessions
@@ -137,6 +138,7 @@ pub fn Change.apply(self, edit oven: Oven, clock: OvenClock, now: Duration) -> P
         and soaks.soak_for(thickness) == piece.soak
         and soaks.cool_for(thickness) == piece.cool
         and any session in oven.sessions { session.key == key and session.owner == piece.owner }
+      :remember_slip(key) => adds_refusal(old oven.sessions, oven.sessions, key, none, none)
       :clear_refusals(key) => oven.accepts(key) and not oven.has_refused_piece(key)
       :close(key) => not oven.accepts(key)
       :correct(_, number, thickness, soaks) => oven.sessions == old oven.sessions
@@ -153,6 +155,7 @@ pub fn Change.apply(self, edit oven: Oven, clock: OvenClock, now: Duration) -> P
     :wait => {}
     :open(owner, key) => oven.open(owner, key)
     :add_piece(key, label, thickness, soaks) => _ = oven.add_piece(key, label, thickness, soaks)
+    :remember_slip(key) => oven.remember_slip(key)
     :clear_refusals(key) => oven.clear_refusals(key)
     :close(key) => oven.close(key)
     :take_over(owner, key) => oven.take_over(owner, key)

@@ -64,6 +64,14 @@ pub fn run(request: Request, studio: Studio, socket: net.Conn) -> Text {
     state.save returned _
   }
 
+  // **A mistyped piece gets its error only once that has been saved,** if its key opens a session.
+  claim if request is :mistyped_piece(_, _) { fails }
+  claim if request is :mistyped_piece(key, reason) and fails Refusal(given) {
+    given == reason
+      and (state.save returned _
+        or any saved_state.Database<State>.state(_) returned saved { not saved.oven.accepts(key) })
+  }
+
   match request {
     :status => {
       saved = database.state()
@@ -86,6 +94,14 @@ pub fn run(request: Request, studio: Studio, socket: net.Conn) -> Text {
     :piece(key, thickness, label) => {
       _ = state.save(:add_piece(key, label, thickness, studio.soaks), studio.clock)
       soak_reply(studio.soaks, thickness)
+    }
+    :mistyped_piece(key, reason) => {
+      // Any other key has nothing to save, so it gets its error even if the disk is failing.
+      if database.state().oven.has_session_with(key) {
+        _ = state.save(:remember_slip(key), studio.clock)
+      }
+
+      fail reason
     }
     :clear(key) => {
       _ = state.save(:clear_refusals(key), studio.clock)
@@ -114,6 +130,7 @@ spec fn asks_for(request: Request, change: Change, table: SoakTable) -> Bool {
     :status | :list(_) | :soak(_) | :cool(_) => false
     :open(owner) => change is :open(name, _) and name == owner
     :piece(key, thickness, label) => change == :add_piece(key, label, thickness, table)
+    :mistyped_piece(key, _) => change == :remember_slip(key)
     :clear(key) => change == :clear_refusals(key)
     :close(key) => change == :close(key)
     :advance(time) => change == :skip(time)

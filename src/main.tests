@@ -406,17 +406,22 @@ test "a mistyped piece is saved, counted and cleared like any other refusal" {
   })
 }
 
-test "a typing slip, a wrong key and SOAK record no refusal" {
+test "only a PIECE that can be read, and has an open session's key, records a refusal" {
   with_example_table(() => {
     key = open("ann")
+    expect send("ann", "PIECE {key} 3 bead") == "OK soak=1800"
     expect refusal("ann", "SOAK 60") == "too_thick"
-    expect refusal("ann", "PIECE {key} 10001 slab") == "too_thick"
-    expect refusal("ann", "PIECE {key} 12.5 cup") == "bad_thickness"
-    expect refusal("ann", "PIECE {key} 0 cup") == "bad_thickness"
-    expect refusal("ann", "PIECE {key} 60 big slab") == "usage"
-    expect refusal("ann", "PIECE {key} 60 {"a".repeat(41)}") == "bad_name"
     expect refusal("ann", "PIECE guess 60 slab") == "no_session"
-    expect send("bo", "STATUS").lines()[1..] == ["session owner=ann quiet=0", "first_piece"]
+    expect refusal("ann", "PIECE nokey 25.5 vase") == "bad_thickness"
+    for line in ["PIECE", "PIECE 25 vase", "CLOSE {key} now"] {
+      expect refusal("ann", line) == "usage"
+    }
+
+    expect refusal("ann", "PIECE {key} 25 {"a".repeat(1_024)}") == "too_long"
+    garbled = write_bytes("garbled", concat(["PIECE {key} 25 ", [0xff], "\n"]), 1s)
+    expect garbled.bytes().starts_with("ERR unknown ")
+    expect send("bo", "STATUS").lines()[1..]
+      == ["session owner=ann quiet=0", "piece owner=ann label=bead mm=3 left=1800"]
     expect send("ann", "CLOSE {key}") == "OK"
   })
 }
@@ -426,7 +431,9 @@ test "a refusal or a CLEAR that can't be saved gets ERR down" {
     key = open("ann")
     expect refusal("ann", "PIECE {key} 60 slab") == "too_thick"
     set_disk_fault(:full)
-    expect refusal("ann", each("PIECE {key} 70 block", "CLEAR {key}")) == "down"
+    expect refusal("ann", each("PIECE {key} 70 block", "PIECE {key} 6.5 cup", "CLEAR {key}"))
+      == "down"
+    expect refusal("ann", "PIECE guess 6.5 cup") == "bad_thickness"
     expect send("bo", "STATUS").lines().has("refused owner=ann count=1 label=slab mm=60")
   })
 }
@@ -445,6 +452,23 @@ test "a refused piece that races with its session's CLOSE is either turned away 
     )
     expect (closed, added, status("phase")) is ("refused_piece", "too_thick", "soaking")
       | ("OK", "cooling", "cooling")
+  })
+}
+
+test "a mistyped piece that races with its session's CLOSE holds the oven, unless that got OK" {
+  with_example_table(() => {
+    load("bo", 3)
+    key = open("ann")
+    advance(1_800)
+    (closed, added) = simulate(
+      only: [],
+      () => tasks.all(
+        () => refusal("ann", "CLOSE {key}"),
+        () => refusal("helper", "PIECE {key} 25 big vase"),
+      ),
+    )
+    expect added == "usage"
+    expect (closed, status("phase")) is ("refused_piece", "soaking") | ("OK", "cooling")
   })
 }
 
@@ -1292,12 +1316,13 @@ test "whatever fails, a piece that was accepted holds up the oven" {
 test "whatever fails, a piece that was refused holds up the oven" {
   with_example_table(() => {
     key = open("ann")
-    reply = simulate(() => refusal("ann", "PIECE {key} 60 slab"))
+    (piece, reason) = each(("60 slab", "too_thick"), ("25 big vase", "usage"))
+    reply = simulate(() => refusal("ann", "PIECE {key} {piece}"))
 
     power_loss()
     start([])
     closed = refusal("ann again", "CLOSE {key}")
-    expect closed == "refused_piece" or (closed == "OK" and reply != "too_thick")
+    expect closed == "refused_piece" or (closed == "OK" and reply != reason)
   })
 }
 

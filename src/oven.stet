@@ -31,8 +31,8 @@ fn is_visible(c: Char) -> Bool {
 }
 
 // A piece is declared after it has gone in, so one that's refused is in the oven with no soak. The
-// label and the thickness are the latest one's.
-pub data RefusedPieces { count: Int, label: Name, thickness: Millimeters }
+// label and the thickness are the latest one's, and both are none if it was mistyped.
+pub data RefusedPieces { count: Int, label: Name?, thickness: Millimeters? }
 
 pub data Session { owner: Name, key: KeyHash, last_used: Duration, refused: RefusedPieces? = none }
 
@@ -382,6 +382,12 @@ pub fn Oven.has_session_for(self, owner: Name) -> Bool {
   @sessions.any(session => session.owner == owner)
 }
 
+pub fn Oven.has_session_with(self, key: KeyHash) -> Bool {
+  claim result == @accepts(key)
+
+  @sessions.any(session => session.key == key)
+}
+
 pub spec fn Oven.accepts(self, key: KeyHash) -> Bool {
   any session in @sessions { session.key == key }
 }
@@ -472,7 +478,15 @@ pub fn Oven.add_piece(
   soak
 }
 
-fn Session.remember_refusal(edit self, label: Name, thickness: Millimeters) {
+// Counts a mistyped piece as refused. Does nothing if the key opens no session.
+pub fn Oven.remember_slip(edit self, key: KeyHash) {
+  claim adds_refusal(old @sessions, @sessions, key, none, none)
+
+  index = @sessions.find_where(session => session.key == key) else return
+  @sessions[index].remember_refusal(none, none)
+}
+
+fn Session.remember_refusal(edit self, label: Name?, thickness: Millimeters?) {
   var refused = RefusedPieces { count: @refused?.count else 0, label, thickness }
   refused.count += 1
   @refused = refused
@@ -483,8 +497,8 @@ pub spec fn adds_refusal(
   before: [Session],
   after: [Session],
   key: KeyHash,
-  label: Name,
-  thickness: Millimeters,
+  label: Name?,
+  thickness: Millimeters?,
 ) -> Bool {
   after.size == before.size and every i, was in before {
     if was.key == key {

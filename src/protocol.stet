@@ -13,6 +13,7 @@ pub type Request =
   | cool(thickness: Millimeters)
   | open(owner: VisibleName)
   | piece(key: KeyHash, thickness: Millimeters, label: Name)
+  | mistyped_piece(key: KeyHash, reason: Refusal)
   | clear(key: KeyHash)
   | close(key: KeyHash)
   | advance(time: Duration)
@@ -42,8 +43,12 @@ pub fn parse(line: [u8]) -> Request fails Refusal {
   claim if succeeds { line.utf8() is some(text) and spells(words_of(text), result) }
 
   // **A PIECE with a key is never turned away here,** since its glass is already in the oven.
-  claim if line.utf8() is some(text) and words_of(text) is [command, _, ..] {
-    if command.lower_ascii() == "piece" { succeeds }
+  claim if line.utf8() is some(text) and words_of(text) is [command, key, ..] {
+    if command.lower_ascii() == "piece" {
+      succeeds
+        and result is :piece(hash, _, _) | :mistyped_piece(hash, _)
+        and hash == session_key.hash(key)
+    }
   }
 
   words = words_of(line.utf8() else fail Refusal.unknown)
@@ -56,8 +61,10 @@ pub fn parse(line: [u8]) -> Request fails Refusal {
     (:soak, [thickness]) => :soak(parse_thickness(thickness))
     (:cool, [thickness]) => :cool(parse_thickness(thickness))
     (:open, [owner]) => :open(VisibleName.of(parse_name(owner)) else fail Refusal.bad_name)
-    (:piece, [key, thickness, label]) =>
-      :piece(session_key.hash(key), parse_thickness(thickness), parse_name(label))
+    (:piece, [key, ..]) => {
+      hash = session_key.hash(key)
+      parse_piece(hash, words[2..]) catch reason { :mistyped_piece(hash, reason) }
+    }
     (:clear, [key]) => :clear(session_key.hash(key))
     (:close, [key]) => :close(session_key.hash(key))
     (:advance, [seconds]) =>
@@ -87,6 +94,7 @@ spec fn spells(words: [Str], request: Request) -> Bool {
       and session_key.hash(key) == hash
       and mm.parse_digits(10) == thickness
       and name == label
+    (:mistyped_piece(hash, _), [key, ..]) => verb == "piece" and session_key.hash(key) == hash
     (:clear(hash), [key]) => verb == "clear" and session_key.hash(key) == hash
     (:close(hash), [key]) => verb == "close" and session_key.hash(key) == hash
     (:advance(time), [seconds]) => verb == "advance"
@@ -110,6 +118,11 @@ fn words_of(text: Str) -> List<Str> { text.words().list() }
 
 // True if a request would read all of this text as one word.
 pub fn is_one_word(text: Str) -> Bool { words_of(text) == [text] }
+
+fn parse_piece(key: KeyHash, words: [Str]) -> Request {
+  [thickness, label] = words else fail Refusal.usage
+  :piece(key, parse_thickness(thickness), parse_name(label))
+}
 
 fn parse_thickness(word: Str) -> Millimeters {
   number = word.parse_digits(10) else fail Refusal.bad_thickness

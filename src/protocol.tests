@@ -18,7 +18,20 @@ test "a thickness is a whole, positive number" {
 test "names and labels are checked" {
   expect parse("PIECE k 12 vase") == :piece(session_key.hash("k"), 12, "vase")
   expect parse("OPEN \u{1b}[2J") fails :bad_name
-  expect parse("PIECE k 12 {"a".repeat(41)}") fails :bad_name
+  expect parse("PIECE k 12 {"a".repeat(41)}") is :mistyped_piece(_, :bad_name)
+}
+
+test "a mistyped piece keeps its key and its error" {
+  (rest, reason): (Str, Refusal) = each(
+    ("", :usage),
+    ("12", :usage),
+    ("12 vase more", :usage),
+    ("6.5 vase", :bad_thickness),
+    ("99999999999999999999 vase", :bad_thickness),
+    ("10001 vase", :too_thick),
+  )
+  expect parse("{each("PIECE", " piece")} k {rest}")
+    == :mistyped_piece(session_key.hash("k"), reason)
 }
 
 test "a name can be in any script" {
@@ -28,7 +41,7 @@ test "a name can be in any script" {
 
 // The piece is in the oven already, and the session may have been saved by an earlier build.
 test "an invisible character doesn't stop a piece or a takeover" {
-  expect parse("PIECE k 12 ❤\u{fe0f}") succeeds
+  expect parse("PIECE k 12 ❤\u{fe0f}") is :piece(_, _, _)
   expect parse("TAKEOVER t ann\u{200b}") == :steward("t", :take_over("ann\u{200b}"))
 }
 
@@ -52,7 +65,6 @@ test "a command with a word too many or too few is refused" {
     "STATUS",
     "COOL 12",
     "OPEN ann",
-    "PIECE k 12 vase",
     "CLEAR k",
     "CLOSE k",
     "ADVANCE 1",

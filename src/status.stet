@@ -82,7 +82,8 @@ fn session_line(owner: Name, quiet: Duration) -> Text {
 }
 
 fn refused_line(owner: Name, refused: RefusedPieces) -> Text {
-  "refused owner={owner} count={refused.count} label={refused.label} mm={refused.thickness}"
+  label = refused.label else "?"
+  "refused owner={owner} count={refused.count} label={label} mm={refused.thickness else 0}"
 }
 
 fn piece_line(piece: Piece, left: Duration) -> Text {
