@@ -1170,6 +1170,17 @@ test "on the real clock, a correction starts the cooling, and a longer soak hold
   })
 }
 
+test "a restart doesn't forget the cooling since the glass became ready" {
+  with_server(soak_table: "6 1 1\n12 1 2\n20 2 3\n", () => {
+    load("ann", 6)
+    wait(220s)
+    kill()
+    start([])
+    expect correct(1, 12) == "OK soak=60 cool=120"
+    expect correct(1, 20) == "cooling"
+  })
+}
+
 test "a correction that's sent again in the next cycle changes nobody else's piece" {
   with_example_table(() => {
     load("ann", 50, "bead")
