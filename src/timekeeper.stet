@@ -21,9 +21,9 @@ fn needs_saving(saved: Oven, clock: OvenClock) -> Bool {
     result or saved.is_ready() or not saved.at(time).is_ready()
   }
 
-  // **A restart takes back 10 seconds at most,** of anything that a status shows.
+  // **A restart takes back 10 seconds at most,** while the oven has any session or any glass.
   claim any OvenClock.now returned time {
-    result or time - saved.now < 10s or not status.changes_with_time(saved)
+    result or time - saved.now < 10s or (saved.sessions.size == 0 and saved.pieces.size == 0)
   }
 
   now = clock.now(saved)
