@@ -36,7 +36,7 @@
 - `LIST name` refuses only a name that `TAKEOVER` would, so it takes one with an invisible character.
 - The server doesn't start if the table is empty or out of order, if a thicker row has a shorter soak or cooling time, or if only some rows have a cooling time. A row may have up to 10,000 mm, and 1 to 1,000,000 minutes for each time, and may end with LF, CR LF or CR.
 - The oven tracks up to 200 open sessions, and 2,000 pieces in a cycle. More get `ERR full`.
-- Setting the machine's date changes no soak or cooling time. A restart can add about 10 seconds to either, besides any time that the server was down or couldn't write to its disk. It takes the same off a session's `quiet`.
+- Setting the machine's date changes no soak or cooling time. A restart can lose about 10 seconds of either, even once the glass may come out, besides any time that the server was down or couldn't write to its disk. It takes the same off a session's `quiet`.
 - While the disk can't be written, changes get `ERR down`, as does a piece whose refusal can't be saved. `STATUS` and `LIST` still work, but cooling doesn't start, and the glass isn't said to be ready.
 - After 30 wrong steward tokens, a public address gets `ERR throttled`, and one more try every 2 seconds. A right token still works. Addresses on this machine or a private network are never throttled, so tokens have to be random.
 - When the machine has no room for another connection, a new client gets `ERR busy`. Those who are already talking can go on.

@@ -97,7 +97,7 @@ Here a thin latecomer holds up a thick vase. The server has `--test-clock`, and 
 - **The power is cut.** Downtime doesn't count toward a soak or toward cooling, which go on from where they stopped. But the server can't see that a power cut has chilled the oven. So someone must open a session before cooling starts, and declare the pieces again once it's hot.
 
 ## What's proved
-These rules go by the time that the server has counted, and a restart forgets any that wasn't saved. That's normally up to 10 seconds. But once the glass may come out, the server stops saving the time by itself. So after a restart it can refuse a correction that the glass has cooled long enough for (see REVIEWS.md).
+These rules go by the time that the server has counted, and a restart forgets any that wasn't saved. That's normally up to 10 seconds.
 
 **The oven**
 - It's cooling exactly when no session is open, it has a piece, and every piece has had its whole soak since its own entry.
@@ -133,7 +133,7 @@ These rules go by the time that the server has counted, and a restart forgets an
 - A refused piece is in what's saved, and its refusal is passed on only after the store has confirmed that.
 - `TAKEOVER`, `CORRECT` and `NEXT` change nothing unless the library's check has passed their token.
 - The real clock counts the machine's steady time from the last time that was saved, and no request moves it further.
-- Whenever the server's timer finds that cooling is due to start or to end, it tries to save that. It also tries to save the time once 10 seconds are unsaved, if losing them would change `STATUS`.
+- Whenever the server's timer finds that cooling is due to start or to end, it tries to save that. It also tries to save the time once 10 seconds are unsaved, if the oven has any session or any piece. Otherwise, losing them changes no `STATUS`.
 - A soak table that's accepted has exactly the rows on the file's lines. They all have a cooling time or none does, and a thicker row's times are never shorter. Reading the file and splitting it into lines are only tested.
 
 **Replies.** For the lines after a reply's first, what they say and that they all reach the reply are only tested.

@@ -1181,6 +1181,17 @@ test "a restart doesn't forget the cooling since the glass became ready" {
   })
 }
 
+test "a restart loses about 10 seconds at most, even of glass that had no cooling time" {
+  with_server(soak_table: "6 1\n", () => {
+    load("ann", 6)
+    wait(60s + 120s + 12s)
+    if each(true, false) { power_loss() } else { send_sigterm() }
+    write_file("soak.txt", "6 1 2\n")
+    start([])
+    expect correct(1, 6) == "OK soak=60 cool=120"
+  })
+}
+
 test "a correction that's sent again in the next cycle changes nobody else's piece" {
   with_example_table(() => {
     load("ann", 50, "bead")

@@ -13,15 +13,6 @@ pub fn report(saved: Oven, now: Duration) -> Text {
   (["{summary} soak_left={seconds_up(soak_left)} waiting={waits.size}"] + waits).join("\n")
 }
 
-// True while a soak or the cooling is counting down, or a session's silence is counting up.
-pub fn changes_with_time(saved: Oven) -> Bool {
-  claim result or every now: Duration { report(saved, now) == report(saved, saved.now) }
-
-  saved.has_piece_soaking()
-    or not saved.sessions.is_empty()
-    or (saved.cooling_since is not none and not saved.is_ready())
-}
-
 fn wait_lines(saved: Oven, current: Oven) -> List<Text> {
   // **It says that the glass may come out exactly when that has been saved.**
   claim result.has("unloading") == saved.is_ready()
@@ -109,6 +100,13 @@ pub proof fn phase_is_true(saved: Oven, now: Duration) {
 // **Once it's saved that the glass may come out, every status says so.**
 pub proof fn unloading_is_reported(saved: Oven, now: Duration) {
   claim if saved.is_ready() { report(saved, now).ends_with(" waiting=1\nunloading") }
+}
+
+// An idle oven's time isn't saved, and losing it changes no status.
+pub proof fn idle_status_is_steady(saved: Oven, now: Duration) {
+  claim if saved.sessions.is_empty() and saved.pieces.is_empty() {
+    report(saved, now) == report(saved, saved.now)
+  }
 }
 
 proof fn count_session_lines(sessions: [Session], now: Duration) {

@@ -3,12 +3,12 @@ import tasks
 import ./oven { Oven }
 import ./oven_clock { OvenClock }
 import ./state { database }
-import ./status
 
 const check_interval = 1s
 const save_interval = 10s  // A restart loses up to this much of a soak, a silence or cooling.
 
-// Time is only worth saving while it shows in the status.
+// Time is worth saving unless the oven is idle. Even once the glass may come out, a correction goes
+// by how long it has cooled.
 fn needs_saving(saved: Oven, clock: OvenClock) -> Bool {
   // The start of cooling is always worth saving.
   claim any OvenClock.now returned time {
@@ -26,14 +26,19 @@ fn needs_saving(saved: Oven, clock: OvenClock) -> Bool {
     result or time - saved.now < 10s or (saved.sessions.size == 0 and saved.pieces.size == 0)
   }
 
+  // Glass may wait for days to be unloaded, so it isn't saved at every check.
+  claim any OvenClock.now returned time {
+    if result and saved.is_ready() and not saved.awaits_countdown() { time - saved.now >= 10s }
+  }
+
   now = clock.now(saved)
   if saved.awaits_countdown() { return true }
-  if not status.changes_with_time(saved) { return false }
+  if saved.sessions.is_empty() and saved.pieces.is_empty() { return false }
 
   current = saved.at(now)
   now - saved.now >= save_interval
     or current.is_cooling() != saved.is_cooling()
-    or current.is_ready()
+    or current.is_ready() != saved.is_ready()
 }
 
 // Runs until the server stops. If the disk fails, the oven stays at the soak, or shut, while this
