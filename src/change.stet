@@ -7,6 +7,7 @@ import ./oven {
 }
 import ./oven_clock { OvenClock, max_test_time }
 import ./refusal { Refusal }
+import ./saved_rules
 import ./session_key { KeyHash }
 import ./soak_table { Millimeters, SoakTable }
 
@@ -42,6 +43,9 @@ pub fn Change.apply(self, edit oven: Oven, clock: OvenClock, now: Duration) -> P
       or (self is :open(owner, key) and owner == session.owner and key == session.key)
       or (self is :take_over(owner, key) and owner == session.owner and key == session.key)
   }
+
+  // It ends or edits one session at most, as the store requires.
+  claim saved_rules.keeps_other_sessions(old oven.sessions, oven.sessions)
 
   // **A piece that's declared with an open session's key is recorded,** even if it's refused.
   claim if self is :add_piece(key, _, _, _) and (old oven).accepts(key) {
