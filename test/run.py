@@ -120,6 +120,8 @@ try:
     Client().expect("OPEN late", "ERR full")
     with ThreadPoolExecutor(MAX_SESSIONS) as pool:
         list(pool.map(lambda key: Client().expect(f"PIECE {key} 10000 {'x' * 40}", "ERR full"), keys))
+        longest_slips = [f"PIECE {key}{' 1' * 512}"[:1024] for key in keys]
+        list(pool.map(lambda line: Client().expect(line, "ERR usage"), longest_slips))
 
     started = time.monotonic()
     with ThreadPoolExecutor(MAX_SESSIONS) as pool:
@@ -134,6 +136,7 @@ try:
     client = Client()
     waits = client.expect_status("cycle=1 phase=soaking pieces=2000 soak_left=3600")
     assert len(waits) == 2 * MAX_SESSIONS + MAX_PIECES
+    assert sum(wait.endswith(" count=2 label=? mm=0\n") for wait in waits) == MAX_SESSIONS
     pieces = client.expect_list("cycle=1 ready=no ready_in=60003600")
     assert [piece.split()[4] for piece in pieces] == [f"mm={10000 - i}" for i in range(MAX_PIECES)]
 
@@ -203,6 +206,32 @@ try:
     assert pieces[-1] == "piece number=2000 owner=ann label=block mm=50 soak_left=14400 cool=129600\n"
     client.expect("ADVANCE 144000", "OK")
     assert client.expect_status("cycle=1 phase=cooling pieces=2000 soak_left=0") == ["unloading\n"]
+
+    # Every piece of a full oven is found to be thicker once it's cooling.
+    client.expect(f"NEXT {TOKEN} 1", "OK cycle=2")
+    key = client.expect("OPEN ann", "OK key=")
+    for _ in range(MAX_PIECES):
+        client.expect(f"PIECE {key} 2 vase", "OK soak=1800")
+    client.expect(f"CLOSE {key}", "OK")
+    client.expect("ADVANCE 1860", "OK")
+    started = time.monotonic()
+    for number in range(1, MAX_PIECES + 1):
+        client.expect(f"CORRECT {TOKEN} 2 {number} 25", "OK soak=7200 cool=36000 short_soak=yes")
+    print(f"corrected every cooling piece in {time.monotonic() - started:.1f} s")
+    pieces = client.expect_list("cycle=2 ready=no ready_in=35940")
+    assert sum(piece.endswith(" soak_left=0 cool=36000 short_soak=yes\n") for piece in pieces) == MAX_PIECES
+
+    # The last build without short soaks or mistyped pieces saved this oven, with a refused piece.
+    server.kill()
+    server.wait()
+    shutil.copytree(os.path.join(os.path.dirname(__file__), "data-before-short-soaks"), "old")
+    server = start_server(data="old")
+    client = Client()
+    assert client.expect_status("cycle=1 phase=soaking pieces=1 soak_left=6600") == [
+        "session owner=ann quiet=600\n",
+        "refused owner=ann count=1 label=slab mm=60\n",
+        "piece owner=ann label=vase mm=25 left=6600\n",
+    ]
 
     # The last build without cooling times saved this oven while it was cooling a vase.
     server.kill()
