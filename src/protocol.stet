@@ -102,12 +102,13 @@ spec fn spells(words: [Str], request: Request) -> Bool {
       and Duration.from_seconds(count) == time
     (:steward(token, :take_over(owner)), [given, name]) =>
       verb == "takeover" and given == token and name == owner
-    (:steward(token, :correct(meant, number, thickness)), [given, cycle, piece, mm]) => verb
-        == "correct"
-      and given == token
-      and cycle.parse_digits(10) == meant
-      and piece.parse_digits(10) == number
-      and mm.parse_digits(10) == thickness
+    (:steward(token, :correct(meant, number, thickness)), [given, cycle, piece, mm]) => {
+      verb == "correct"
+        and given == token
+        and cycle.parse_digits(10) == meant
+        and piece.parse_digits(10) == number
+        and mm.parse_digits(10) == thickness
+    }
     (:steward(token, :next_cycle(finished)), [given, cycle]) =>
       verb == "next" and given == token and cycle.parse_digits(10) == finished
     else => false
