@@ -3,71 +3,15 @@ import net
 import tasks
 import server/scenarios {
   becomes_true, checkpoint, close, count_writes_containing, kill, move_clock, power_loss,
-  run_command, send_sigterm, set_disk_fault, start, start_command, wait, write_bytes, write_file,
+  remove_file, run_command, send_sigterm, set_disk_fault, start, start_command, wait, write_bytes,
+}
+import ./scenes/helpers {
+  advance, bead_cooling_left, command_line, correct, example_table, first_wait, key_in,
+  list_summary, load, open, outcome, refusal, restart_after, send, status, table_file, token,
+  with_bead_in, with_example_table, with_server, with_stopped_server, with_test_clock,
 }
 
 with scenarios
-
-const token = "6f1c0d7e94b2a3588c07d1e2f3a4b5c6"  // Sam's, who is a steward.
-
-const usual_flags: List<Str> = ["--listen", "127.0.0.1:8090", "--soak-table", "soak.txt"]
-
-fn with_server(
-  flags: List<Str> = [],
-  steward_token: Str = token,
-  soak_table: Str = "6 1\n12 2\n25 5\n",
-  scene: fn(),
-) {
-  stewards = "STEWARDS=sam:{steward_token}"
-  scenarios.run(
-    main,
-    settings: [stewards[..]] + usual_flags + flags,
-    files: [("soak.txt", soak_table)],
-    scene,
-  )
-}
-
-// as in soak-table.example
-const example_table = "6 30 120\n12 60 240\n19 90 420\n25 120 600\n50 240 2160\n"
-
-fn with_example_table(scene: fn()) {
-  with_server(flags: ["--test-clock"], soak_table: example_table, scene)
-}
-
-// Sends a request on the named connection, and opens that if it has to. Returns the reply, which is
-// empty if there wasn't one.
-fn send(connection: Str, request: Str) -> Text {
-  reply = write_bytes(connection, "{request}\n", 10s)
-  if reply.is_closed() { close(connection) }
-  reply.bytes().utf8_lossy().trim_end()
-}
-
-// Returns the word that says why a request was refused, or else the whole reply.
-fn refusal(connection: Str, request: Str) -> Text {
-  reply = send(connection, request)
-  ["ERR", reason, ..] = reply.words().list() else return reply
-  reason
-}
-
-// The connection is named after the person. Returns the session's key.
-fn open(owner: Str) -> Text { key_in(send(owner, "OPEN {owner}")) }
-
-fn key_in(reply: Str) -> Text {
-  reply.strip_prefix("OK key=") else panic("no key in {reply}")
-}
-
-// Opens a session, puts one piece in, and closes it.
-fn load(owner: Str, thickness: Int, label: Str = "cup") {
-  key = open(owner)
-  expect send(owner, "PIECE {key} {thickness} {label}").starts_with("OK soak=")
-  expect send(owner, "CLOSE {key}") == "OK"
-}
-
-// Returns the first number or word of that name in the status.
-fn status(field: Str) -> Text {
-  reply = send("onlooker", "STATUS")
-  reply.words().filter_map(word => word.strip_prefix("{field}=")).first() else panic("got {reply}")
-}
 
 // ## Starting, stopping and connections
 
@@ -97,10 +41,12 @@ test "a line that isn't a command closes the connection, and the lines after it 
 }
 
 test "the server doesn't start without a good soak table" {
-  scenarios.run(main, autostart: false, files: [("slip.txt", "6 30\n12 6\n")], () => {
-    slip = run_command("--listen 127.0.0.1:8090 --soak-table slip.txt")
-    expect slip.exit_code == 2 and slip.stderr.contains("line 2 has a shorter soak")
-    expect run_command("--listen 127.0.0.1:8090 --soak-table missing.txt").exit_code == 2
+  with_stopped_server(soak_table: "6 30\n12 6\n", () => {
+    out_of_order = run_command(command_line)
+    expect out_of_order.exit_code == 2 and out_of_order.stderr.contains("line 2 has a shorter soak")
+
+    remove_file(table_file)
+    expect run_command(command_line).exit_code == 2
   })
 }
 
@@ -113,9 +59,9 @@ test "the server doesn't start with a slip in the cooling times, and names its l
     ("6 30\n12 60 240", 2),
     ("6 30 0", 1),
   )
-  scenarios.run(main, autostart: false, files: [("soak.txt", rows)], () => {
-    slip = run_command(usual_flags.join(" "))
-    expect slip.exit_code == 2 and slip.stderr.contains("line {line} ")
+  with_stopped_server(soak_table: rows, () => {
+    attempt = run_command(command_line)
+    expect attempt.exit_code == 2 and attempt.stderr.contains("line {line} ")
   })
 }
 
@@ -134,8 +80,8 @@ test "the server doesn't start with a token that's short or can't be sent" {
     "sam:{token},kit:1234",
     `{"1234":"sam"}`,
   )
-  scenarios.run(main, autostart: false, files: [("soak.txt", example_table)], () => {
-    attempt = start_command("'STEWARDS={stewards}' DATA=data {usual_flags.join(" ")}")
+  with_stopped_server(soak_table: example_table, () => {
+    attempt = start_command("'STEWARDS={stewards}' DATA=data {command_line}")
     expect attempt.wait_for_exit(5s) == 2 and attempt.stdout() == ""
     expect count_writes_containing("") == 0
 
@@ -146,7 +92,7 @@ test "the server doesn't start with a token that's short or can't be sent" {
 
 test "a steward with the shortest or the longest token can take over the longest name" {
   secret = "z".repeat(each(16, 256))
-  with_server(steward_token: secret, () => {
+  with_server(stewards: "sam:{secret}", () => {
     name = "a".repeat(40)
     _ = open(name)
     expect send("sam", "TAKEOVER {secret} {name}").starts_with("OK key=")
@@ -171,7 +117,7 @@ test "a shutdown doesn't wait for an idle client" {
 }
 
 test "a connection is closed after a silent hour, and its session stays open" {
-  with_server(flags: ["--test-clock"], () => {
+  with_test_clock(() => {
     key = open("ann")
     unfinished = each("", "CLOSE {key}")
     _ = write_bytes("ann", unfinished, 1s)
@@ -185,7 +131,7 @@ test "a connection is closed after a silent hour, and its session stays open" {
 }
 
 test "a request starts the silent hour again" {
-  with_server(flags: ["--test-clock"], () => {
+  with_test_clock(() => {
     for _ in 0..3 {
       expect send("ann", "SOAK 1") == "OK soak=60"
       wait(50m, jumps: 10)
@@ -218,8 +164,7 @@ test "once cooling has started, sessions and pieces are refused, even after a po
     load("ann", 6)
     wait(60s)
     expect refusal("bo", "OPEN bo") == "cooling"
-    power_loss()
-    start([])
+    restart_after(:power_cut)
     expect refusal("cy", "OPEN cy") == "cooling"
     expect refusal("cy", "PIECE key 6 cup") == "cooling"
   })
@@ -232,8 +177,7 @@ test "a session outlasts a dropped connection, half a CLOSE, a long silence and 
     _ = write_bytes("ann", "CLOSE {key}", 1s)
     close("ann")
     wait(48h, jumps: 10)
-    power_loss()
-    start([])
+    restart_after(:power_cut)
     expect send("ann again", "PIECE {key} 6 saucer") == "OK soak=60"
   })
 }
@@ -263,22 +207,22 @@ test "a CLOSE doesn't run behind a PIECE that couldn't be saved" {
 
 test "when several people open the same name at once, one of them gets it" {
   with_server(() => {
-    replies = simulate(only: [], () => tasks.map_index(3, i => refusal("client-{i}", "OPEN ann")))
+    replies = simulate(only: [], () => tasks.map_index(3, i => outcome("client-{i}", "OPEN ann")))
     expect replies.count(reply => reply.starts_with("OK key=")) == 1
     expect replies.count(reply => reply == "already_open") == 2
   })
 }
 
 test "a piece that races with its session's CLOSE is either refused or waited for" {
-  with_server(flags: ["--test-clock"], () => {
+  with_test_clock(() => {
     key = open("ann")
     expect send("ann", "PIECE {key} 6 cup") == "OK soak=60"
-    expect send("test", "ADVANCE 60") == "OK"
+    advance(60)
     (closed, added) = simulate(
       only: [],
       () => tasks.all(
         () => send("ann", "CLOSE {key}"),
-        () => refusal("helper", "PIECE {key} 25 vase"),
+        () => outcome("helper", "PIECE {key} 25 vase"),
       ),
     )
     expect closed == "OK"
@@ -305,11 +249,9 @@ test "a session can't have a name that a steward couldn't read from the status" 
 }
 
 test "a piece keeps its soak when the server restarts with another table" {
-  with_server(flags: ["--test-clock"], () => {
+  with_test_clock(() => {
     load("ann", 25)
-    send_sigterm()
-    write_file("soak.txt", "25 1\n")
-    start([])
+    restart_after(:shutdown, soak_table: "25 1\n")
     expect send("bo", "SOAK 25") == "OK soak=60"
     expect status("soak_left") == "300"
   })
@@ -321,7 +263,7 @@ test "the oven waits for a piece that's too thick, until its session is cleared"
   with_example_table(() => {
     load("bo", 3)
     key = open("ann")
-    expect send("test", "ADVANCE 1800") == "OK"
+    advance(1_800)
     expect refusal("ann", "PIECE {key} 60 slab") == "too_thick"
     expect refusal("ann", "CLOSE {key}") == "refused_piece"
     expect send("bo", "STATUS") == """
@@ -365,18 +307,16 @@ test "a refusal outlasts a restart with another table, and a takeover" {
   with_example_table(() => {
     old_key = open("ann")
     expect refusal("ann", "PIECE {old_key} 60 slab") == "too_thick"
-    if each(true, false) { kill() } else { power_loss() }
-    write_file("soak.txt", "{example_table}75 480 4320\n")
-    start([])
+    restart_after(each(:kill, :power_cut), soak_table: "{example_table}75 480 4320\n")
 
     key = key_in(send("sam", "TAKEOVER {token} ann"))
     expect refusal("ann", "CLEAR {old_key}") == "no_session"
     expect refusal("sam", "CLOSE {key}") == "refused_piece"
     expect send("sam", "PIECE {key} 60 slab") == "OK soak=28800"
     for verb in ["CLEAR", "CLEAR", "CLOSE"] { expect send("sam", "{verb} {key}") == "OK" }
-    expect send("test", "ADVANCE 28799") == "OK"
+    advance(28_799)
     expect status("phase") == "soaking"
-    expect send("test", "ADVANCE 1") == "OK"
+    advance(1)
     expect status("phase") == "cooling"
   })
 }
@@ -390,8 +330,7 @@ test "a mistyped piece is saved, counted and cleared like any other refusal" {
     expect refusal("ann", "PIECE {key} 25.5 vase") == "bad_thickness"
     expect refusal("ann", "PIECE {key} 25 {"a".repeat(41)}") == "bad_name"
     expect refusal("ann", "PIECE {key} 10001 vase") == "too_thick"
-    kill()
-    start([])
+    restart_after(:kill)
     expect send("bo", "STATUS") == """
       OK cycle=1 phase=soaking pieces=1 soak_left=0 waiting=2
       session owner=ann quiet=1800
@@ -442,12 +381,12 @@ test "a refused piece that races with its session's CLOSE is either turned away 
   with_example_table(() => {
     load("bo", 3)
     key = open("ann")
-    expect send("test", "ADVANCE 1800") == "OK"
+    advance(1_800)
     (closed, added) = simulate(
       only: [],
       () => tasks.all(
-        () => refusal("ann", "CLOSE {key}"),
-        () => refusal("helper", "PIECE {key} 60 slab"),
+        () => outcome("ann", "CLOSE {key}"),
+        () => outcome("helper", "PIECE {key} 60 slab"),
       ),
     )
     expect (closed, added, status("phase")) is ("refused_piece", "too_thick", "soaking")
@@ -463,8 +402,8 @@ test "a mistyped piece that races with its session's CLOSE holds the oven, unles
     (closed, added) = simulate(
       only: [],
       () => tasks.all(
-        () => refusal("ann", "CLOSE {key}"),
-        () => refusal("helper", "PIECE {key} 25 big vase"),
+        () => outcome("ann", "CLOSE {key}"),
+        () => outcome("helper", "PIECE {key} 25 big vase"),
       ),
     )
     expect added == "usage"
@@ -532,8 +471,7 @@ test "a restart doesn't make an abandoned session look as if it's in use" {
   with_server(() => {
     _ = open("ann")
     wait(5m)
-    if each(true, false) { power_loss() } else { send_sigterm() }
-    start([])
+    restart_after(each(:power_cut, :shutdown))
     expect status("quiet").to_int() is some(quiet) and 290 <= quiet <= 300
   })
 }
@@ -556,7 +494,7 @@ test "when one person closes the last session as another opens, only one of them
     wait(61s)
     (closed, opened) = simulate(
       only: [],
-      () => tasks.all(() => send("ann", "CLOSE {key}"), () => refusal("bo", "OPEN bo")),
+      () => tasks.all(() => send("ann", "CLOSE {key}"), () => outcome("bo", "OPEN bo")),
     )
     expect closed == "OK"
     expect opened == "cooling" or opened.starts_with("OK key=")
@@ -565,13 +503,6 @@ test "when one person closes the last session as another opens, only one of them
 }
 
 // ## Cooling
-
-// Returns the first thing that the oven is waiting for.
-fn first_wait() -> Text { send("onlooker", "STATUS").lines()[1] }
-
-fn list_summary() -> Text { send("onlooker", "LIST").lines()[0] }
-
-fn advance(seconds: Int) { expect send("test", "ADVANCE {seconds}") == "OK" }
 
 test "the glass may come out once the slowest piece has cooled, and not a second before" {
   with_example_table(() => {
@@ -645,9 +576,7 @@ test "a piece keeps its cooling time when the server restarts with another table
   with_example_table(() => {
     key = open("ann")
     expect send("ann", "PIECE {key} 25 vase") == "OK soak=7200"
-    kill()
-    write_file("soak.txt", "50 60 60\n")
-    start([])
+    restart_after(:kill, soak_table: "50 60 60\n")
     expect send("ann again", "COOL 25") == "OK cool=3600"
     expect send("ann again", "PIECE {key} 50 slab") == "OK soak=3600"
     expect send("ann again", "CLOSE {key}") == "OK"
@@ -655,37 +584,20 @@ test "a piece keeps its cooling time when the server restarts with another table
     report = send("bo", "STATUS")
     expect report.lines()[1] == "cooling owner=ann label=vase mm=25 total=36000 left=35000"
 
-    kill()
-    write_file("soak.txt", "50 60\n")
-    start([])
+    restart_after(:kill, soak_table: "50 60\n")
     expect send("cy", "STATUS") == report
     expect refusal("sam", "NEXT {token} 1") == "still_hot"
   })
 }
 
 test "with a table of two columns, the glass may come out as soon as cooling starts" {
-  with_server(flags: ["--test-clock"], soak_table: "25 120\n", () => {
+  with_test_clock(soak_table: "25 120\n", () => {
     expect send("ann", "COOL 25") == "OK cool=0"
     load("ann", 25, "vase")
     advance(7_200)
     expect first_wait() == "unloading"
     expect send("sam", "NEXT {token} 1") == "OK cycle=2"
   })
-}
-
-// A bead soaks for a minute and cools for two, on the real clock.
-fn with_bead_in(scene: fn()) {
-  with_server(soak_table: "6 1 2\n", () => {
-    load("ann", 3, "bead")
-    scene()
-  })
-}
-
-// Returns the cooling time that's left, in seconds.
-fn cooling_left() -> Int {
-  line = first_wait()
-  left = line.strip_prefix("cooling owner=ann label=bead mm=3 total=120 left=")
-  left?.to_int() else panic("got {line}")
 }
 
 test "neither a full disk nor an outage counts toward cooling, which ends without a request" {
@@ -699,19 +611,18 @@ test "neither a full disk nor an outage counts toward cooling, which ends withou
 
     set_disk_fault(:ok)
     while status("phase") == "soaking" { wait(900ms) }
-    expect cooling_left() is 119 | 120
+    expect bead_cooling_left() is 119 | 120
 
-    while cooling_left() > 60 { wait(500ms) }
+    while bead_cooling_left() > 60 { wait(500ms) }
     close("onlooker")
     kill()
     wait(1h, jumps: 10)
     start([])
-    expect 60 <= cooling_left() <= 72
+    expect 60 <= bead_cooling_left() <= 72
 
     close("onlooker")
     wait(80s)
-    kill()
-    start([])
+    restart_after(:kill)
     expect first_wait() == "unloading"
   })
 }
@@ -725,7 +636,7 @@ test "a write that stalls doesn't count toward cooling" {
     expect first_wait() == "saving"
 
     while status("phase") == "soaking" { wait(900ms) }
-    expect cooling_left() is 119 | 120
+    expect bead_cooling_left() is 119 | 120
     wait(118s)
     expect refusal("sam", "NEXT {token} 1") == "still_hot"
     wait(3s)
@@ -740,7 +651,7 @@ test "a real oven cools from the last CLOSE, whatever the machine's date does" {
     expect send("bo", "CLOSE {key}") == "OK"
     move_clock(each(24h, -24h))
     wait(119s)
-    expect cooling_left() == 1
+    expect bead_cooling_left() == 1
     wait(2s)
     expect first_wait() == "unloading"
   })
@@ -778,7 +689,7 @@ test "a NEXT that races with the end of cooling is accepted only after it" {
     load("ann", 3)
     advance(1_800 + 7_199)
     (_, reply) =
-      simulate(only: [], () => tasks.all(() => advance(1), () => refusal("sam", "NEXT {token} 1")))
+      simulate(only: [], () => tasks.all(() => advance(1), () => outcome("sam", "NEXT {token} 1")))
     expect (reply, first_wait()) is ("still_hot", "unloading") | ("OK cycle=2", "first_piece")
   })
 }
@@ -817,25 +728,25 @@ test "only a steward can take over a session" {
 
 // A scene's clients are all on this machine, and only a public address is throttled. The library
 // asks for the address three times, for a connection that sends one token.
-fn refusal_from_afar(request: Str) -> Text {
+fn outcome_from_afar(request: Str) -> Text {
   address = net.PeerKey { network: 7, subnet: 7, is_public: true }
   for _ in 0..3 { Net.peer_key.answer_next(some(address)) }
-  reason = refusal("afar", request)
-  if reason.starts_with("OK") { close("afar") }  // After an error, the server closes it.
-  reason
+  answer = outcome("afar", request)
+  if answer.starts_with("OK") { close("afar") }  // After an error, the server closes it.
+  answer
 }
 
 test "a public address is throttled after 30 wrong tokens, which doesn't lock out a steward" {
-  with_server(flags: ["--test-clock"], () => {
+  with_test_clock(() => {
     _ = open("ann")
-    for _ in 0..30 { expect refusal_from_afar("TAKEOVER guess ann") == "denied" }
-    expect refusal_from_afar("TAKEOVER guess ann") == "throttled"
-    expect refusal_from_afar("CORRECT guess 1 1 6") == "throttled"
-    expect refusal_from_afar("NEXT guess 1") == "throttled"
-    expect refusal_from_afar("TAKEOVER {token} ann").starts_with("OK key=")
+    for _ in 0..30 { expect outcome_from_afar("TAKEOVER guess ann") == "denied" }
+    expect outcome_from_afar("TAKEOVER guess ann") == "throttled"
+    expect outcome_from_afar("CORRECT guess 1 1 6") == "throttled"
+    expect outcome_from_afar("NEXT guess 1") == "throttled"
+    expect outcome_from_afar("TAKEOVER {token} ann").starts_with("OK key=")
 
     wait(2s)
-    expect refusal_from_afar("TAKEOVER guess ann") == "denied"
+    expect outcome_from_afar("TAKEOVER guess ann") == "denied"
   })
 }
 
@@ -848,7 +759,7 @@ test "wrong tokens from the studio's own network aren't throttled" {
 // The replies are exact, so none can depend on the token or on Ann's key, which differ in each run.
 test "a near miss at a key or a token is told no more than a wild guess" {
   secret = each(token, "00000000000000000000000000000000")
-  with_server(flags: ["--test-clock"], steward_token: secret, () => {
+  with_test_clock(stewards: "sam:{secret}", () => {
     key = open("ann")
     for guess in ["guess", key[..31], "{key}0", "{key[..31]}x", secret] {
       expect send("bo", "CLOSE {guess}") == "ERR no_session no open session has that key"
@@ -877,8 +788,8 @@ test "when a session is closed and taken over at once, only one of those happens
     (closed, taken) = simulate(
       only: [],
       () => tasks.all(
-        () => refusal("ann", "CLOSE {key}"),
-        () => refusal("sam", "TAKEOVER {token} ann"),
+        () => outcome("ann", "CLOSE {key}"),
+        () => outcome("sam", "TAKEOVER {token} ann"),
       ),
     )
     expect (closed == "OK" and taken == "not_open")
@@ -905,11 +816,11 @@ test "a steward starts the next cycle, and a repeat of that doesn't end it" {
 }
 
 test "when two stewards start the next cycle as someone opens, it starts once and keeps her session" {
-  with_server(flags: ["--test-clock"], () => {
+  with_test_clock(() => {
     load("ann", 6)
-    expect send("test", "ADVANCE 60") == "OK"
+    advance(60)
     requests = ["NEXT {token} 1", "NEXT {token} 1", "OPEN bo"]
-    replies = simulate(only: [], () => tasks.map_index(3, i => refusal("client-{i}", requests[i])))
+    replies = simulate(only: [], () => tasks.map_index(3, i => outcome("client-{i}", requests[i])))
     expect replies[..2].sorted() == ["OK cycle=2", "wrong_cycle"]
     expect replies[2] == "cooling" or replies[2].starts_with("OK key=")
     expect status("cycle") == "2"
@@ -919,24 +830,18 @@ test "when two stewards start the next cycle as someone opens, it starts once an
 
 // ## Corrections
 
-// Returns the word that says why Sam's correction in cycle 1 was refused, or else the whole reply.
-fn correct(number: Int, thickness: Int) -> Text {
-  refusal("sam", "CORRECT {token} 1 {number} {thickness}")
-}
-
 test "a steward corrects a piece whose owner has gone, and that outlasts a restart" {
   with_example_table(() => {
     load("ann", 50, "bead")
     advance(600)
-    expect correct(1, 5) == "OK soak=1800 cool=7200"
-    if each(true, false) { kill() } else { power_loss() }
-    start([])
+    expect correct(1, mm: 5) == "OK soak=1800 cool=7200"
+    restart_after(each(:kill, :power_cut))
     expect send("bo", "LIST") == """
       OK cycle=1 ready=no ready_in=8400 pieces=1
       piece number=1 owner=ann label=bead mm=5 soak_left=1200 cool=7200
       """
 
-    expect send("bo", "ADVANCE 1200") == "OK"
+    advance(1_200)
     expect first_wait() == "cooling owner=ann label=bead mm=5 total=7200 left=7200"
   })
 }
@@ -946,7 +851,7 @@ test "a correction keeps the time already soaked, changes no session, and can be
     key = open("ann")
     expect send("ann", "PIECE {key} 2 vase") == "OK soak=1800"
     advance(3_000)
-    for _ in 0..2 { expect correct(1, 25) == "OK soak=7200 cool=36000" }
+    for _ in 0..2 { expect correct(1, mm: 25) == "OK soak=7200 cool=36000" }
     expect send("bo", "STATUS") == """
       OK cycle=1 phase=soaking pieces=1 soak_left=4200 waiting=2
       session owner=ann quiet=3000
@@ -962,7 +867,7 @@ test "a correction that leaves nothing to wait for starts the cooling, which cou
     expect send("ann", "PIECE {key} 12 cup") == "OK soak=3600"
     expect send("ann", "CLOSE {key}") == "OK"
     advance(10_000)
-    expect correct(1, 5) == "OK soak=1800 cool=7200"
+    expect correct(1, mm: 5) == "OK soak=1800 cool=7200"
     expect send("bo", "STATUS") == """
       OK cycle=1 phase=cooling pieces=2 soak_left=0 waiting=1
       cooling owner=ann label=cup mm=12 total=14400 left=14400
@@ -970,7 +875,7 @@ test "a correction that leaves nothing to wait for starts the cooling, which cou
 
     // A repeat doesn't start it again.
     advance(400)
-    expect correct(1, 5) == "OK soak=1800 cool=7200"
+    expect correct(1, mm: 5) == "OK soak=1800 cool=7200"
     expect first_wait() == "cooling owner=ann label=cup mm=12 total=14400 left=14000"
   })
 }
@@ -983,8 +888,8 @@ test "a correction that's refused changes no piece, and isn't a refused piece" {
       expect refusal("sam", "CORRECT {token} 1 {number} 12") == "no_piece"
     }
 
-    expect correct(1, 51) == "too_thick"
-    expect correct(1, 0) == "bad_thickness"
+    expect correct(1, mm: 51) == "too_thick"
+    expect correct(1, mm: 0) == "bad_thickness"
     expect refusal("sam", "CORRECT {token} 1 1") == "usage"
     expect refusal("ann", "CORRECT {key} 1 1 12") == "denied"
     expect send("bo", "LIST").lines()[1..]
@@ -1000,10 +905,8 @@ test "a correction uses the running server's table, for that piece alone" {
       expect send("ann", "PIECE {key} 25 {label}") == "OK soak=7200"
     }
 
-    kill()
-    write_file("soak.txt", "50 60 60\n")
-    start([])
-    expect correct(2, 25) == "OK soak=3600 cool=3600"
+    restart_after(:kill, soak_table: "50 60 60\n")
+    expect correct(2, mm: 25) == "OK soak=3600 cool=3600"
     expect send("bo", "LIST") == """
       OK cycle=1 ready=no ready_in=43200 pieces=2
       piece number=1 owner=ann label=vase mm=25 soak_left=7200 cool=36000
@@ -1017,8 +920,8 @@ test "a refused piece has no number to correct, and a correction doesn't clear i
     key = open("ann")
     expect send("ann", "PIECE {key} 6 cup") == "OK soak=1800"
     expect refusal("ann", "PIECE {key} 60 slab") == "too_thick"
-    expect correct(2, 6) == "no_piece"
-    expect correct(1, 7) == "OK soak=3600 cool=14400"
+    expect correct(2, mm: 6) == "no_piece"
+    expect correct(1, mm: 7) == "OK soak=3600 cool=14400"
     expect refusal("ann", "CLOSE {key}") == "refused_piece"
   })
 }
@@ -1027,8 +930,8 @@ test "the log has each correction that was made, and never the token" {
   with_example_table(() => {
     since = checkpoint()
     load("ann", 50)
-    expect correct(1, 5) == "OK soak=1800 cool=7200"
-    expect correct(2, 5) == "no_piece"
+    expect correct(1, mm: 5) == "OK soak=1800 cool=7200"
+    expect correct(2, mm: 5) == "no_piece"
     expect since.places_reached("steward sam corrected piece 1 to 5 mm") == [:log]
     expect not since.was_logged("corrected piece 2")
     expect since.places_reached(token) == []
@@ -1040,9 +943,9 @@ test "a thinner piece keeps its own cooling time, once the oven is cooling" {
     load("ann", 50, "block")
     load("bo", 12)
     advance(14_400 + 10_000)
-    expect correct(1, 12) == "OK soak=3600 cool=129600"
+    expect correct(1, mm: 12) == "OK soak=3600 cool=129600"
     expect first_wait() == "cooling owner=ann label=block mm=12 total=129600 left=119600"
-    for _ in 0..2 { expect correct(2, 5) == "OK soak=1800 cool=14400" }
+    for _ in 0..2 { expect correct(2, mm: 5) == "OK soak=1800 cool=14400" }
 
     advance(119_600)
     expect first_wait() == "unloading"
@@ -1055,16 +958,14 @@ test "neither a slip nor another table lets a correction release hot glass" {
   with_example_table(() => {
     load("ann", 50, "block")
     advance(22_000)
-    expect correct(1, 4) == "OK soak=1800 cool=129600"
+    expect correct(1, mm: 4) == "OK soak=1800 cool=129600"
     expect first_wait() == "cooling owner=ann label=block mm=4 total=129600 left=122000"
     expect refusal("sam", "NEXT {token} 1") == "still_hot"
-    expect correct(1, 45) == "OK soak=14400 cool=129600"
+    expect correct(1, mm: 45) == "OK soak=14400 cool=129600"
 
     close("sam")
-    kill()
-    write_file("soak.txt", "50 240\n")
-    start([])
-    expect correct(1, 50) == "OK soak=14400 cool=129600"
+    restart_after(:kill, soak_table: "50 240\n")
+    expect correct(1, mm: 50) == "OK soak=14400 cool=129600"
     expect send("bo", "LIST").lines()[0] == "OK cycle=1 ready=no ready_in=122000 pieces=1"
   })
 }
@@ -1074,14 +975,13 @@ test "a cooling oven waits for a piece that's found to be thicker, and marks its
     load("ann", 2, "vase")
     advance(1_860)
     for _ in 0..2 {
-      expect correct(1, 25) == "OK soak=7200 cool=36000 short_soak=yes"
+      expect correct(1, mm: 25) == "OK soak=7200 cool=36000 short_soak=yes"
     }
 
     expect refusal("bo", "OPEN bo") == "cooling"
 
-    for connection in ["sam", "test"] { close(connection) }
-    if each(true, false) { kill() } else { power_loss() }
-    start([])
+    close("sam")
+    restart_after(each(:kill, :power_cut))
     expect send("bo", "STATUS") == """
       OK cycle=1 phase=cooling pieces=1 soak_left=0 waiting=1
       cooling owner=ann label=vase mm=25 total=36000 left=35940
@@ -1092,8 +992,8 @@ test "a cooling oven waits for a piece that's found to be thicker, and marks its
     expect send("bo", "LIST") == "OK cycle=1 ready=yes ready_in=0 pieces=1\n{vase}"
 
     // Each correction decides the mark afresh.
-    expect correct(1, 12) == "OK soak=3600 cool=36000 short_soak=yes"
-    expect correct(1, 6) == "OK soak=1800 cool=36000"
+    expect correct(1, mm: 12) == "OK soak=3600 cool=36000 short_soak=yes"
+    expect correct(1, mm: 6) == "OK soak=1800 cool=36000"
     expect send("bo", "LIST").ends_with(" mm=6 soak_left=0 cool=36000")
   })
 }
@@ -1103,8 +1003,8 @@ test "two swapped thicknesses can be put right, even if the first correction sta
     load("ann", 50, "bead")
     load("ann", 5, "block")
     advance(2_000)
-    expect correct(1, 5) == "OK soak=1800 cool=7200"
-    expect correct(2, 50) == "OK soak=14400 cool=129600 short_soak=yes"
+    expect correct(1, mm: 5) == "OK soak=1800 cool=7200"
+    expect correct(2, mm: 50) == "OK soak=14400 cool=129600 short_soak=yes"
     expect send("bo", "LIST") == """
       OK cycle=1 ready=no ready_in=129600 pieces=2
       piece number=1 owner=ann label=bead mm=5 soak_left=0 cool=7200
@@ -1115,10 +1015,10 @@ test "two swapped thicknesses can be put right, even if the first correction sta
 
 test "a correction can't send a cooling oven back to the soak, or count its cooling as a soak" {
   (rows, cool) = each((example_table, 14_400), ("6 30\n12 60\n", 0))
-  with_server(flags: ["--test-clock"], soak_table: rows, () => {
+  with_test_clock(soak_table: rows, () => {
     load("ann", 6)
     advance(each(1_800, 3_600, 100_000))
-    expect correct(1, 12) == "OK soak=3600 cool={cool} short_soak=yes"
+    expect correct(1, mm: 12) == "OK soak=3600 cool={cool} short_soak=yes"
     expect status("phase") == "cooling" and status("soak_left") == "0"
     expect send("bo", "OPEN bo") == "ERR cooling the oven is cooling, so wait for the next cycle"
   })
@@ -1135,7 +1035,7 @@ test "a correction that's too late to hold the glass says to keep the oven shut"
     expect send("bo", "STATUS\nLIST") == before
 
     advance(1)
-    expect correct(1, 12) == "OK soak=3600 cool=14400 short_soak=yes"
+    expect correct(1, mm: 12) == "OK soak=3600 cool=14400 short_soak=yes"
     expect first_wait() == "unloading"
   })
 }
@@ -1147,11 +1047,11 @@ test "a correction can't take back that the glass may come out" {
     advance(3_600)
     expect send("ann", "CLOSE {key}") == "OK"
     advance(7_200)
-    expect correct(1, 12) == "cooling"
+    expect correct(1, mm: 12) == "cooling"
     expect first_wait() == "unloading"
 
     advance(7_200)
-    expect correct(1, 12) == "OK soak=3600 cool=14400"
+    expect correct(1, mm: 12) == "OK soak=3600 cool=14400"
     expect first_wait() == "unloading"
   })
 }
@@ -1160,11 +1060,11 @@ test "on the real clock, a correction starts the cooling, and a longer soak hold
   with_server(soak_table: "6 1 2\n12 5 9\n", () => {
     load("ann", 3, "bead")
     wait(50s)
-    expect correct(1, 12) == "OK soak=300 cool=540"
+    expect correct(1, mm: 12) == "OK soak=300 cool=540"
     wait(200s)
     expect status("phase") == "soaking"
-    expect correct(1, 3) == "OK soak=60 cool=120"
-    expect cooling_left() == 120
+    expect correct(1, mm: 3) == "OK soak=60 cool=120"
+    expect bead_cooling_left() == 120
     wait(122s)
     expect first_wait() == "unloading"
   })
@@ -1174,10 +1074,9 @@ test "a restart doesn't forget the cooling since the glass became ready" {
   with_server(soak_table: "6 1 1\n12 1 2\n20 2 3\n", () => {
     load("ann", 6)
     wait(220s)
-    kill()
-    start([])
-    expect correct(1, 12) == "OK soak=60 cool=120"
-    expect correct(1, 20) == "cooling"
+    restart_after(:kill)
+    expect correct(1, mm: 12) == "OK soak=60 cool=120"
+    expect correct(1, mm: 20) == "cooling"
   })
 }
 
@@ -1185,10 +1084,8 @@ test "a restart loses about 10 seconds at most, even of glass that had no coolin
   with_server(soak_table: "6 1\n", () => {
     load("ann", 6)
     wait(60s + 120s + 12s)
-    if each(true, false) { power_loss() } else { send_sigterm() }
-    write_file("soak.txt", "6 1 2\n")
-    start([])
-    expect correct(1, 6) == "OK soak=60 cool=120"
+    restart_after(each(:power_cut, :shutdown), soak_table: "6 1 2\n")
+    expect correct(1, mm: 6) == "OK soak=60 cool=120"
   })
 }
 
@@ -1217,7 +1114,7 @@ test "a correction that can't be saved gets ERR down" {
   with_example_table(() => {
     load("ann", 50)
     set_disk_fault(:full)
-    expect correct(1, 5) == "down"
+    expect correct(1, mm: 5) == "down"
     expect status("mm") == "50"
   })
 }
@@ -1227,8 +1124,10 @@ test "a longer soak that races with the last CLOSE is either marked or waited fo
     key = open("ann")
     expect send("ann", "PIECE {key} 6 cup") == "OK soak=1800"
     advance(1_800)
-    (closed, corrected) =
-      simulate(only: [], () => tasks.all(() => send("ann", "CLOSE {key}"), () => correct(1, 12)))
+    (closed, corrected) = simulate(
+      only: [],
+      () => tasks.all(() => send("ann", "CLOSE {key}"), () => correct(1, mm: 12)),
+    )
     expect closed == "OK"
     expect (corrected, status("phase"), status("mm")) is (
       "OK soak=3600 cool=14400 short_soak=yes",
@@ -1257,8 +1156,10 @@ test "a correction that races with NEXT replies with its own piece's times, or i
   with_example_table(() => {
     load("ann", 50)
     advance(144_000)
-    (next, corrected) =
-      simulate(only: [], () => tasks.all(() => send("kit", "NEXT {token} 1"), () => correct(1, 5)))
+    (next, corrected) = simulate(
+      only: [],
+      () => tasks.all(() => send("kit", "NEXT {token} 1"), () => correct(1, mm: 5)),
+    )
     expect next == "OK cycle=2"
     expect corrected is "OK soak=1800 cool=129600" | "wrong_cycle"
   })
@@ -1271,7 +1172,7 @@ test "when a cooling piece is corrected twice at once, each reply has the time t
     advance(14_400)
     (thinner, thicker) = simulate(
       only: [],
-      () => tasks.all(() => send("kit", "CORRECT {token} 1 1 5"), () => correct(1, 25)),
+      () => tasks.all(() => send("kit", "CORRECT {token} 1 1 5"), () => correct(1, mm: 25)),
     )
     expect thicker == "OK soak=7200 cool=36000"
     expect (thinner, send("cy", "LIST").contains(" mm=5 ")) is ("OK soak=1800 cool=14400", false)
@@ -1282,25 +1183,24 @@ test "when a cooling piece is corrected twice at once, each reply has the time t
 // ## The test clock
 
 test "the test clock moves only when it's told to, and is saved" {
-  with_server(flags: ["--test-clock"], () => {
+  with_test_clock(() => {
     load("ann", 6)
     wait(2m)
-    expect send("test", "ADVANCE 59") == "OK"
-    power_loss()
-    start([])
+    advance(59)
+    restart_after(:power_cut)
     expect status("soak_left") == "1"
-    expect send("test again", "ADVANCE 1") == "OK"
+    advance(1)
     expect status("phase") == "cooling"
   })
 }
 
 test "the test clock doesn't go back or run out" {
-  with_server(flags: ["--test-clock"], () => {
+  with_test_clock(() => {
     for time in ["-1", "1.5", "31536000001", "9223372036854775807"] {
       expect refusal("test", "ADVANCE {time}") == "bad_time"
     }
 
-    expect send("test", "ADVANCE 31536000000") == "OK"
+    advance(31_536_000_000)
     expect refusal("test", "ADVANCE 1") == "bad_time"
   })
 }
@@ -1312,7 +1212,7 @@ test "a real oven can't be hurried, even by starting it again with the test cloc
     expect status("phase") == "soaking"
 
     send_sigterm()
-    attempt = run_command("--listen 127.0.0.1:8090 --soak-table soak.txt --test-clock")
+    attempt = run_command("{command_line} --test-clock")
     expect attempt.exit_code == 2 and attempt.stderr.contains("always with --test-clock, or never")
   })
 }
@@ -1322,14 +1222,13 @@ test "a real oven can't be hurried, even by starting it again with the test cloc
 // write in turn.
 
 test "whatever fails, a piece that was accepted holds up the oven" {
-  with_server(flags: ["--test-clock"], () => {
+  with_test_clock(() => {
     load("bo", 6)
     key = open("ann")
     reply = simulate(() => send("ann", "PIECE {key} 25 vase"))
 
     expect send("ann again", "CLOSE {key}") == "OK"
-    power_loss()
-    start([])
+    restart_after(:power_cut)
     left = status("soak_left")
     expect left == "300" or (left == "60" and reply != "OK soak=300")
   })
@@ -1339,11 +1238,10 @@ test "whatever fails, a piece that was refused holds up the oven" {
   with_example_table(() => {
     key = open("ann")
     (piece, reason) = each(("60 slab", "too_thick"), ("25 big vase", "usage"))
-    reply = simulate(() => refusal("ann", "PIECE {key} {piece}"))
+    reply = simulate(() => outcome("ann", "PIECE {key} {piece}"))
 
-    power_loss()
-    start([])
-    closed = refusal("ann again", "CLOSE {key}")
+    restart_after(:power_cut)
+    closed = outcome("ann again", "CLOSE {key}")
     expect closed == "refused_piece" or (closed == "OK" and reply != reason)
   })
 }
@@ -1354,19 +1252,18 @@ test "whatever fails, a CLEAR leaves its session open, and a confirmed one lets 
     expect refusal("ann", "PIECE {key} 60 slab") == "too_thick"
     reply = simulate(() => send("ann", "CLEAR {key}"))
 
-    power_loss()
-    start([])
-    closed = refusal("ann again", "CLOSE {key}")
+    restart_after(:power_cut)
+    closed = outcome("ann again", "CLOSE {key}")
     expect closed == "OK" or (closed == "refused_piece" and reply != "OK")
   })
 }
 
 test "whatever fails, a session that was opened holds up the oven" {
-  with_server(flags: ["--test-clock"], () => {
+  with_test_clock(() => {
     load("bo", 6)
     reply = simulate(() => send("ann", "OPEN ann"))
 
-    expect send("test", "ADVANCE 60") == "OK"
+    advance(60)
     if reply.starts_with("OK") {
       expect status("phase") == "soaking"
       expect send("ann again", "CLOSE {key_in(reply)}") == "OK"
@@ -1381,15 +1278,14 @@ test "whatever fails, a session that was opened holds up the oven" {
 }
 
 test "whatever fails, a CLOSE ends no other session, and loses no piece" {
-  with_server(flags: ["--test-clock"], () => {
+  with_test_clock(() => {
     _ = open("bo")
     key = open("ann")
     expect send("ann", "PIECE {key} 6 cup") == "OK soak=60"
     reply = simulate(() => send("ann", "CLOSE {key}"))
 
-    power_loss()
-    start([])
-    repeat = refusal("ann again", "CLOSE {key}")
+    restart_after(:power_cut)
+    repeat = outcome("ann again", "CLOSE {key}")
     expect repeat == "no_session" or (repeat == "OK" and reply != "OK")
     expect send("onlooker", "STATUS") == """
       OK cycle=1 phase=soaking pieces=1 soak_left=60 waiting=2
@@ -1400,12 +1296,11 @@ test "whatever fails, a CLOSE ends no other session, and loses no piece" {
 }
 
 test "whatever fails, a TAKEOVER leaves one session, and a confirmed one has retired the old key" {
-  with_server(flags: ["--test-clock"], () => {
+  with_test_clock(() => {
     old_key = open("ann")
     reply = simulate(() => send("sam", "TAKEOVER {token} ann"))
 
-    power_loss()
-    start([])
+    restart_after(:power_cut)
     expect send("onlooker", "STATUS").lines()[1..] == ["session owner=ann quiet=0", "first_piece"]
     if reply.starts_with("OK") {
       expect refusal("ann again", "CLOSE {old_key}") == "no_session"
@@ -1421,9 +1316,8 @@ test "whatever fails, a correction is made whole or not at all, and a confirmed 
     advance(10_000)
     reply = simulate(() => send("sam", "CORRECT {token} 1 1 5"))
 
-    power_loss()
-    start([])
-    expect send("test again", "ADVANCE 400") == "OK"
+    restart_after(:power_cut)
+    advance(400)
     corrected = """
       OK cycle=1 ready=no ready_in=14000 pieces=2
       piece number=1 owner=ann label=bead mm=5 soak_left=0 cool=7200
@@ -1440,13 +1334,12 @@ test "whatever fails, a correction is made whole or not at all, and a confirmed 
 }
 
 test "whatever fails, NEXT either starts an empty cycle or leaves the oven cooling" {
-  with_server(flags: ["--test-clock"], () => {
+  with_test_clock(() => {
     load("ann", 6)
-    expect send("test", "ADVANCE 60") == "OK"
+    advance(60)
     reply = simulate(() => send("sam", "NEXT {token} 1"))
 
-    power_loss()
-    start([])
+    restart_after(:power_cut)
     report = send("onlooker", "STATUS")
     expect report == "OK cycle=2 phase=soaking pieces=0 soak_left=0 waiting=1\nfirst_piece"
       or (report == "OK cycle=1 phase=cooling pieces=1 soak_left=0 waiting=1\nunloading"
@@ -1463,8 +1356,7 @@ test "whatever fails, cooling does start, and isn't taken back once it has been 
       send("bo", "STATUS")
     })
 
-    power_loss()
-    start([])
+    restart_after(:power_cut)
     if report.contains("phase=cooling") { expect status("phase") == "cooling" }
     wait(12s)
     expect status("phase") == "cooling"
@@ -1480,7 +1372,7 @@ test "whatever fails as cooling starts, it takes its whole time, and then ends" 
 
     // The CLOSE may not have been saved, and recovering from the fault may have taken a while.
     if status("phase") == "soaking" { expect send("bo again", "CLOSE {key}") == "OK" }
-    left = cooling_left()
+    left = bead_cooling_left()
     expect (120 - left) * 1_000 <= checkpoint().at - before_close.at
     wait(1s * (left - 2))
     expect first_wait().starts_with("cooling ")
@@ -1497,8 +1389,7 @@ test "whatever fails, cooling does end, and that isn't taken back once it has be
       send("bo", "STATUS")
     })
 
-    power_loss()
-    start([])
+    restart_after(:power_cut)
     if report.contains("unloading") { expect first_wait() == "unloading" }
     wait(12s)
     expect first_wait() == "unloading"

@@ -1,8 +1,8 @@
 // Compares the whole server with a model that's written from SPEC.md and README.md. The model calls
 // none of the server's code, and counts each soak and the cooling down where the server keeps
 // times.
-import server/scenarios { close, power_loss, start, write_bytes }
-import ./main
+import server/scenarios { close, write_bytes }
+import ./scenes/helpers { error_in, restart_after, token, with_test_clock }
 
 type Person = ann | bo | cy | di
 
@@ -229,16 +229,14 @@ fn Model.list(self, people: [Person]) -> Text {
   "OK cycle={@cycle} ready={ready} ready_in={ready_in} pieces={lines.count("\n")}\n{lines}"
 }
 
-const token = "0a1b2c3d4e5f60718293a4b5c6d7e8f9"
-
 // Each person's latest key, and the one before it.
 data Client {
   keys: List<Text> = Person.all.map(_ => "none"),
   old_keys: List<Text> = Person.all.map(_ => "none"),
 }
 
-// Each request has a connection of its own, which is then dropped.
-fn send(request: Str) -> Text {
+// Each request has a connection of its own. The reply is exact, with its last line ending.
+fn send_and_hang_up(request: Str) -> Text {
   reply = write_bytes("client", "{request}\n", 10s)
   close("client")
   reply.bytes().utf8_lossy()
@@ -246,7 +244,7 @@ fn send(request: Str) -> Text {
 
 // Takes the step on the real server, and answers as Model.run does.
 fn Client.run(edit self, step: Step, cycle: Int) -> Text {
-  reply = send(match step {
+  reply = send_and_hang_up(match step {
     :open(person) => "OPEN {person.name}"
     :piece(person, glass) => "PIECE {@keys[Int(person)]} {glass.mm} {glass.name}"
     :slip(person, slip) => "PIECE {@keys[Int(person)]} {slip.words}"
@@ -263,8 +261,7 @@ fn Client.run(edit self, step: Step, cycle: Int) -> Text {
     :pause(pause) => "ADVANCE {pause.seconds}"
     :next_cycle => "NEXT {token} {cycle}"
     :power_cut => {
-      power_loss()
-      start([])
+      restart_after(:power_cut)
       return "OK"
     }
   })
@@ -274,8 +271,7 @@ fn Client.run(edit self, step: Step, cycle: Int) -> Text {
     return "OK key=KEY"
   }
 
-  ["ERR", reason, ..] = reply.words().list() else return reply.trim_suffix("\n")
-  reason
+  error_in(reply) else reply.trim_suffix("\n")
 }
 
 // Random steps alone seldom fill the oven or finish a cycle, so these go around each round of them.
@@ -327,26 +323,14 @@ test "the server agrees with the model" (
 ) with scenarios {
   set_time_limit(120s)
   rows = if has_third_column { "6 1 2\n12 2 2\n25 5 6\n" } else { "6 1\n12 2\n25 5\n" }
-  scenarios.run(
-    main.main,
-    settings: [
-      "STEWARDS=sam:{token}",
-      "--listen",
-      "127.0.0.1:8090",
-      "--soak-table",
-      "soak.txt",
-      "--test-clock",
-    ],
-    files: [("soak.txt", rows)],
-    () => {
-      var model = Model { has_third_column }, client = Client {}
-      cooling = while_cooling + unloading
-      for step in short_soak + cooling + opening + first + ending + cooling + second + ending {
-        outcome = client.run(step, model.cycle)
-        expect outcome == model.run(step)
-        expect send("STATUS\nLIST\nLIST ann")
-          == model.status() + model.list(Person.all) + model.list([:ann])
-      }
-    },
-  )
+  with_test_clock(soak_table: rows, () => {
+    var model = Model { has_third_column }, client = Client {}
+    cooling = while_cooling + unloading
+    for step in short_soak + cooling + opening + first + ending + cooling + second + ending {
+      outcome = client.run(step, model.cycle)
+      expect outcome == model.run(step)
+      expect send_and_hang_up("STATUS\nLIST\nLIST ann")
+        == model.status() + model.list(Person.all) + model.list([:ann])
+    }
+  })
 }

@@ -2,7 +2,7 @@
 import json
 import shlex
 import server/scenarios { count_writes_containing, start_command, write_bytes }
-import ./main
+import ./scenes/helpers { command_line, with_stopped_server }
 
 with scenarios
 
@@ -60,9 +60,9 @@ fn setting(stewards: [Steward], form: Form) -> Text {
 }
 
 fn expect_start_only_with_good_tokens(stewards: [Steward], form: Form) {
-  scenarios.run(main.main, autostart: false, files: [("soak.txt", "6 1\n")], () => {
+  with_stopped_server(() => {
     variable = shlex.quote("STEWARDS={setting(stewards, form)}")
-    server = start_command("{variable} DATA=data --listen 127.0.0.1:8090 --soak-table soak.txt")
+    server = start_command("{variable} DATA=data {command_line}")
     if stewards.is_empty() {
       expect server.wait_for_exit(1s) == 2 and count_writes_containing("") == 0
       expect server.stderr().contains("at least one steward")
@@ -98,11 +98,11 @@ test "a token's size is its bytes, whatever it holds and however it's written" {
 }
 
 test "the server doesn't start without a steward, and no message suggests that" {
-  token = "z".repeat(16)
-  stewards: Text = each(`{}`, ` { } `, "", " ", "sam", ":{token}", "sam:{token},kit:{token}")
+  secret = "z".repeat(16)
+  stewards: Text = each(`{}`, ` { } `, "", " ", "sam", ":{secret}", "sam:{secret},kit:{secret}")
   variable = each(shlex.quote("STEWARDS={stewards}"), "")
-  scenarios.run(main.main, autostart: false, files: [("soak.txt", "6 1\n")], () => {
-    server = start_command("{variable} DATA=data --listen 127.0.0.1:8090 --soak-table soak.txt")
+  with_stopped_server(() => {
+    server = start_command("{variable} DATA=data {command_line}")
     expect server.wait_for_exit(1s) == 2 and count_writes_containing("") == 0
 
     message = server.stderr()
