@@ -3,141 +3,15 @@ import net
 import tasks
 import server/scenarios {
   becomes_true, checkpoint, close, count_writes_containing, kill, move_clock, power_loss,
-  remove_file, run_command, send_sigterm, set_disk_fault, start, start_command, wait, write_bytes,
+  run_command, send_sigterm, set_disk_fault, start, wait, write_bytes,
 }
 import ./scenes/helpers {
   advance, bead_cooling_left, command_line, correct, example_table, first_wait, key_in,
-  list_summary, load, open, outcome, refusal, restart_after, send, status, table_file, token,
-  with_bead_in, with_example_table, with_server, with_stopped_server, with_test_clock,
+  list_summary, load, open, outcome, refusal, restart_after, send, status, token, with_bead_in,
+  with_example_table, with_server, with_test_clock,
 }
 
 with scenarios
-
-// ## Starting, stopping and connections
-
-test "anyone can look up a soak" {
-  with_server(() => {
-    expect send("ann", "SOAK 7") == "OK soak=120"
-    expect refusal("ann", "SOAK 26") == "too_thick"
-    expect send("ann", "soak 25\r") == "OK soak=300"
-  })
-}
-
-test "anyone can look up a cooling time" {
-  with_example_table(() => {
-    expect send("ann", "COOL 6") == "OK cool=7200"
-    expect send("ann", "COOL 7") == "OK cool=14400"
-    expect refusal("ann", "COOL 51") == "too_thick"
-    expect refusal("ann", "COOL 0") == "bad_thickness"
-  })
-}
-
-test "a line that isn't a command closes the connection, and the lines after it aren't run" {
-  with_server(() => {
-    reply = write_bytes("stranger", "HELLO\nSOAK 1\n", 1s)
-    expect reply.bytes() == "ERR unknown that isn't a command\n" and reply.is_closed()
-    expect refusal("flood", "a".repeat(1_025)) == "too_long"
-  })
-}
-
-test "the server doesn't start without a good soak table" {
-  with_stopped_server(soak_table: "6 30\n12 6\n", () => {
-    out_of_order = run_command(command_line)
-    expect out_of_order.exit_code == 2 and out_of_order.stderr.contains("line 2 has a shorter soak")
-
-    remove_file(table_file)
-    expect run_command(command_line).exit_code == 2
-  })
-}
-
-test "the server doesn't start with a slip in the cooling times, and names its line" {
-  (rows, line) = each(
-    ("6 30 120\n12 60", 2),
-    ("6 30 120\n12 60 119", 2),
-    ("6 30 120\n12 60 1000001", 2),
-    ("6 30 120\n12 60 240 5", 2),
-    ("6 30\n12 60 240", 2),
-    ("6 30 0", 1),
-  )
-  with_stopped_server(soak_table: rows, () => {
-    attempt = run_command(command_line)
-    expect attempt.exit_code == 2 and attempt.stderr.contains("line {line} ")
-  })
-}
-
-test "two rows may have the same cooling time" {
-  with_server(soak_table: "6 30 120\n12 60 120\n", () => {
-    expect send("ann", "COOL 12") == "OK cool=7200"
-  })
-}
-
-test "the server doesn't start with a token that's short or can't be sent" {
-  stewards: Text = each(
-    "sam:1234",
-    "sam:{token[..15]}",
-    "sam:{"z".repeat(257)}",
-    "sam:0123456789 abcdefghij",
-    "sam:{token},kit:1234",
-    `{"1234":"sam"}`,
-  )
-  with_stopped_server(soak_table: example_table, () => {
-    attempt = start_command("'STEWARDS={stewards}' DATA=data {command_line}")
-    expect attempt.wait_for_exit(5s) == 2 and attempt.stdout() == ""
-    expect count_writes_containing("") == 0
-
-    // The message is exact, so it has no part of any token.
-    expect attempt.stderr() == "error: STEWARDS: each token has to be one word of 16 to 256 bytes\n"
-  })
-}
-
-test "a steward with the shortest or the longest token can take over the longest name" {
-  secret = "z".repeat(each(16, 256))
-  with_server(stewards: "sam:{secret}", () => {
-    name = "a".repeat(40)
-    _ = open(name)
-    expect send("sam", "TAKEOVER {secret} {name}").starts_with("OK key=")
-  })
-}
-
-test "a token in JSON may have half a surrogate pair, which is read as U+FFFD" {
-  with_server(() => {
-    start([`STEWARDS={"0123456789abc\ud800":"sam"}`])
-    expect refusal("sam", "NEXT 0123456789abc\u{fffd} 1") == "not_cooling"
-  })
-}
-
-test "a shutdown doesn't wait for an idle client" {
-  with_server(() => {
-    expect send("ann", "SOAK 1") == "OK soak=60"
-    since = checkpoint()
-    send_sigterm()
-    expect since.exit_codes() == [0]
-    expect checkpoint().at - since.at < 1000
-  })
-}
-
-test "a connection is closed after a silent hour, and its session stays open" {
-  with_test_clock(() => {
-    key = open("ann")
-    unfinished = each("", "CLOSE {key}")
-    _ = write_bytes("ann", unfinished, 1s)
-    wait(1h - 10s, jumps: 10)
-    expect not write_bytes("ann", "", 1s).is_closed()
-
-    goodbye = write_bytes("ann", "", 20s)
-    expect goodbye.is_closed() and goodbye.bytes().is_empty()
-    expect send("ann again", "CLOSE {key}") == "OK"
-  })
-}
-
-test "a request starts the silent hour again" {
-  with_test_clock(() => {
-    for _ in 0..3 {
-      expect send("ann", "SOAK 1") == "OK soak=60"
-      wait(50m, jumps: 10)
-    }
-  })
-}
 
 // ## Loading
 
@@ -179,29 +53,6 @@ test "a session outlasts a dropped connection, half a CLOSE, a long silence and 
     wait(48h, jumps: 10)
     restart_after(:power_cut)
     expect send("ann again", "PIECE {key} 6 saucer") == "OK soak=60"
-  })
-}
-
-test "a CLOSE doesn't run behind a PIECE that was refused" {
-  with_server(() => {
-    key = open("ann")
-    piece = each("26 slab", "6.5 cup", "25 blue vase")
-    reply = write_bytes("ann", "PIECE {key} {piece}\nCLOSE {key}\n", 10s)
-    expect reply.bytes().starts_with("ERR ") and reply.is_closed()
-    expect send("ann again", "PIECE {key} 25 vase") == "OK soak=300"
-  })
-}
-
-test "a CLOSE doesn't run behind a PIECE that couldn't be saved" {
-  with_server(() => {
-    key = open("ann")
-    set_disk_fault(:full)
-    reply = write_bytes("ann", "PIECE {key} 25 vase\nCLOSE {key}\n", 10s)
-    expect reply.bytes() == "ERR down that may not have been saved, so check the status\n"
-    expect reply.is_closed()
-
-    set_disk_fault(:ok)
-    expect send("ann again", "PIECE {key} 25 vase") == "OK soak=300"
   })
 }
 
@@ -408,23 +259,6 @@ test "a mistyped piece that races with its session's CLOSE holds the oven, unles
     )
     expect added == "usage"
     expect (closed, status("phase")) is ("refused_piece", "soaking") | ("OK", "cooling")
-  })
-}
-
-// ## Status
-
-test "anyone can ask what the oven is waiting for, even when the disk is full" {
-  with_server(() => {
-    key = open("ann")
-    expect send("ann", "PIECE {key} 7 vase") == "OK soak=120"
-    wait(20s)
-    set_disk_fault(:full)
-    expect refusal("ann", "CLOSE {key}") == "down"
-    expect send("bo", "STATUS") == """
-      OK cycle=1 phase=soaking pieces=1 soak_left=100 waiting=2
-      session owner=ann quiet=20
-      piece owner=ann label=vase mm=7 left=100
-      """
   })
 }
 

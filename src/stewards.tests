@@ -1,8 +1,10 @@
-// Starts the real main with drawn lists of stewards, in each form that STEWARDS can have.
+// Starts the real main with good and bad lists of stewards, in each form that STEWARDS can have.
 import json
 import shlex
-import server/scenarios { count_writes_containing, start_command, write_bytes }
-import ./scenes/helpers { command_line, with_stopped_server }
+import server/scenarios { count_writes_containing, start, start_command, write_bytes }
+import ./scenes/helpers {
+  command_line, example_table, open, refusal, send, token, with_server, with_stopped_server,
+}
 
 with scenarios
 
@@ -108,5 +110,40 @@ test "the server doesn't start without a steward, and no message suggests that" 
     message = server.stderr()
     expect message.starts_with("error: STEWARDS: it has to list at least one steward")
     expect not message.contains(`{}`) and not message.contains("zz")
+  })
+}
+
+test "the server doesn't start with a token that's short or can't be sent" {
+  stewards: Text = each(
+    "sam:1234",
+    "sam:{token[..15]}",
+    "sam:{"z".repeat(257)}",
+    "sam:0123456789 abcdefghij",
+    "sam:{token},kit:1234",
+    `{"1234":"sam"}`,
+  )
+  with_stopped_server(soak_table: example_table, () => {
+    attempt = start_command("'STEWARDS={stewards}' DATA=data {command_line}")
+    expect attempt.wait_for_exit(5s) == 2 and attempt.stdout() == ""
+    expect count_writes_containing("") == 0
+
+    // The message is exact, so it has no part of any token.
+    expect attempt.stderr() == "error: STEWARDS: each token has to be one word of 16 to 256 bytes\n"
+  })
+}
+
+test "a steward with the shortest or the longest token can take over the longest name" {
+  secret = "z".repeat(each(16, 256))
+  with_server(stewards: "sam:{secret}", () => {
+    name = "a".repeat(40)
+    _ = open(name)
+    expect send("sam", "TAKEOVER {secret} {name}").starts_with("OK key=")
+  })
+}
+
+test "a token in JSON may have half a surrogate pair, which is read as U+FFFD" {
+  with_server(() => {
+    start([`STEWARDS={"0123456789abc\ud800":"sam"}`])
+    expect refusal("sam", "NEXT 0123456789abc\u{fffd} 1") == "not_cooling"
   })
 }

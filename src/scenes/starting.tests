@@ -1,0 +1,36 @@
+// What the server needs in order to start. ../stewards.tests has the checks of STEWARDS.
+import server/scenarios { remove_file, run_command }
+import ./helpers { command_line, send, table_file, with_server, with_stopped_server }
+
+with scenarios
+
+test "the server doesn't start without a good soak table" {
+  with_stopped_server(soak_table: "6 30\n12 6\n", () => {
+    out_of_order = run_command(command_line)
+    expect out_of_order.exit_code == 2 and out_of_order.stderr.contains("line 2 has a shorter soak")
+
+    remove_file(table_file)
+    expect run_command(command_line).exit_code == 2
+  })
+}
+
+test "the server doesn't start with a slip in the cooling times, and names its line" {
+  (rows, line) = each(
+    ("6 30 120\n12 60", 2),
+    ("6 30 120\n12 60 119", 2),
+    ("6 30 120\n12 60 1000001", 2),
+    ("6 30 120\n12 60 240 5", 2),
+    ("6 30\n12 60 240", 2),
+    ("6 30 0", 1),
+  )
+  with_stopped_server(soak_table: rows, () => {
+    attempt = run_command(command_line)
+    expect attempt.exit_code == 2 and attempt.stderr.contains("line {line} ")
+  })
+}
+
+test "two rows may have the same cooling time" {
+  with_server(soak_table: "6 30 120\n12 60 120\n", () => {
+    expect send("ann", "COOL 12") == "OK cool=7200"
+  })
+}
