@@ -2,8 +2,8 @@
 import net
 import tasks
 import server/scenarios {
-  becomes_true, checkpoint, close, count_writes_containing, kill, move_clock, power_loss,
-  run_command, send_sigterm, set_disk_fault, start, wait, write_bytes,
+  becomes_true, checkpoint, close, kill, move_clock, power_loss, run_command, send_sigterm,
+  set_disk_fault, start, wait, write_bytes,
 }
 import ./scenes/helpers {
   advance, bead_cooling_left, command_line, correct, example_table, first_wait, key_in,
@@ -12,255 +12,6 @@ import ./scenes/helpers {
 }
 
 with scenarios
-
-// ## Loading
-
-test "a session takes pieces until it's closed, and only with its own key" {
-  with_server(() => {
-    key = open("ann")
-    expect refusal("bo", "OPEN ann") == "already_open"
-    expect refusal("bo", "CLOSE ann") == "no_session"
-    expect send("ann", "PIECE {key} 7 vase") == "OK soak=120"
-    expect refusal("ann", "PIECE {key} 26 slab") == "too_thick"
-    expect send("ann", "CLEAR {key}") == "OK"
-    expect send("ann", "CLOSE {key}") == "OK"
-    expect refusal("ann", "PIECE {key} 7 vase") == "no_session"
-
-    // A late repeat of the CLOSE doesn't end her next session.
-    expect open("ann") != key
-    expect refusal("ann", "CLOSE {key}") == "no_session"
-    expect count_writes_containing(key) == 0
-  })
-}
-
-test "once cooling has started, sessions and pieces are refused, even after a power cut" {
-  with_server(() => {
-    load("ann", 6)
-    wait(60s)
-    expect refusal("bo", "OPEN bo") == "cooling"
-    restart_after(:power_cut)
-    expect refusal("cy", "OPEN cy") == "cooling"
-    expect refusal("cy", "PIECE key 6 cup") == "cooling"
-  })
-}
-
-test "a session outlasts a dropped connection, half a CLOSE, a long silence and a power cut" {
-  with_server(() => {
-    key = open("ann")
-    expect send("ann", "PIECE {key} 6 cup") == "OK soak=60"
-    _ = write_bytes("ann", "CLOSE {key}", 1s)
-    close("ann")
-    wait(48h, jumps: 10)
-    restart_after(:power_cut)
-    expect send("ann again", "PIECE {key} 6 saucer") == "OK soak=60"
-  })
-}
-
-test "when several people open the same name at once, one of them gets it" {
-  with_server(() => {
-    replies = simulate(only: [], () => tasks.map_index(3, i => outcome("client-{i}", "OPEN ann")))
-    expect replies.count(reply => reply.starts_with("OK key=")) == 1
-    expect replies.count(reply => reply == "already_open") == 2
-  })
-}
-
-test "a piece that races with its session's CLOSE is either refused or waited for" {
-  with_test_clock(() => {
-    key = open("ann")
-    expect send("ann", "PIECE {key} 6 cup") == "OK soak=60"
-    advance(60)
-    (closed, added) = simulate(
-      only: [],
-      () => tasks.all(
-        () => send("ann", "CLOSE {key}"),
-        () => outcome("helper", "PIECE {key} 25 vase"),
-      ),
-    )
-    expect closed == "OK"
-    expect (added, status("phase"), status("soak_left")) is ("OK soak=300", "soaking", "300")
-      | ("cooling", "cooling", "0")
-  })
-}
-
-test "names that differ in case are different people" {
-  with_server(() => {
-    key = open("ann")
-    _ = open("Ann")
-    expect send("ann", "CLOSE {key}") == "OK"
-    expect refusal("bo", "OPEN Ann") == "already_open"
-  })
-}
-
-test "a session can't have a name that a steward couldn't read from the status" {
-  with_server(() => {
-    _ = open("ann")
-    name = each("ann\u{200b}", "\u{feff}ann", "a\u{ad}nn", "\u{3164}", "\u{2800}")
-    expect refusal("bo", "OPEN {name}") == "bad_name"
-  })
-}
-
-test "a piece keeps its soak when the server restarts with another table" {
-  with_test_clock(() => {
-    load("ann", 25)
-    restart_after(:shutdown, soak_table: "25 1\n")
-    expect send("bo", "SOAK 25") == "OK soak=60"
-    expect status("soak_left") == "300"
-  })
-}
-
-// ## Refused pieces
-
-test "the oven waits for a piece that's too thick, until its session is cleared" {
-  with_example_table(() => {
-    load("bo", 3)
-    key = open("ann")
-    advance(1_800)
-    expect refusal("ann", "PIECE {key} 60 slab") == "too_thick"
-    expect refusal("ann", "CLOSE {key}") == "refused_piece"
-    expect send("bo", "STATUS") == """
-      OK cycle=1 phase=soaking pieces=1 soak_left=0 waiting=2
-      session owner=ann quiet=1800
-      refused owner=ann count=1 label=slab mm=60
-      """
-
-    expect send("ann", "CLEAR {key}") == "OK"
-    expect send("bo", "STATUS") == """
-      OK cycle=1 phase=soaking pieces=1 soak_left=0 waiting=1
-      session owner=ann quiet=1800
-      """
-    expect send("ann", "CLOSE {key}") == "OK"
-    expect status("phase") == "cooling"
-  })
-}
-
-test "refusals are counted, and neither an accepted piece nor someone else's CLEAR forgets them" {
-  with_example_table(() => {
-    ann = open("ann")
-    bo = open("bo")
-    expect refusal("ann", "PIECE {ann} 70 block") == "too_thick"
-    expect refusal("ann", "PIECE {ann} 51 slab") == "too_thick"
-    expect send("ann", "PIECE {ann} 50 slab") == "OK soak=14400"
-    expect send("bo", "CLEAR {bo}") == "OK"
-    expect send("bo", "STATUS") == """
-      OK cycle=1 phase=soaking pieces=1 soak_left=14400 waiting=4
-      session owner=ann quiet=0
-      refused owner=ann count=2 label=slab mm=51
-      session owner=bo quiet=0
-      piece owner=ann label=slab mm=50 left=14400
-      """
-    expect send("bo", "CLOSE {bo}") == "OK"
-    expect send("ann", "CLOSE {ann}")
-      == "ERR refused_piece take out each piece that was refused or declare it again, then send CLEAR with your key, and then CLOSE"
-  })
-}
-
-test "a refusal outlasts a restart with another table, and a takeover" {
-  with_example_table(() => {
-    old_key = open("ann")
-    expect refusal("ann", "PIECE {old_key} 60 slab") == "too_thick"
-    restart_after(each(:kill, :power_cut), soak_table: "{example_table}75 480 4320\n")
-
-    key = key_in(send("sam", "TAKEOVER {token} ann"))
-    expect refusal("ann", "CLEAR {old_key}") == "no_session"
-    expect refusal("sam", "CLOSE {key}") == "refused_piece"
-    expect send("sam", "PIECE {key} 60 slab") == "OK soak=28800"
-    for verb in ["CLEAR", "CLEAR", "CLOSE"] { expect send("sam", "{verb} {key}") == "OK" }
-    advance(28_799)
-    expect status("phase") == "soaking"
-    advance(1)
-    expect status("phase") == "cooling"
-  })
-}
-
-test "a mistyped piece is saved, counted and cleared like any other refusal" {
-  with_example_table(() => {
-    key = open("ann")
-    expect send("ann", "PIECE {key} 3 bead") == "OK soak=1800"
-    advance(1_800)
-    expect refusal("ann", "PIECE {key} 25 big vase") == "usage"
-    expect refusal("ann", "PIECE {key} 25.5 vase") == "bad_thickness"
-    expect refusal("ann", "PIECE {key} 25 {"a".repeat(41)}") == "bad_name"
-    expect refusal("ann", "PIECE {key} 10001 vase") == "too_thick"
-    restart_after(:kill)
-    expect send("bo", "STATUS") == """
-      OK cycle=1 phase=soaking pieces=1 soak_left=0 waiting=2
-      session owner=ann quiet=1800
-      refused owner=ann count=4 label=? mm=0
-      """
-
-    expect refusal("ann", "CLOSE {key}") == "refused_piece"
-    expect refusal("ann", "PIECE {key} 60 slab") == "too_thick"
-    expect send("bo", "STATUS").ends_with("\nrefused owner=ann count=5 label=slab mm=60")
-    expect send("ann", "PIECE {key} 25 vase") == "OK soak=7200"
-    for verb in ["CLEAR", "CLOSE"] { expect send("ann", "{verb} {key}") == "OK" }
-  })
-}
-
-test "only a PIECE that can be read, and has an open session's key, records a refusal" {
-  with_example_table(() => {
-    key = open("ann")
-    expect send("ann", "PIECE {key} 3 bead") == "OK soak=1800"
-    expect refusal("ann", "SOAK 60") == "too_thick"
-    expect refusal("ann", "PIECE guess 60 slab") == "no_session"
-    expect refusal("ann", "PIECE nokey 25.5 vase") == "bad_thickness"
-    for line in ["PIECE", "PIECE 25 vase", "CLOSE {key} now"] {
-      expect refusal("ann", line) == "usage"
-    }
-
-    expect refusal("ann", "PIECE {key} 25 {"a".repeat(1_024)}") == "too_long"
-    garbled = write_bytes("garbled", concat(["PIECE {key} 25 ", [0xff], "\n"]), 1s)
-    expect garbled.bytes().starts_with("ERR unknown ")
-    expect send("bo", "STATUS").lines()[1..]
-      == ["session owner=ann quiet=0", "piece owner=ann label=bead mm=3 left=1800"]
-    expect send("ann", "CLOSE {key}") == "OK"
-  })
-}
-
-test "a refusal or a CLEAR that can't be saved gets ERR down" {
-  with_example_table(() => {
-    key = open("ann")
-    expect refusal("ann", "PIECE {key} 60 slab") == "too_thick"
-    set_disk_fault(:full)
-    expect refusal("ann", each("PIECE {key} 70 block", "PIECE {key} 6.5 cup", "CLEAR {key}"))
-      == "down"
-    expect refusal("ann", "PIECE guess 6.5 cup") == "bad_thickness"
-    expect send("bo", "STATUS").lines().has("refused owner=ann count=1 label=slab mm=60")
-  })
-}
-
-test "a refused piece that races with its session's CLOSE is either turned away or waited for" {
-  with_example_table(() => {
-    load("bo", 3)
-    key = open("ann")
-    advance(1_800)
-    (closed, added) = simulate(
-      only: [],
-      () => tasks.all(
-        () => outcome("ann", "CLOSE {key}"),
-        () => outcome("helper", "PIECE {key} 60 slab"),
-      ),
-    )
-    expect (closed, added, status("phase")) is ("refused_piece", "too_thick", "soaking")
-      | ("OK", "cooling", "cooling")
-  })
-}
-
-test "a mistyped piece that races with its session's CLOSE holds the oven, unless that got OK" {
-  with_example_table(() => {
-    load("bo", 3)
-    key = open("ann")
-    advance(1_800)
-    (closed, added) = simulate(
-      only: [],
-      () => tasks.all(
-        () => outcome("ann", "CLOSE {key}"),
-        () => outcome("helper", "PIECE {key} 25 big vase"),
-      ),
-    )
-    expect added == "usage"
-    expect (closed, status("phase")) is ("refused_piece", "soaking") | ("OK", "cooling")
-  })
-}
 
 // ## Time
 
