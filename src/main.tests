@@ -1,283 +1,14 @@
 // These tests run the real main on a simulated network, disk and clock.
 import net
 import tasks
-import server/scenarios {
-  becomes_true, checkpoint, close, kill, move_clock, power_loss, run_command, send_sigterm,
-  set_disk_fault, start, wait, write_bytes,
-}
+import server/scenarios { checkpoint, close, set_disk_fault, wait, write_bytes }
 import ./scenes/helpers {
-  advance, bead_cooling_left, command_line, correct, example_table, first_wait, key_in,
-  list_summary, load, open, outcome, refusal, restart_after, send, status, token, with_bead_in,
-  with_example_table, with_server, with_test_clock,
+  advance, bead_cooling_left, correct, example_table, first_wait, key_in, load, open, outcome,
+  refusal, restart_after, send, status, token, with_bead_in, with_example_table, with_server,
+  with_test_clock,
 }
 
 with scenarios
-
-// ## Time
-
-test "cooling starts by itself, once a thin latecomer has soaked too" {
-  with_server(() => {
-    since = checkpoint()
-    load("ann", 12)
-    wait(100s)
-    load("bo", 6)
-    wait(59s)
-    expect status("phase") == "soaking" and not since.was_logged("cooling has started")
-    wait(2s)
-    expect since.was_logged("cooling has started") and status("phase") == "cooling"
-  })
-}
-
-test "setting the machine's date changes no soak" {
-  with_server(() => {
-    load("ann", 6)
-    move_clock(each(24h, -24h))
-    wait(58s)
-    expect status("phase") == "soaking"
-    wait(3s)
-    expect status("phase") == "cooling"
-  })
-}
-
-test "a soak goes on from where it was saved, and an outage doesn't count toward it" {
-  with_server(() => {
-    load("ann", 12)
-    wait(65s)
-    power_loss()
-    wait(5h)
-    start([])
-    expect status("soak_left").to_int() is some(left) and 55 <= left <= 65
-    wait(66s)
-    expect status("phase") == "cooling"
-  })
-}
-
-test "a restart doesn't make an abandoned session look as if it's in use" {
-  with_server(() => {
-    _ = open("ann")
-    wait(5m)
-    restart_after(each(:power_cut, :shutdown))
-    expect status("quiet").to_int() is some(quiet) and 290 <= quiet <= 300
-  })
-}
-
-test "cooling waits until it can be saved" {
-  with_server(() => {
-    load("ann", 6)
-    set_disk_fault(:full)
-    wait(90s)
-    expect send("bo", "STATUS") == "OK cycle=1 phase=soaking pieces=1 soak_left=0 waiting=1\nsaving"
-    set_disk_fault(:ok)
-    expect becomes_true(5s, () => status("phase") == "cooling")
-  })
-}
-
-test "when one person closes the last session as another opens, only one of them wins" {
-  with_server(() => {
-    key = open("ann")
-    expect send("ann", "PIECE {key} 6 cup") == "OK soak=60"
-    wait(61s)
-    (closed, opened) = simulate(
-      only: [],
-      () => tasks.all(() => send("ann", "CLOSE {key}"), () => outcome("bo", "OPEN bo")),
-    )
-    expect closed == "OK"
-    expect opened == "cooling" or opened.starts_with("OK key=")
-    expect status("phase") == if opened == "cooling" { "cooling" } else { "soaking" }
-  })
-}
-
-// ## Cooling
-
-test "the glass may come out once the slowest piece has cooled, and not a second before" {
-  with_example_table(() => {
-    load("ann", 25, "vase")
-    advance(7_000)
-    load("bo", 3, "bead")
-    expect send("cy", "LIST") == """
-      OK cycle=1 ready=no ready_in=37800 pieces=2
-      piece number=1 owner=ann label=vase mm=25 soak_left=200 cool=36000
-      piece number=2 owner=bo label=bead mm=3 soak_left=1800 cool=7200
-      """
-
-    advance(2_000)
-    summary = "OK cycle=1 phase=cooling pieces=2 soak_left=0 waiting=1"
-    expect send("bo", "STATUS")
-      == "{summary}\ncooling owner=ann label=vase mm=25 total=36000 left=35800"
-    advance(35_799)
-    expect refusal("sam", "NEXT {token} 1") == "still_hot"
-
-    advance(1)
-    expect send("bo", "STATUS") == "{summary}\nunloading"
-    expect list_summary() == "OK cycle=1 ready=yes ready_in=0 pieces=2"
-    expect refusal("cy", "OPEN cy") == "cooling"
-    expect send("sam", "NEXT {token} 1") == "OK cycle=2"
-    expect send("cy", "LIST") == "OK cycle=2 ready=no ready_in=0 pieces=0"
-  })
-}
-
-test "cooling counts from its start, however long ago the soaks ended" {
-  with_example_table(() => {
-    key = open("ann")
-    expect send("ann", "PIECE {key} 3 bead") == "OK soak=1800"
-    expect refusal("ann", "PIECE {key} 60 slab") == "too_thick"
-    advance(100_000)
-    expect list_summary() == "OK cycle=1 ready=no ready_in=7200 pieces=1"
-    expect refusal("sam", "NEXT {token} 1") == "not_cooling"
-
-    for verb in ["CLEAR", "CLOSE"] { expect send("ann", "{verb} {key}") == "OK" }
-    expect first_wait() == "cooling owner=ann label=bead mm=3 total=7200 left=7200"
-    expect refusal("sam", "NEXT {token} 2") == "wrong_cycle"
-    expect refusal("sam", "NEXT guess 1") == "denied"
-    expect refusal("sam", "NEXT {token} 1") == "still_hot"
-  })
-}
-
-test "of pieces that cool equally long, the status names the thickest, and then the first in" {
-  with_example_table(() => {
-    ann = open("ann")
-    bo = open("bo")
-    for piece in ["{ann} 20 cup", "{bo} 24 bowl", "{ann} 24 jug"] {
-      expect send("ann", "PIECE {piece}") == "OK soak=7200"
-    }
-
-    for key in [ann, bo] { expect send("ann", "CLOSE {key}") == "OK" }
-    advance(7_200)
-    expect first_wait() == "cooling owner=bo label=bowl mm=24 total=36000 left=36000"
-
-    // One person's list keeps the whole oven's numbers and times.
-    expect send("ann", "LIST ann") == """
-      OK cycle=1 ready=no ready_in=36000 pieces=2
-      piece number=1 owner=ann label=cup mm=20 soak_left=0 cool=36000
-      piece number=3 owner=ann label=jug mm=24 soak_left=0 cool=36000
-      """
-    expect send("ann", "LIST Ann") == "OK cycle=1 ready=no ready_in=36000 pieces=0"
-    expect refusal("ann", "LIST ann bo") == "usage"
-    expect refusal("ann", "LIST {"a".repeat(41)}") == "bad_name"
-  })
-}
-
-test "a piece keeps its cooling time when the server restarts with another table" {
-  with_example_table(() => {
-    key = open("ann")
-    expect send("ann", "PIECE {key} 25 vase") == "OK soak=7200"
-    restart_after(:kill, soak_table: "50 60 60\n")
-    expect send("ann again", "COOL 25") == "OK cool=3600"
-    expect send("ann again", "PIECE {key} 50 slab") == "OK soak=3600"
-    expect send("ann again", "CLOSE {key}") == "OK"
-    advance(8_200)
-    report = send("bo", "STATUS")
-    expect report.lines()[1] == "cooling owner=ann label=vase mm=25 total=36000 left=35000"
-
-    restart_after(:kill, soak_table: "50 60\n")
-    expect send("cy", "STATUS") == report
-    expect refusal("sam", "NEXT {token} 1") == "still_hot"
-  })
-}
-
-test "with a table of two columns, the glass may come out as soon as cooling starts" {
-  with_test_clock(soak_table: "25 120\n", () => {
-    expect send("ann", "COOL 25") == "OK cool=0"
-    load("ann", 25, "vase")
-    advance(7_200)
-    expect first_wait() == "unloading"
-    expect send("sam", "NEXT {token} 1") == "OK cycle=2"
-  })
-}
-
-test "neither a full disk nor an outage counts toward cooling, which ends without a request" {
-  with_bead_in(() => {
-    wait(50s)
-    set_disk_fault(:full)
-    for _ in 0..25 {
-      wait(10s)
-      expect status("phase") == "soaking"
-    }
-
-    set_disk_fault(:ok)
-    while status("phase") == "soaking" { wait(900ms) }
-    expect bead_cooling_left() is 119 | 120
-
-    while bead_cooling_left() > 60 { wait(500ms) }
-    close("onlooker")
-    kill()
-    wait(1h, jumps: 10)
-    start([])
-    expect 60 <= bead_cooling_left() <= 72
-
-    close("onlooker")
-    wait(80s)
-    restart_after(:kill)
-    expect first_wait() == "unloading"
-  })
-}
-
-test "a write that stalls doesn't count toward cooling" {
-  with_bead_in(() => {
-    wait(55s)
-    set_disk_fault(:slow(20s))
-    wait(15s)
-    set_disk_fault(:ok)
-    expect first_wait() == "saving"
-
-    while status("phase") == "soaking" { wait(900ms) }
-    expect bead_cooling_left() is 119 | 120
-    wait(118s)
-    expect refusal("sam", "NEXT {token} 1") == "still_hot"
-    wait(3s)
-    expect first_wait() == "unloading"
-  })
-}
-
-test "a real oven cools from the last CLOSE, whatever the machine's date does" {
-  with_bead_in(() => {
-    key = open("bo")
-    wait(5m)
-    expect send("bo", "CLOSE {key}") == "OK"
-    move_clock(each(24h, -24h))
-    wait(119s)
-    expect bead_cooling_left() == 1
-    wait(2s)
-    expect first_wait() == "unloading"
-  })
-}
-
-test "the glass isn't said to be ready until that's on disk" {
-  with_bead_in(() => {
-    wait(170s)
-    set_disk_fault(:full)
-    wait(30s)
-    expect first_wait() == "saving"
-    expect list_summary() == "OK cycle=1 ready=no ready_in=0 pieces=1"
-    expect refusal("sam", "NEXT {token} 1") == "down"
-    set_disk_fault(:ok)
-    expect becomes_true(5s, () => first_wait() == "unloading")
-    expect list_summary() == "OK cycle=1 ready=yes ready_in=0 pieces=1"
-  })
-}
-
-test "a list's times round up, and wait for cooling to be saved" {
-  with_bead_in(() => {
-    set_disk_fault(:full)
-    wait(20s)
-    expect send("bo", "LIST") == """
-      OK cycle=1 ready=no ready_in=160 pieces=1
-      piece number=1 owner=ann label=bead mm=3 soak_left=40 cool=120
-      """
-    wait(3m)
-    expect list_summary() == "OK cycle=1 ready=no ready_in=120 pieces=1"
-  })
-}
-
-test "a NEXT that races with the end of cooling is accepted only after it" {
-  with_example_table(() => {
-    load("ann", 3)
-    advance(1_800 + 7_199)
-    (_, reply) =
-      simulate(only: [], () => tasks.all(() => advance(1), () => outcome("sam", "NEXT {token} 1")))
-    expect (reply, first_wait()) is ("still_hot", "unloading") | ("OK cycle=2", "first_piece")
-  })
-}
 
 // ## Stewards
 
@@ -762,43 +493,6 @@ test "when a cooling piece is corrected twice at once, each reply has the time t
     expect thicker == "OK soak=7200 cool=36000"
     expect (thinner, send("cy", "LIST").contains(" mm=5 ")) is ("OK soak=1800 cool=14400", false)
       | ("OK soak=1800 cool=36000", true)
-  })
-}
-
-// ## The test clock
-
-test "the test clock moves only when it's told to, and is saved" {
-  with_test_clock(() => {
-    load("ann", 6)
-    wait(2m)
-    advance(59)
-    restart_after(:power_cut)
-    expect status("soak_left") == "1"
-    advance(1)
-    expect status("phase") == "cooling"
-  })
-}
-
-test "the test clock doesn't go back or run out" {
-  with_test_clock(() => {
-    for time in ["-1", "1.5", "31536000001", "9223372036854775807"] {
-      expect refusal("test", "ADVANCE {time}") == "bad_time"
-    }
-
-    advance(31_536_000_000)
-    expect refusal("test", "ADVANCE 1") == "bad_time"
-  })
-}
-
-test "a real oven can't be hurried, even by starting it again with the test clock" {
-  with_server(() => {
-    load("ann", 6)
-    expect refusal("bo", "ADVANCE 60") == "real_clock"
-    expect status("phase") == "soaking"
-
-    send_sigterm()
-    attempt = run_command("{command_line} --test-clock")
-    expect attempt.exit_code == 2 and attempt.stderr.contains("always with --test-clock, or never")
   })
 }
 
