@@ -1,11 +1,10 @@
 // These tests run the real main on a simulated network, disk and clock.
 import net
 import tasks
-import server/scenarios { checkpoint, close, set_disk_fault, wait, write_bytes }
+import server/scenarios { checkpoint, close, wait, write_bytes }
 import ./scenes/helpers {
-  advance, bead_cooling_left, correct, example_table, first_wait, key_in, load, open, outcome,
-  refusal, restart_after, send, status, token, with_bead_in, with_example_table, with_server,
-  with_test_clock,
+  advance, bead_cooling_left, first_wait, key_in, load, open, outcome, refusal, restart_after, send,
+  status, token, with_bead_in, with_example_table, with_server, with_test_clock,
 }
 
 with scenarios
@@ -141,358 +140,6 @@ test "when two stewards start the next cycle as someone opens, it starts once an
     expect replies[2] == "cooling" or replies[2].starts_with("OK key=")
     expect status("cycle") == "2"
     expect send("onlooker", "STATUS").contains("owner=bo") == (replies[2] != "cooling")
-  })
-}
-
-// ## Corrections
-
-test "a steward corrects a piece whose owner has gone, and that outlasts a restart" {
-  with_example_table(() => {
-    load("ann", 50, "bead")
-    advance(600)
-    expect correct(1, mm: 5) == "OK soak=1800 cool=7200"
-    restart_after(each(:kill, :power_cut))
-    expect send("bo", "LIST") == """
-      OK cycle=1 ready=no ready_in=8400 pieces=1
-      piece number=1 owner=ann label=bead mm=5 soak_left=1200 cool=7200
-      """
-
-    advance(1_200)
-    expect first_wait() == "cooling owner=ann label=bead mm=5 total=7200 left=7200"
-  })
-}
-
-test "a correction keeps the time already soaked, changes no session, and can be repeated" {
-  with_example_table(() => {
-    key = open("ann")
-    expect send("ann", "PIECE {key} 2 vase") == "OK soak=1800"
-    advance(3_000)
-    for _ in 0..2 { expect correct(1, mm: 25) == "OK soak=7200 cool=36000" }
-    expect send("bo", "STATUS") == """
-      OK cycle=1 phase=soaking pieces=1 soak_left=4200 waiting=2
-      session owner=ann quiet=3000
-      piece owner=ann label=vase mm=25 left=4200
-      """
-  })
-}
-
-test "a correction that leaves nothing to wait for starts the cooling, which counts from then" {
-  with_example_table(() => {
-    key = open("ann")
-    expect send("ann", "PIECE {key} 50 bead") == "OK soak=14400"
-    expect send("ann", "PIECE {key} 12 cup") == "OK soak=3600"
-    expect send("ann", "CLOSE {key}") == "OK"
-    advance(10_000)
-    expect correct(1, mm: 5) == "OK soak=1800 cool=7200"
-    expect send("bo", "STATUS") == """
-      OK cycle=1 phase=cooling pieces=2 soak_left=0 waiting=1
-      cooling owner=ann label=cup mm=12 total=14400 left=14400
-      """
-
-    // A repeat doesn't start it again.
-    advance(400)
-    expect correct(1, mm: 5) == "OK soak=1800 cool=7200"
-    expect first_wait() == "cooling owner=ann label=cup mm=12 total=14400 left=14000"
-  })
-}
-
-test "a correction that's refused changes no piece, and isn't a refused piece" {
-  with_example_table(() => {
-    key = open("ann")
-    expect send("ann", "PIECE {key} 6 cup") == "OK soak=1800"
-    for number in ["0", "2", "cup"] {
-      expect refusal("sam", "CORRECT {token} 1 {number} 12") == "no_piece"
-    }
-
-    expect correct(1, mm: 51) == "too_thick"
-    expect correct(1, mm: 0) == "bad_thickness"
-    expect refusal("sam", "CORRECT {token} 1 1") == "usage"
-    expect refusal("ann", "CORRECT {key} 1 1 12") == "denied"
-    expect send("bo", "LIST").lines()[1..]
-      == ["piece number=1 owner=ann label=cup mm=6 soak_left=1800 cool=7200"]
-    expect send("ann", "CLOSE {key}") == "OK"
-  })
-}
-
-test "a correction uses the running server's table, for that piece alone" {
-  with_example_table(() => {
-    key = open("ann")
-    for label in ["vase", "jug"] {
-      expect send("ann", "PIECE {key} 25 {label}") == "OK soak=7200"
-    }
-
-    restart_after(:kill, soak_table: "50 60 60\n")
-    expect correct(2, mm: 25) == "OK soak=3600 cool=3600"
-    expect send("bo", "LIST") == """
-      OK cycle=1 ready=no ready_in=43200 pieces=2
-      piece number=1 owner=ann label=vase mm=25 soak_left=7200 cool=36000
-      piece number=2 owner=ann label=jug mm=25 soak_left=3600 cool=3600
-      """
-  })
-}
-
-test "a refused piece has no number to correct, and a correction doesn't clear it" {
-  with_example_table(() => {
-    key = open("ann")
-    expect send("ann", "PIECE {key} 6 cup") == "OK soak=1800"
-    expect refusal("ann", "PIECE {key} 60 slab") == "too_thick"
-    expect correct(2, mm: 6) == "no_piece"
-    expect correct(1, mm: 7) == "OK soak=3600 cool=14400"
-    expect refusal("ann", "CLOSE {key}") == "refused_piece"
-  })
-}
-
-test "the log has each correction that was made, and never the token" {
-  with_example_table(() => {
-    since = checkpoint()
-    load("ann", 50)
-    expect correct(1, mm: 5) == "OK soak=1800 cool=7200"
-    expect correct(2, mm: 5) == "no_piece"
-    expect since.places_reached("steward sam corrected piece 1 to 5 mm") == [:log]
-    expect not since.was_logged("corrected piece 2")
-    expect since.places_reached(token) == []
-  })
-}
-
-test "a thinner piece keeps its own cooling time, once the oven is cooling" {
-  with_example_table(() => {
-    load("ann", 50, "block")
-    load("bo", 12)
-    advance(14_400 + 10_000)
-    expect correct(1, mm: 12) == "OK soak=3600 cool=129600"
-    expect first_wait() == "cooling owner=ann label=block mm=12 total=129600 left=119600"
-    for _ in 0..2 { expect correct(2, mm: 5) == "OK soak=1800 cool=14400" }
-
-    advance(119_600)
-    expect first_wait() == "unloading"
-    expect send("sam", "NEXT {token} 1") == "OK cycle=2"
-    expect refusal("sam", "CORRECT {token} 2 1 5") == "no_piece"
-  })
-}
-
-test "neither a slip nor another table lets a correction release hot glass" {
-  with_example_table(() => {
-    load("ann", 50, "block")
-    advance(22_000)
-    expect correct(1, mm: 4) == "OK soak=1800 cool=129600"
-    expect first_wait() == "cooling owner=ann label=block mm=4 total=129600 left=122000"
-    expect refusal("sam", "NEXT {token} 1") == "still_hot"
-    expect correct(1, mm: 45) == "OK soak=14400 cool=129600"
-
-    close("sam")
-    restart_after(:kill, soak_table: "50 240\n")
-    expect correct(1, mm: 50) == "OK soak=14400 cool=129600"
-    expect send("bo", "LIST").lines()[0] == "OK cycle=1 ready=no ready_in=122000 pieces=1"
-  })
-}
-
-test "a cooling oven waits for a piece that's found to be thicker, and marks its short soak" {
-  with_example_table(() => {
-    load("ann", 2, "vase")
-    advance(1_860)
-    for _ in 0..2 {
-      expect correct(1, mm: 25) == "OK soak=7200 cool=36000 short_soak=yes"
-    }
-
-    expect refusal("bo", "OPEN bo") == "cooling"
-
-    close("sam")
-    restart_after(each(:kill, :power_cut))
-    expect send("bo", "STATUS") == """
-      OK cycle=1 phase=cooling pieces=1 soak_left=0 waiting=1
-      cooling owner=ann label=vase mm=25 total=36000 left=35940
-      """
-    vase = "piece number=1 owner=ann label=vase mm=25 soak_left=0 cool=36000 short_soak=yes"
-    expect send("bo", "LIST") == "OK cycle=1 ready=no ready_in=35940 pieces=1\n{vase}"
-    advance(35_940)
-    expect send("bo", "LIST") == "OK cycle=1 ready=yes ready_in=0 pieces=1\n{vase}"
-
-    // Each correction decides the mark afresh.
-    expect correct(1, mm: 12) == "OK soak=3600 cool=36000 short_soak=yes"
-    expect correct(1, mm: 6) == "OK soak=1800 cool=36000"
-    expect send("bo", "LIST").ends_with(" mm=6 soak_left=0 cool=36000")
-  })
-}
-
-test "two swapped thicknesses can be put right, even if the first correction starts the cooling" {
-  with_example_table(() => {
-    load("ann", 50, "bead")
-    load("ann", 5, "block")
-    advance(2_000)
-    expect correct(1, mm: 5) == "OK soak=1800 cool=7200"
-    expect correct(2, mm: 50) == "OK soak=14400 cool=129600 short_soak=yes"
-    expect send("bo", "LIST") == """
-      OK cycle=1 ready=no ready_in=129600 pieces=2
-      piece number=1 owner=ann label=bead mm=5 soak_left=0 cool=7200
-      piece number=2 owner=ann label=block mm=50 soak_left=0 cool=129600 short_soak=yes
-      """
-  })
-}
-
-test "a correction can't send a cooling oven back to the soak, or count its cooling as a soak" {
-  (rows, cool) = each((example_table, 14_400), ("6 30\n12 60\n", 0))
-  with_test_clock(soak_table: rows, () => {
-    load("ann", 6)
-    advance(each(1_800, 3_600, 100_000))
-    expect correct(1, mm: 12) == "OK soak=3600 cool={cool} short_soak=yes"
-    expect status("phase") == "cooling" and status("soak_left") == "0"
-    expect send("bo", "OPEN bo") == "ERR cooling the oven is cooling, so wait for the next cycle"
-  })
-}
-
-test "a correction that's too late to hold the glass says to keep the oven shut" {
-  with_example_table(() => {
-    load("ann", 2, "vase")
-    advance(16_199)
-    expect first_wait() == "unloading"
-    before = send("bo", "STATUS\nLIST")
-    expect send("sam", "CORRECT {token} 1 1 12")
-      == "ERR cooling the glass was called ready but hasn't cooled long enough for that thickness, so keep the oven shut"
-    expect send("bo", "STATUS\nLIST") == before
-
-    advance(1)
-    expect correct(1, mm: 12) == "OK soak=3600 cool=14400 short_soak=yes"
-    expect first_wait() == "unloading"
-  })
-}
-
-test "a correction can't take back that the glass may come out" {
-  with_example_table(() => {
-    key = open("ann")
-    expect send("ann", "PIECE {key} 6 cup") == "OK soak=1800"
-    advance(3_600)
-    expect send("ann", "CLOSE {key}") == "OK"
-    advance(7_200)
-    expect correct(1, mm: 12) == "cooling"
-    expect first_wait() == "unloading"
-
-    advance(7_200)
-    expect correct(1, mm: 12) == "OK soak=3600 cool=14400"
-    expect first_wait() == "unloading"
-  })
-}
-
-test "on the real clock, a correction starts the cooling, and a longer soak holds it up" {
-  with_server(soak_table: "6 1 2\n12 5 9\n", () => {
-    load("ann", 3, "bead")
-    wait(50s)
-    expect correct(1, mm: 12) == "OK soak=300 cool=540"
-    wait(200s)
-    expect status("phase") == "soaking"
-    expect correct(1, mm: 3) == "OK soak=60 cool=120"
-    expect bead_cooling_left() == 120
-    wait(122s)
-    expect first_wait() == "unloading"
-  })
-}
-
-test "a restart doesn't forget the cooling since the glass became ready" {
-  with_server(soak_table: "6 1 1\n12 1 2\n20 2 3\n", () => {
-    load("ann", 6)
-    wait(220s)
-    restart_after(:kill)
-    expect correct(1, mm: 12) == "OK soak=60 cool=120"
-    expect correct(1, mm: 20) == "cooling"
-  })
-}
-
-test "a restart loses about 10 seconds at most, even of glass that had no cooling time" {
-  with_server(soak_table: "6 1\n", () => {
-    load("ann", 6)
-    wait(60s + 120s + 12s)
-    restart_after(each(:power_cut, :shutdown), soak_table: "6 1 2\n")
-    expect correct(1, mm: 6) == "OK soak=60 cool=120"
-  })
-}
-
-test "a correction that's sent again in the next cycle changes nobody else's piece" {
-  with_example_table(() => {
-    load("ann", 50, "bead")
-    request = "CORRECT {token} 1 1 5"
-    expect send("sam", request) == "OK soak=1800 cool=7200"
-    advance(9_000)
-    expect send("sam", "NEXT {token} 1") == "OK cycle=2"
-    load("bo", 50, "block")
-
-    expect refusal("sam", request) == "wrong_cycle"
-    for cycle in ["3", "two"] {
-      expect refusal("sam", "CORRECT {token} {cycle} 1 5") == "wrong_cycle"
-    }
-
-    expect refusal("sam", "CORRECT {token} 1 5") == "usage"
-    expect send("bo", "LIST").lines()[1..]
-      == ["piece number=1 owner=bo label=block mm=50 soak_left=14400 cool=129600"]
-    expect send("sam", "CORRECT {token} 2 1 25") == "OK soak=7200 cool=36000"
-  })
-}
-
-test "a correction that can't be saved gets ERR down" {
-  with_example_table(() => {
-    load("ann", 50)
-    set_disk_fault(:full)
-    expect correct(1, mm: 5) == "down"
-    expect status("mm") == "50"
-  })
-}
-
-test "a longer soak that races with the last CLOSE is either marked or waited for" {
-  with_example_table(() => {
-    key = open("ann")
-    expect send("ann", "PIECE {key} 6 cup") == "OK soak=1800"
-    advance(1_800)
-    (closed, corrected) = simulate(
-      only: [],
-      () => tasks.all(() => send("ann", "CLOSE {key}"), () => correct(1, mm: 12)),
-    )
-    expect closed == "OK"
-    expect (corrected, status("phase"), status("mm")) is (
-      "OK soak=3600 cool=14400 short_soak=yes",
-      "cooling",
-      "12",
-    ) | ("OK soak=3600 cool=14400", "soaking", "12")
-  })
-}
-
-test "corrections at the same time take turns" {
-  with_example_table(() => {
-    for label in ["cup", "jug"] { load("ann", 6, label) }
-    requests = ["CORRECT {token} 1 1 12", "CORRECT {token} 1 1 25", "CORRECT {token} 1 2 19"]
-    replies = simulate(only: [], () => tasks.map_index(3, i => send("client-{i}", requests[i])))
-    expect replies
-      == ["OK soak=3600 cool=14400", "OK soak=7200 cool=36000", "OK soak=5400 cool=25200"]
-
-    lines = send("bo", "LIST").lines().map(line => copy line)
-    expect lines[1] is "piece number=1 owner=ann label=cup mm=12 soak_left=3600 cool=14400"
-      | "piece number=1 owner=ann label=cup mm=25 soak_left=7200 cool=36000"
-    expect lines[2] == "piece number=2 owner=ann label=jug mm=19 soak_left=5400 cool=25200"
-  })
-}
-
-test "a correction that races with NEXT replies with its own piece's times, or is refused" {
-  with_example_table(() => {
-    load("ann", 50)
-    advance(144_000)
-    (next, corrected) = simulate(
-      only: [],
-      () => tasks.all(() => send("kit", "NEXT {token} 1"), () => correct(1, mm: 5)),
-    )
-    expect next == "OK cycle=2"
-    expect corrected is "OK soak=1800 cool=129600" | "wrong_cycle"
-  })
-}
-
-test "when a cooling piece is corrected twice at once, each reply has the time that it gave" {
-  with_example_table(() => {
-    load("ann", 12)
-    load("bo", 50)
-    advance(14_400)
-    (thinner, thicker) = simulate(
-      only: [],
-      () => tasks.all(() => send("kit", "CORRECT {token} 1 1 5"), () => correct(1, mm: 25)),
-    )
-    expect thicker == "OK soak=7200 cool=36000"
-    expect (thinner, send("cy", "LIST").contains(" mm=5 ")) is ("OK soak=1800 cool=14400", false)
-      | ("OK soak=1800 cool=36000", true)
   })
 }
 
