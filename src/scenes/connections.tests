@@ -45,12 +45,15 @@ test "a request starts the silent hour again" {
   })
 }
 
-test "a CLOSE doesn't run behind a PIECE that was refused" {
+// A CLOSE by itself would be refused if it ran, so only one behind a CLEAR could end the session.
+test "neither a CLEAR nor a CLOSE runs behind a PIECE that was refused" {
   with_server(() => {
     key = open("ann")
     piece = each("26 slab", "6.5 cup", "25 blue vase")
-    reply = write_bytes("ann", "PIECE {key} {piece}\nCLOSE {key}\n", 10s)
+    behind = each("CLOSE {key}", "CLEAR {key}\nCLOSE {key}")
+    reply = write_bytes("ann", "PIECE {key} {piece}\n{behind}\n", 10s)
     expect reply.bytes().starts_with("ERR ") and reply.is_closed()
+    expect reply.bytes().utf8_lossy().lines().size == 1
     expect send("ann again", "PIECE {key} 25 vase") == "OK soak=300"
   })
 }

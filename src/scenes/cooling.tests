@@ -175,7 +175,7 @@ test "the glass isn't said to be ready until that's on disk" {
   })
 }
 
-test "a list's times round up, and wait for cooling to be saved" {
+test "a list's times round up, and count no cooling until its start has been saved" {
   with_bead_in(() => {
     set_disk_fault(:full)
     wait(20s)

@@ -116,7 +116,7 @@ test "the log has each correction that was made, and never the token" {
   })
 }
 
-test "on the real clock, a correction starts the cooling, and a longer soak holds it up" {
+test "on the real clock, a thicker correction holds up the cooling, and a thinner one starts it" {
   with_server(soak_table: "6 1 2\n12 5 9\n", () => {
     load("ann", 3, "bead")
     wait(50s)

@@ -120,7 +120,7 @@ test "whatever fails, a correction is made whole or not at all, and a confirmed 
   })
 }
 
-test "whatever fails, NEXT either starts an empty cycle or leaves the oven cooling" {
+test "whatever fails, NEXT either starts an empty cycle or leaves the glass ready to come out" {
   with_test_clock(() => {
     load("ann", 6)
     advance(60)

@@ -8,7 +8,7 @@ import ./helpers {
 
 with scenarios
 
-test "a thinner piece keeps its own cooling time, once the oven is cooling" {
+test "a cooling piece that's found to be thinner keeps the cooling time that it had" {
   with_example_table(() => {
     load("ann", 50, "block")
     load("bo", 12)
@@ -24,7 +24,7 @@ test "a thinner piece keeps its own cooling time, once the oven is cooling" {
   })
 }
 
-test "neither a slip nor another table lets a correction release hot glass" {
+test "neither a wrong thickness nor another table lets a correction release hot glass" {
   with_example_table(() => {
     load("ann", 50, "block")
     advance(22_000)

@@ -7,7 +7,7 @@ import ./helpers {
 
 with scenarios
 
-test "a session takes pieces until it's closed, and only with its own key" {
+test "only a session's key closes it, and that key then stops working, and never reaches the disk" {
   with_server(() => {
     key = open("ann")
     expect refusal("bo", "OPEN ann") == "already_open"

@@ -64,7 +64,7 @@ test "cooling waits until it can be saved" {
   })
 }
 
-test "when one person closes the last session as another opens, only one of them wins" {
+test "an OPEN that races with the last CLOSE is either refused or waited for" {
   with_server(() => {
     key = open("ann")
     expect send("ann", "PIECE {key} 6 cup") == "OK soak=60"

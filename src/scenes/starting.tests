@@ -10,11 +10,12 @@ test "the server doesn't start without a good soak table" {
     expect out_of_order.exit_code == 2 and out_of_order.stderr.contains("line 2 has a shorter soak")
 
     remove_file(table_file)
-    expect run_command(command_line).exit_code == 2
+    missing = run_command(command_line)
+    expect missing.exit_code == 2 and missing.stderr.contains("can't read the soak table")
   })
 }
 
-test "the server doesn't start with a slip in the cooling times, and names its line" {
+test "the server doesn't start with a bad cooling time in the table, and names its line" {
   (rows, line) = each(
     ("6 30 120\n12 60", 2),
     ("6 30 120\n12 60 119", 2),

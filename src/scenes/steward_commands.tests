@@ -62,7 +62,7 @@ test "a public address is throttled after 30 wrong tokens, which doesn't lock ou
   })
 }
 
-test "wrong tokens from the studio's own network aren't throttled" {
+test "wrong tokens from the server's own machine aren't throttled" {
   with_server(() => {
     for _ in 0..40 { expect refusal("bo", "NEXT guess 1") == "denied" }
   })
@@ -127,7 +127,7 @@ test "a steward starts the next cycle, and a repeat of that doesn't end it" {
   })
 }
 
-test "when two stewards start the next cycle as someone opens, it starts once and keeps her session" {
+test "two NEXTs that race with an OPEN start one cycle, and lose no session that was opened" {
   with_test_clock(() => {
     load("ann", 6)
     advance(60)
