@@ -1,6 +1,8 @@
 // How lines are read, and when a connection ends.
 import server/scenarios { checkpoint, send_sigterm, set_disk_fault, wait, write_bytes }
-import ./helpers { open, refusal, send, with_server, with_test_clock }
+import ./helpers {
+  list_summary, open, refusal, send, with_example_table, with_server, with_test_clock,
+}
 
 with scenarios
 
@@ -9,6 +11,17 @@ test "a line that isn't a command closes the connection, and the lines after it 
     reply = write_bytes("stranger", "HELLO\nSOAK 1\n", 1s)
     expect reply.bytes() == "ERR unknown that isn't a command\n" and reply.is_closed()
     expect refusal("flood", "a".repeat(1_025)) == "too_long"
+  })
+}
+
+test "a line may have 1,024 bytes before its ending, and a longer one leaves no trace" {
+  with_example_table(() => {
+    key = open("ann")
+    request = "PIECE {key} 6 cup"
+    expect send("ann", "{request.pad_end(1_024)}\r") == "OK soak=1800"
+    expect refusal("ann", "{request.pad_end(1_025)}\r") == "too_long"
+    expect list_summary().ends_with(" pieces=1")
+    expect send("ann", "CLOSE {key}") == "OK"
   })
 }
 

@@ -58,6 +58,19 @@ test "a correction that leaves nothing to wait for starts the cooling, which cou
   })
 }
 
+test "a session holds the oven at the soak, so that a wrong correction can be taken back" {
+  with_example_table(() => {
+    load("ann", 6)
+    advance(1_799)
+    key = open("sam")
+    advance(2_000)
+    expect correct(1, mm: 50) == "OK soak=14400 cool=129600"
+    expect correct(1, mm: 12) == "OK soak=3600 cool=14400"
+    expect send("sam", "CLOSE {key}") == "OK"
+    expect first_wait() == "cooling owner=ann label=cup mm=12 total=14400 left=14400"
+  })
+}
+
 test "a correction that's refused changes no piece, and isn't a refused piece" {
   with_example_table(() => {
     key = open("ann")

@@ -68,6 +68,20 @@ test "a cooling oven waits for a piece that's found to be thicker, and marks its
   })
 }
 
+test "a cooling piece that's too thick for the table can be corrected once a row covers it" {
+  with_example_table(() => {
+    load("ann", 6, "slab")
+    advance(2_000)
+    expect correct(1, mm: 60) == "too_thick"
+    expect correct(1, mm: 50) == "OK soak=14400 cool=129600 short_soak=yes"
+
+    close("sam")
+    restart_after(:kill, soak_table: "{example_table}75 480 4320\n")
+    expect correct(1, mm: 60) == "OK soak=28800 cool=259200 short_soak=yes"
+    expect first_wait() == "cooling owner=ann label=slab mm=60 total=259200 left=259000"
+  })
+}
+
 test "two swapped thicknesses can be put right, even if the first correction starts the cooling" {
   with_example_table(() => {
     load("ann", 50, "bead")

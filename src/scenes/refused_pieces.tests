@@ -94,6 +94,24 @@ test "a mistyped piece is saved, counted and cleared like any other refusal" {
   })
 }
 
+test "the status names the latest refused piece, unless it was mistyped" {
+  with_example_table(() => {
+    key = open("ann")
+    long_label = "a".repeat(41)
+    attempts: List<(Text, Str, Str)> = [
+      ("60 ?", "too_thick", "count=1 label=? mm=60"),
+      ("10000 slab", "too_thick", "count=2 label=slab mm=10000"),
+      ("10001 slab", "too_thick", "count=3 label=? mm=0"),
+      ("60 {long_label}", "bad_name", "count=4 label=? mm=0"),
+      ("6.5 {long_label}", "bad_thickness", "count=5 label=? mm=0"),
+    ]
+    for (piece, reason, shown) in attempts {
+      expect refusal("ann", "PIECE {key} {piece}") == reason
+      expect send("bo", "STATUS").lines().has("refused owner=ann {shown}")
+    }
+  })
+}
+
 test "only a PIECE that can be read, and has an open session's key, records a refusal" {
   with_example_table(() => {
     key = open("ann")

@@ -1,6 +1,8 @@
 // What the server needs in order to start. ../stewards.tests has the checks of STEWARDS.
 import server/scenarios { remove_file, run_command }
-import ./helpers { command_line, send, table_file, with_server, with_stopped_server }
+import ./helpers {
+  command_line, send, table_file, with_server, with_stopped_server, with_test_clock,
+}
 
 with scenarios
 
@@ -33,5 +35,13 @@ test "the server doesn't start with a bad cooling time in the table, and names i
 test "two rows may have the same cooling time" {
   with_server(soak_table: "6 30 120\n12 60 120\n", () => {
     expect send("ann", "COOL 12") == "OK cool=7200"
+  })
+}
+
+test "a table may have a byte order mark, a comment that isn't UTF-8, and no last line ending" {
+  file = concat(["\u{feff}6 30 120 # caf", [0xe9], "\r\n12 60 240"])
+  with_test_clock(soak_table: file, () => {
+    expect send("ann", "SOAK 6") == "OK soak=1800"
+    expect send("ann", "COOL 12") == "OK cool=14400"
   })
 }

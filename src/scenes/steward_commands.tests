@@ -3,7 +3,8 @@ import net
 import tasks
 import server/scenarios { checkpoint, close, wait, write_bytes }
 import ./helpers {
-  advance, key_in, load, open, outcome, refusal, send, status, token, with_server, with_test_clock,
+  advance, correct, example_table, key_in, load, open, outcome, refusal, send, status, token,
+  with_server, with_test_clock,
 }
 
 with scenarios
@@ -137,5 +138,26 @@ test "two NEXTs that race with an OPEN start one cycle, and lose no session that
     expect replies[2] == "cooling" or replies[2].starts_with("OK key=")
     expect status("cycle") == "2"
     expect send("onlooker", "STATUS").contains("owner=bo") == (replies[2] != "cooling")
+  })
+}
+
+test "the log says once, and in order, which steward did what" {
+  kits_token = "0a1b2c3d4e5f60718293a4b5c6d7e8f9"
+  with_test_clock(stewards: "sam:{token},kit:{kits_token}", soak_table: example_table, () => {
+    since = checkpoint()
+    load("ann", 6)
+    advance(1_800)
+    expect correct(1, mm: 12) == "OK soak=3600 cool=14400 short_soak=yes"
+    expect refusal("sam", "NEXT {token} 1") == "still_hot"
+    advance(14_400)
+    expect send("kit", "NEXT {kits_token} 1") == "OK cycle=2"
+    expect refusal("kit", "NEXT {kits_token} 1") == "wrong_cycle"
+
+    lines = since.log_lines().filter(line => line.contains("cooling") or line.contains("steward"))
+    expect lines.join("\n") == """
+      cooling has started
+      steward sam corrected piece 1 to 12 mm
+      steward kit started cycle 2
+      """
   })
 }
