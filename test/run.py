@@ -295,6 +295,17 @@ def bad_stewards_stop_the_server_before_it_makes_its_data():
             assert server.exit_code(STEWARDS=stewards) == 2 and not server.data.exists(), stewards
 
 
+def second_server_fails_and_leaves_the_first_alone():
+    with running_server() as server:
+        client = Client()
+        key = client.expect("OPEN ann", "OK key=")
+        assert server.exit_code(port=PORT + 1) == 3, "the data is in use"
+        assert server.exit_code(DATA="other") == 1, "the port is in use"
+        assert server.exit_code(port=PORT + 1, DATA="missing", DATA_THERE="1") == 2
+        assert not (server.folder / "missing").exists()
+        client.expect(f"CLOSE {key}", "OK")
+
+
 def busy_server_serves_those_connected_and_leaving_makes_room():
     with running_server(max_files=256):
         clients = connect_until_busy(max_tries=256)
@@ -320,6 +331,7 @@ def connect_until_busy(max_tries):
 
 
 # ## Data that earlier builds saved
+# The folders leave out the empty space that the store sets aside.
 
 def refused_piece_from_before_short_soaks_opens():
     with running_server(old_data="data-before-short-soaks"):
@@ -340,15 +352,36 @@ def cooling_oven_from_before_cooling_times_opens():
         client.expect(f"NEXT {TOKEN} 1", "OK cycle=2")
 
 
+def saved_mistyped_piece_opens():
+    anns_key = "1b9744ed1b2648f345d744489f9e09ed"  # She sent "25.5 vase" with it.
+    with running_server(old_data="data-with-mistyped-piece"):
+        assert Client().expect_status("cycle=1 phase=soaking pieces=0 soak_left=0") == [
+            "session owner=ann quiet=0\n",
+            "refused owner=ann count=1 label=? mm=0\n",
+            "first_piece\n",
+        ]
+        Client().expect(f"CLOSE {anns_key}", "ERR refused_piece")
+
+
+def saved_short_soak_opens():
+    with running_server(old_data="data-with-short-soak"):
+        assert Client().expect_list("cycle=1 ready=no ready_in=35940") == [
+            "piece number=1 owner=ann label=vase mm=25 soak_left=0 cool=36000 short_soak=yes\n"
+        ]
+
+
 SCENES = [
     largest_oven_goes_through_a_cycle,
     oven_waits_for_a_piece_that_it_has_no_room_for,
     last_piece_of_a_full_oven_decides_when_it_is_ready,
     every_piece_of_a_cooling_oven_is_found_to_be_thicker,
     bad_stewards_stop_the_server_before_it_makes_its_data,
+    second_server_fails_and_leaves_the_first_alone,
     busy_server_serves_those_connected_and_leaving_makes_room,
     refused_piece_from_before_short_soaks_opens,
     cooling_oven_from_before_cooling_times_opens,
+    saved_mistyped_piece_opens,
+    saved_short_soak_opens,
 ]
 
 if __name__ == "__main__":

@@ -1,0 +1,2 @@
+
+1976614884 2286 10 2 1716
