@@ -2,9 +2,8 @@
 // the claims here cover every command.
 must only panic explicitly
 
-import ./oven {
-  Name, Oven, Piece, VisibleName, adds_refusal, corrects, keeps_entries, max_pieces, max_sessions,
-}
+import ./names { Name, VisibleName }
+import ./oven { Oven, Piece, adds_refusal, corrects, keeps_entries, max_pieces, max_sessions }
 import ./oven_clock { OvenClock, max_test_time }
 import ./refusal { Refusal }
 import ./saved_rules

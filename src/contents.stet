@@ -1,5 +1,6 @@
 // Lists what's in the oven, and says when it may come out.
-import ./oven { Name, Oven, Piece }
+import ./names { Name }
+import ./oven { Oven, Piece }
 import ./status { differ_only_in_keys, seconds_up }
 
 // The first line is about the whole oven, and says how many follow it. With an owner, only that

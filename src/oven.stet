@@ -3,8 +3,8 @@
 // Times are on the oven's own clock, which starts at zero and never goes back.
 must only panic explicitly
 
-import unicode
 import server/store
+import ./names { Name, VisibleName }
 import ./refusal { Refusal }
 import ./session_key { KeyHash }
 import ./soak_table { Millimeters, Row, SoakTable }
@@ -12,23 +12,6 @@ import ./soak_table { Millimeters, Row, SoakTable }
 // Each change saves the whole oven, so it has to stay small. No real one holds this much.
 pub const max_sessions = 200
 pub const max_pieces = 2_000
-
-// A person's name or a piece's label. Other people's terminals show it, as one word of a line.
-pub type Name = Text where is_name(it)
-
-fn is_name(text: Str) -> Bool {
-  1 <= text.size <= 40 and text.chars.all(c => not c.is_space() and not c.is_unsafe_to_print())
-}
-
-// The name of a new session, which a steward may have to read from a status and type back. Saved
-// sessions have a plain Name, so that whatever is on disk can be loaded and taken over.
-pub type VisibleName = Name where it.chars.all(c => is_visible(c))
-
-const blank_braille = '\u{2800}'  // Unicode counts it as a symbol, but it looks like a space.
-
-fn is_visible(c: Char) -> Bool {
-  unicode.is_printable(c) and not unicode.is_default_ignorable(c) and c != blank_braille
-}
 
 // A piece is declared after it has gone in, so one that's refused is in the oven with no soak. The
 // label and the thickness are the latest one's, and both are none if it was mistyped.

@@ -1,7 +1,7 @@
 // Parses a line into a request. README.md lists the commands.
 must only panic explicitly
 
-import ./oven { Name, VisibleName }
+import ./names { Name, VisibleName }
 import ./refusal { Refusal }
 import ./session_key { KeyHash }
 import ./soak_table { Millimeters }

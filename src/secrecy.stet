@@ -1,7 +1,8 @@
 // A proof that a refusal gives away nothing about someone else's key. Nothing calls it. status.stet
 // has the same for a status.
 import ./change { Change }
-import ./oven { Name, Oven }
+import ./names { Name }
+import ./oven { Oven }
 import ./oven_clock { OvenClock }
 import ./refusal { Refusal }
 import ./session_key { KeyHash }

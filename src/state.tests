@@ -1,5 +1,5 @@
 // A rule that allows too much is proved too, so these show that each one refuses a bad change.
-import ./oven { Name }
+import ./names { Name }
 import ./session_key
 import ./soak_table
 

@@ -1,5 +1,6 @@
 // Says what the oven is waiting for.
-import ./oven { Name, Oven, Piece, RefusedPieces, Session }
+import ./names { Name }
+import ./oven { Oven, Piece, RefusedPieces, Session }
 
 // The first line says how many follow it, and each of those is one thing that the oven waits for.
 //
