@@ -190,9 +190,16 @@ pub fn Oven.cooling_time(self) -> Duration {
 pub fn Oven.cooling_left(self) -> Duration {
   claim result.micros() == max(@cooling_time().micros() - @micros_cooled(), 0)
 
-  since = @cooling_since else @now
-  max(@cooling_time() - (@now - since), 0s)
+  max(@cooling_time() - @time_cooled(), 0s)
 }
+
+// Time counts toward the soaks up to this moment, and toward cooling after it. Until the countdown
+// starts, it keeps up with the present.
+fn Oven.soaked_until(self) -> Duration { @cooling_since else @now }
+
+fn Oven.time_soaked(self, piece: Piece) -> Duration { @soaked_until() - piece.entered }
+
+fn Oven.time_cooled(self) -> Duration { @now - @soaked_until() }
 
 pub spec fn Oven.micros_cooled(self) -> Int {
   if @cooling_since is some(since) { @now.micros() - since.micros() } else { 0 }
@@ -300,17 +307,13 @@ pub fn Oven.correct(
 // A correction may itself be a slip, so it never shortens cooling that's under way. Time spent
 // cooling doesn't count toward a soak.
 fn Oven.with_thickness(self, piece: Piece, thickness: Millimeters, row: Row) -> Piece {
-  since = @cooling_since else @now
-  has_short_soak = @is_cooling() and since - piece.entered < row.soak
+  has_short_soak = @is_cooling() and @time_soaked(piece) < row.soak
   cool = if @is_cooling() { max(piece.cool, row.cool) } else { row.cool }
   Piece { ..piece, thickness, soak: row.soak, cool, has_short_soak }
 }
 
 // True if this piece's cooling time would take back that the glass may come out.
-fn Oven.is_too_late_for(self, piece: Piece) -> Bool {
-  since = @cooling_since else @now
-  @is_ready() and @now - since < piece.cool
-}
+fn Oven.is_too_late_for(self, piece: Piece) -> Bool { @is_ready() and @time_cooled() < piece.cool }
 
 pub spec fn Oven.can_correct(
   self,
@@ -368,7 +371,11 @@ pub fn Oven.has_session_for(self, owner: Name) -> Bool {
 pub fn Oven.has_session_with(self, key: KeyHash) -> Bool {
   claim result == @accepts(key)
 
-  @sessions.any(session => session.key == key)
+  @find_session(key) is not none
+}
+
+fn Oven.find_session(self, key: KeyHash) -> Size? {
+  @sessions.find_where(session => session.key == key)
 }
 
 pub spec fn Oven.accepts(self, key: KeyHash) -> Bool {
@@ -444,7 +451,7 @@ pub fn Oven.add_piece(
   }
 
   if @is_cooling() { fail Refusal.cooling }
-  index = @find_session(key)
+  index = @find_session(key) else fail Refusal.no_session
   Row { soak, cool, .. } = soaks.row_for(thickness) else {
     @sessions[index].remember_refusal(label, thickness)
     fail Refusal.too_thick
@@ -465,7 +472,7 @@ pub fn Oven.add_piece(
 pub fn Oven.remember_slip(edit self, key: KeyHash) {
   claim adds_refusal(old @sessions, @sessions, key, none, none)
 
-  index = @sessions.find_where(session => session.key == key) else return
+  index = @find_session(key) else return
   @sessions[index].remember_refusal(none, none)
 }
 
@@ -505,7 +512,7 @@ pub fn Oven.clear_refusals(edit self, key: KeyHash) {
 
   claim if fails { identical(self, old self) }
 
-  index = @find_session(key)
+  index = @find_session(key) else fail Refusal.no_session
   @sessions[index].refused = none
 }
 
@@ -521,7 +528,7 @@ pub fn Oven.close(edit self, key: KeyHash) {
   claim every session in old @sessions { session.key == key or @sessions.has(session) }
   claim every session in @sessions { (old @sessions).has(session) }
 
-  index = @find_session(key)
+  index = @find_session(key) else fail Refusal.no_session
   if @sessions[index].refused is not none { fail Refusal.refused_piece }
   _ = @sessions.remove(index)
 }
@@ -552,9 +559,5 @@ pub fn Oven.take_over(edit self, owner: Name, key: KeyHash) {
 
 // A new key has 128 random bits, so only a bug can repeat one.
 fn Oven.require_unused(self, key: KeyHash) {
-  if @sessions.any(session => session.key == key) { panic("a new key is already in use") }
-}
-
-fn Oven.find_session(self, key: KeyHash) -> Size {
-  @sessions.find_where(session => session.key == key) else fail Refusal.no_session
+  if @has_session_with(key) { panic("a new key is already in use") }
 }
