@@ -2,6 +2,7 @@
 // the claims here cover every command.
 must only panic explicitly
 
+import ./correction { Correction }
 import ./names { Name, VisibleName }
 import ./oven { Oven, Piece, adds_refusal, corrects, keeps_entries, max_pieces, max_sessions }
 import ./oven_clock { OvenClock, max_test_time }
@@ -18,7 +19,7 @@ pub type Change =
   | clear_refusals(key: KeyHash)
   | close(key: KeyHash)
   | take_over(owner: Name, key: KeyHash)
-  | correct(cycle: Int, number: Int, thickness: Millimeters, soaks: SoakTable)
+  | correct(correction: Correction, soaks: SoakTable)
   | start_countdown
   | next_cycle(finished: Int)
   | skip(time: Duration)
@@ -71,16 +72,16 @@ pub fn Change.apply(self, edit oven: Oven, clock: OvenClock, now: Duration) -> P
   }
 
   // **Only a correction alters a piece.**
-  claim if self is not :correct(_, _, _, _) | :next_cycle(_) {
+  claim if self is not :correct(_, _) | :next_cycle(_) {
     (old oven.pieces).is_prefix_of(oven.pieces)
   }
 
-  claim if self is not :add_piece(_, _, _, _) | :correct(_, _, _, _) | :next_cycle(_) {
+  claim if self is not :add_piece(_, _, _, _) | :correct(_, _) | :next_cycle(_) {
     oven.pieces == old oven.pieces
   }
 
   // **A correction for one cycle never changes a piece of another.**
-  claim if self is :correct(cycle, _, _, _) and cycle != old oven.cycle {
+  claim if self is :correct(correction, _) and correction.cycle != old oven.cycle {
     oven.pieces == old oven.pieces
   }
 
@@ -109,8 +110,7 @@ pub fn Change.apply(self, edit oven: Oven, clock: OvenClock, now: Duration) -> P
     :clear_refusals(key) => (old oven).accepts(key)
     :close(key) => (old oven).accepts(key) and not (old oven).has_refused_piece(key)
     :take_over(owner, _) => (old oven).has_session_for(owner)
-    :correct(cycle, number, thickness, soaks) =>
-      present.can_correct(cycle, number, thickness, soaks)
+    :correct(correction, soaks) => present.can_correct(correction, soaks)
     :next_cycle(finished) => present.is_ready() and finished == old oven.cycle
     :skip(time) => clock is :manual and time <= max_test_time - present.now
   }
@@ -144,9 +144,9 @@ pub fn Change.apply(self, edit oven: Oven, clock: OvenClock, now: Duration) -> P
       :remember_slip(key) => adds_refusal(old oven.sessions, oven.sessions, key, none, none)
       :clear_refusals(key) => oven.accepts(key) and not oven.has_refused_piece(key)
       :close(key) => not oven.accepts(key)
-      :correct(_, number, thickness, soaks) => oven.sessions == old oven.sessions
-        and corrects(present, oven.pieces, number, thickness, soaks)
-        and result == oven.pieces[number - 1]
+      :correct(correction, soaks) => oven.sessions == old oven.sessions
+        and corrects(present, oven.pieces, correction, soaks)
+        and result == oven.pieces[correction.number - 1]
       :start_countdown => not oven.awaits_countdown()
       :next_cycle(finished) => oven.cycle == finished + 1 and oven.pieces.size == 0
       :skip(time) => oven.now == present.now + max(time, 0s)
@@ -162,8 +162,7 @@ pub fn Change.apply(self, edit oven: Oven, clock: OvenClock, now: Duration) -> P
     :clear_refusals(key) => oven.clear_refusals(key)
     :close(key) => oven.close(key)
     :take_over(owner, key) => oven.take_over(owner, key)
-    :correct(cycle, number, thickness, soaks) =>
-      return oven.correct(cycle, number, thickness, soaks)
+    :correct(correction, soaks) => return oven.correct(correction, soaks)
     :start_countdown => oven.start_countdown()
     :next_cycle(finished) => oven.start_next_cycle(finished)
     :skip(time) => clock.skip(edit oven, time)

@@ -26,7 +26,7 @@ pub fn run(request: Request, studio: Studio, socket: net.Conn) -> Text {
 
   // **Only a steward takes over a session, corrects a piece or starts the next cycle.**
   claim before state.save(change, _) {
-    if change is :take_over(_, _) | :correct(_, _, _, _) | :next_cycle(_) {
+    if change is :take_over(_, _) | :correct(_, _) | :next_cycle(_) {
       request is :steward(token, _)
         and auth_throttle.verify_token_text(socket, token, studio.stewards) returned :valid(_)
     }
@@ -135,8 +135,7 @@ spec fn asks_for(request: Request, change: Change, table: SoakTable) -> Bool {
     :close(key) => change == :close(key)
     :advance(time) => change == :skip(time)
     :steward(_, :take_over(owner)) => change is :take_over(name, _) and name == owner
-    :steward(_, :correct(cycle, number, thickness)) =>
-      change == :correct(cycle, number, thickness, table)
+    :steward(_, :correct(correction)) => change == :correct(correction, table)
     :steward(_, :next_cycle(finished)) => change == :next_cycle(finished)
   }
 }
@@ -154,10 +153,10 @@ fn run_as_steward(steward: Str, command: StewardCommand, studio: Studio) -> Text
       Log.line("steward {steward} took over the session of {owner}")
       "OK key={key}"
     }
-    :correct(cycle, number, thickness) => {
-      piece = state.save(:correct(cycle, number, thickness, studio.soaks), studio.clock)
+    :correct(correction) => {
+      piece = state.save(:correct(correction, studio.soaks), studio.clock)
         else panic("a correction returns its piece")
-      Log.line("steward {steward} corrected piece {number} to {thickness} mm")
+      Log.line("steward {steward} corrected piece {correction.number} to {correction.thickness} mm")
       mark = contents.short_soak_mark(piece)
       "OK soak={piece.soak.seconds()} cool={piece.cool.seconds()}{mark}"
     }

@@ -7,6 +7,7 @@ must only panic explicitly
 part oven/sessions, oven/phases, oven/corrections
 
 import server/store
+import ./correction { Correction }
 import ./names { Name, VisibleName }
 import ./refusal { Refusal }
 import ./session_key { KeyHash }

@@ -12,6 +12,21 @@ fn Oven.load(edit self, owner: Name, thickness: Millimeters) {
   @close(key_of(owner))
 }
 
+fn Oven.correct_first_piece(edit self, thickness: Millimeters) -> Piece {
+  @correct(Correction { cycle: 1, number: 1, thickness }, soaks())
+}
+
+// One piece of 6 mm went in at time zero, and its session was closed at that time.
+fn cooling_from(closed: Duration) -> Oven {
+  var oven = Oven()
+  oven.open("ann", key_of("ann"))
+  _ = oven.add_piece(key_of("ann"), "cup", 6, soaks())
+  oven.advance_to(closed)
+  oven.close(key_of("ann"))
+  oven.start_countdown()
+  oven
+}
+
 test "cooling starts at the moment that the thickest piece has soaked" {
   var oven = Oven()
   oven.load("ann", 25)
@@ -92,7 +107,7 @@ test "a corrected piece counts the time that it has already soaked" {
   oven.advance_to(5m)
   oven.load("ann", 6)
   oven.advance_to(20m)
-  _ = oven.correct(1, 1, 12, soaks())
+  _ = oven.correct_first_piece(thickness: 12)
   expect oven.pieces
     == [Piece { owner: "ann", label: "cup", thickness: 12, entered: 5m, soak: 1h, cool: 4h }]
   expect oven.longest_soak_left() == 45m
@@ -101,31 +116,16 @@ test "a corrected piece counts the time that it has already soaked" {
 test "a correction needs a piece's number, and a thickness that's in the table" {
   var oven = Oven()
   oven.load("ann", 6)
-  expect oven.correct(
-    1,
-    each(Int.min_value(), -1, 0, 2, Int.max_value()),
-    6,
-    soaks(),
-  ) fails :no_piece
-  expect oven.correct(1, 1, 26, soaks()) fails :too_thick
-}
-
-// One piece of 6 mm went in at time zero, and its session was closed at that time.
-fn cooling_from(closed: Duration) -> Oven {
-  var oven = Oven()
-  oven.open("ann", key_of("ann"))
-  _ = oven.add_piece(key_of("ann"), "cup", 6, soaks())
-  oven.advance_to(closed)
-  oven.close(key_of("ann"))
-  oven.start_countdown()
-  oven
+  number = each(Int.min_value(), -1, 0, 2, Int.max_value())
+  expect oven.correct(Correction { cycle: 1, number, thickness: 6 }, soaks()) fails :no_piece
+  expect oven.correct_first_piece(thickness: 26) fails :too_thick
 }
 
 test "a corrected piece is marked unless it had had its new soak when cooling started" {
   (closed, is_short) = each((1h - 1us, true), (1h, false))
   var oven = cooling_from(closed)
   oven.advance_to(closed + 1h)
-  expect oven.correct(1, 1, 12, soaks()).has_short_soak == is_short
+  expect oven.correct_first_piece(thickness: 12).has_short_soak == is_short
   expect oven.is_cooling() and oven.cooling_left() == 3h
 }
 
@@ -133,20 +133,20 @@ test "a short soak doesn't end cooling whose countdown is yet to start" {
   var oven = Oven()
   oven.load("ann", 6)
   oven.advance_to(30m)
-  expect oven.correct(1, 1, 25, soaks()).has_short_soak
+  expect oven.correct_first_piece(thickness: 25).has_short_soak
   expect oven.awaits_countdown() and oven.longest_soak_left() == 0s and oven.cooling_left() == 10h
 }
 
 test "a correction can make the glass wait longer, but only until it may come out" {
   var oven = cooling_from(1h)
   var still_hot = oven.at(3h - 1us)
-  _ = still_hot.correct(1, 1, 12, soaks())
+  _ = still_hot.correct_first_piece(thickness: 12)
   expect still_hot.cooling_left() == 2h + 1us
 
   oven.advance_to(each(3h, 5h - 1us))
-  expect oven.correct(1, 1, 12, soaks()) fails :already_ready
+  expect oven.correct_first_piece(thickness: 12) fails :already_ready
   oven.advance_to(5h)
-  _ = oven.correct(1, 1, 12, soaks())
+  _ = oven.correct_first_piece(thickness: 12)
   expect oven.is_ready()
 }
 

@@ -1,6 +1,7 @@
 // Parses a line into a request. README.md lists the commands.
 must only panic explicitly
 
+import ./correction { Correction }
 import ./names { Name, VisibleName }
 import ./refusal { Refusal }
 import ./session_key { KeyHash }
@@ -21,7 +22,7 @@ pub type Request =
 
 pub type StewardCommand =
   | take_over(owner: Name)
-  | correct(cycle: Int, number: Int, thickness: Millimeters)
+  | correct(correction: Correction)
   | next_cycle(finished: Int)
 
 type Verb =
@@ -70,9 +71,10 @@ pub fn parse(line: [u8]) -> Request fails Refusal {
     (:advance, [seconds]) =>
       :advance(Duration.from_seconds(seconds.parse_digits(10) else fail Refusal.bad_time))
     (:takeover, [token, owner]) => :steward(token, :take_over(parse_name(owner)))
-    (:correct, [token, cycle, piece, thickness]) => {
+    (:correct, [token, cycle, piece, mm]) => {
       number = piece.parse_digits(10) else fail Refusal.no_piece
-      :steward(token, :correct(parse_cycle(cycle), number, parse_thickness(thickness)))
+      correction = Correction { cycle: parse_cycle(cycle), number, thickness: parse_thickness(mm) }
+      :steward(token, :correct(correction))
     }
     (:next, [token, cycle]) => :steward(token, :next_cycle(parse_cycle(cycle)))
     else => fail Refusal.usage
@@ -102,12 +104,12 @@ spec fn spells(words: [Str], request: Request) -> Bool {
       and Duration.from_seconds(count) == time
     (:steward(token, :take_over(owner)), [given, name]) =>
       verb == "takeover" and given == token and name == owner
-    (:steward(token, :correct(meant, number, thickness)), [given, cycle, piece, mm]) => {
+    (:steward(token, :correct(correction)), [given, cycle, piece, mm]) => {
       verb == "correct"
         and given == token
-        and cycle.parse_digits(10) == meant
-        and piece.parse_digits(10) == number
-        and mm.parse_digits(10) == thickness
+        and cycle.parse_digits(10) == correction.cycle
+        and piece.parse_digits(10) == correction.number
+        and mm.parse_digits(10) == correction.thickness
     }
     (:steward(token, :next_cycle(finished)), [given, cycle]) =>
       verb == "next" and given == token and cycle.parse_digits(10) == finished

@@ -53,11 +53,17 @@ test "LIST takes one name or none, and any name that TAKEOVER does" {
 }
 
 test "a correction has a cycle, a piece's number, and a thickness as SOAK has" {
-  expect parse("correct t 3 2 12") == :steward("t", :correct(3, 2, 12))
+  expect parse("correct t 3 2 12")
+    == :steward("t", :correct(Correction { cycle: 3, number: 2, thickness: 12 }))
   expect parse("CORRECT t {each("two", "-1", "+1", "1.0", "9".repeat(20))} 1 12") fails :wrong_cycle
   expect parse("CORRECT t 1 {each("cup", "-1", "+1", "1.0", "9".repeat(20))} 12") fails :no_piece
   expect parse("CORRECT t 1 1 6.5") fails :bad_thickness
   expect parse("CORRECT t 1 1 10001") fails :too_thick
+}
+
+test "a correction's number is checked first, then its cycle, and then its thickness" {
+  expect parse("CORRECT t two cup 6.5") fails :no_piece
+  expect parse("CORRECT t two 1 6.5") fails :wrong_cycle
 }
 
 test "a command with a word too many or too few is refused" {

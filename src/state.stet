@@ -187,7 +187,7 @@ fn commit(change: Change, clock: OvenClock) -> Outcome {
     }
 
     claim (old state.oven.pieces).is_prefix_of(state.oven.pieces)
-      or (result is :accepted(_) and change is :correct(_, _, _, _) | :next_cycle(_))
+      or (result is :accepted(_) and change is :correct(_, _) | :next_cycle(_))
 
     // A change that's accepted is in what's saved, once.
     claim if result is :accepted(_) {
@@ -198,13 +198,12 @@ fn commit(change: Change, clock: OvenClock) -> Outcome {
         :remember_slip(key) => state.oven.has_refused_piece(key) == (old state.oven).accepts(key)
         :clear_refusals(key) => not state.oven.has_refused_piece(key)
         :close(key) => not state.oven.accepts(key)
-        :correct(_, number, thickness, soaks) => corrects(
+        :correct(correction, soaks) => corrects(
           (old state.oven).at(state.oven.now),
           state.oven.pieces,
-          number,
-          thickness,
+          correction,
           soaks,
-        ) and result == :accepted(state.oven.pieces[number - 1])
+        ) and result == :accepted(state.oven.pieces[correction.number - 1])
         :start_countdown => not state.oven.awaits_countdown()
         :next_cycle(finished) => state.oven.cycle == finished + 1
         :wait | :skip(_) => true

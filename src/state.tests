@@ -1,7 +1,8 @@
 // A rule that allows too much is proved too, so these show that each one refuses a bad change.
+import ./correction { Correction }
 import ./names { Name }
 import ./session_key
-import ./soak_table
+import ./soak_table { Millimeters }
 
 fn broken_rule(before: State, after: State) -> Text? {
   var tx = saved_state.fake_tx("", Moment.epoch())
@@ -31,6 +32,10 @@ fn Oven.load(edit self, labels: [Name], rows: Str = "6 30") {
   @close(key)
 }
 
+fn Oven.correct_piece(edit self, number: Int, thickness: Millimeters, rows: Str) {
+  _ = @correct(Correction { cycle: 1, number, thickness }, soak_table.parse(rows))
+}
+
 test "time can't go back" {
   expect broken_rule(saved(now: 2us), saved(now: 1us)) == "the oven's time never goes back"
 }
@@ -51,14 +56,14 @@ test "a piece can't be given another owner or time of entry" {
 
 test "one piece may be corrected, but nothing else may change with it" {
   before = saved(["ann"], ["cup", "vase", "jug"])
-  soaks = soak_table.parse("12 60 240")
+  rows = "12 60 240"
   var after = copy before
-  _ = after.oven.correct(1, 2, 12, soaks)
+  after.oven.correct_piece(2, thickness: 12, rows: rows)
   expect broken_rule(before, after) is none
 
   match each("earlier piece", "later piece", "new piece", "session") {
-    "earlier piece" => _ = after.oven.correct(1, 1, 12, soaks)
-    "later piece" => _ = after.oven.correct(1, 3, 12, soaks)
+    "earlier piece" => after.oven.correct_piece(1, thickness: 12, rows: rows)
+    "later piece" => after.oven.correct_piece(3, thickness: 12, rows: rows)
     "new piece" => after.oven.load(["bowl"])
     else => after.oven.close(session_key.hash("ann"))
   }
@@ -89,7 +94,7 @@ test "a piece can't get into a cooling oven" {
 test "a correction can't send a cooling oven back to the soak" {
   before = saved(labels: ["cup"])
   var after = copy before
-  _ = after.oven.correct(1, 1, 12, soak_table.parse("12 60"))
+  after.oven.correct_piece(1, thickness: 12, rows: "12 60")
   expect broken_rule(before, State { oven: after.oven.at(30m - 1us) }) is none
   expect broken_rule(before, State { oven: after.oven.at(30m) })
     == "a cooling oven doesn't go back to the soak"
@@ -97,11 +102,11 @@ test "a correction can't send a cooling oven back to the soak" {
 
 test "a piece can't be let off its soak before cooling has started" {
   var after = saved(labels: ["cup"], now: 30m)
-  _ = after.oven.correct(1, 1, 12, soak_table.parse("12 60"))
+  after.oven.correct_piece(1, thickness: 12, rows: "12 60")
   var before = saved(labels: ["cup"])
   expect broken_rule(before, after) is none
 
-  _ = before.oven.correct(1, 1, 12, soak_table.parse("12 60"))
+  before.oven.correct_piece(1, thickness: 12, rows: "12 60")
   expect broken_rule(before, after) == "only a cooling oven has a piece with a short soak"
 }
 
@@ -144,7 +149,7 @@ test "the next cycle can't start while the glass is hot" {
 test "a cooling time can be shortened only before cooling starts, even if that hadn't been saved" {
   before = cooling(none, 0s)
   var after = copy before
-  _ = after.oven.correct(1, 1, 6, soak_table.parse("6 30 59"))
+  after.oven.correct_piece(1, thickness: 6, rows: "6 30 59")
   expect broken_rule(before, State { oven: after.oven.at(30m - 1us) }) is none
   expect broken_rule(before, State { oven: after.oven.at(30m) })
     == "no cooling time is shortened once the oven is cooling"
@@ -153,7 +158,7 @@ test "a cooling time can be shortened only before cooling starts, even if that h
 test "a correction can't take back that the glass may come out" {
   before = cooling(40m, 40m)
   var after = copy before
-  _ = after.oven.correct(1, 1, 12, soak_table.parse("12 30 120"))
+  after.oven.correct_piece(1, thickness: 12, rows: "12 30 120")
   expect broken_rule(before, State { oven: after.oven.at(each(100m - 1us, 160m)) }) is none
   expect broken_rule(before, State { oven: after.oven.at(each(100m, 160m - 1us)) })
     == "glass that may come out stays that way"

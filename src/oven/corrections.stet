@@ -1,30 +1,26 @@
 // Giving an accepted piece another thickness.
 part of oven
 
-// Gives a piece another thickness, and returns it with its new times. Pieces are numbered from 1 in
-// each cycle, so the caller names the cycle too.
-pub fn Oven.correct(
-  edit self,
-  cycle: Int,
-  number: Int,
-  thickness: Millimeters,
-  soaks: SoakTable,
-) -> Piece {
-  claim succeeds == (old self).can_correct(cycle, number, thickness, soaks)
-  claim if succeeds { corrects(old self, @pieces, number, thickness, soaks) }
-  claim if succeeds { result == @pieces[number - 1] }
+// Gives a piece another thickness, and returns it with its new times.
+pub fn Oven.correct(edit self, correction: Correction, soaks: SoakTable) -> Piece {
+  claim succeeds == (old self).can_correct(correction, soaks)
+  claim if succeeds { corrects(old self, @pieces, correction, soaks) }
+  claim if succeeds { result == @pieces[correction.number - 1] }
   claim @sessions == old @sessions
   claim if fails { identical(self, old self) }
 
   // **Until the glass may come out, a steward can always make the oven wait** for the cooling that
   // a piece really needs.
-  claim if cycle == @cycle and 1 <= number <= @pieces.size and not (old self).is_ready() {
-    if soaks.cool_for(thickness) is some(needed) { @cooling_time() >= needed }
+  claim if correction.cycle == @cycle
+      and 1 <= correction.number <= @pieces.size
+      and not (old self).is_ready() {
+    if soaks.cool_for(correction.thickness) is some(needed) { @cooling_time() >= needed }
   }
 
   // **Repeating a correction is harmless,** even if it started the cooling.
-  claim if succeeds { @can_correct(cycle, number, thickness, soaks) }
+  claim if succeeds { @can_correct(correction, soaks) }
 
+  Correction { cycle, number, thickness } = correction
   if cycle != @cycle { fail Refusal.wrong_cycle }
   if not (1 <= number <= @pieces.size) { fail Refusal.no_piece }
   row = soaks.row_for(thickness) else fail Refusal.too_thick
@@ -45,16 +41,10 @@ fn Oven.with_thickness(self, piece: Piece, thickness: Millimeters, row: Row) -> 
 // True if this piece's cooling time would take back that the glass may come out.
 fn Oven.is_too_late_for(self, piece: Piece) -> Bool { @is_ready() and @time_cooled() < piece.cool }
 
-pub spec fn Oven.can_correct(
-  self,
-  cycle: Int,
-  number: Int,
-  thickness: Millimeters,
-  soaks: SoakTable,
-) -> Bool {
-  cool = soaks.cool_for(thickness) else return false
-  cycle == @cycle
-    and 1 <= number <= @pieces.size
+pub spec fn Oven.can_correct(self, correction: Correction, soaks: SoakTable) -> Bool {
+  cool = soaks.cool_for(correction.thickness) else return false
+  correction.cycle == @cycle
+    and 1 <= correction.number <= @pieces.size
     and (not @is_ready() or @micros_cooled() >= cool.micros())
 }
 
@@ -62,10 +52,10 @@ pub spec fn Oven.can_correct(
 pub spec fn corrects(
   before: Oven,
   after: [Piece],
-  number: Int,
-  thickness: Millimeters,
+  correction: Correction,
   soaks: SoakTable,
 ) -> Bool {
+  Correction { number, thickness, .. } = correction
   1 <= number <= after.size and after.size == before.pieces.size and every i, was in before.pieces {
     if i + 1 == number {
       is_same_entry(was, after[i])
