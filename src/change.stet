@@ -4,7 +4,7 @@ must only panic explicitly
 
 import ./correction { Correction }
 import ./names { Name, VisibleName }
-import ./oven { Oven, Piece, adds_refusal, corrects, keeps_entries, max_pieces, max_sessions }
+import ./oven { Oven, adds_refusal, corrects, keeps_entries, max_pieces, max_sessions }
 import ./oven_clock { OvenClock, max_test_time }
 import ./refusal { Refusal }
 import ./saved_rules
@@ -25,9 +25,8 @@ pub type Change =
   | skip(time: Duration)
 
 // Brings the oven up to `now`, and then makes the change. A refusal leaves it at the new time, and
-// a refused piece is remembered. A correction returns its piece.
-pub fn Change.apply(self, edit oven: Oven, clock: OvenClock, now: Duration) -> Piece?
-    fails Refusal {
+// a refused piece is remembered.
+pub fn Change.apply(self, edit oven: Oven, clock: OvenClock, now: Duration) fails Refusal {
   spec present = (old oven).at(now)
 
   // **A session ends only by a close with its key,** and only a takeover gives it another key.
@@ -144,9 +143,8 @@ pub fn Change.apply(self, edit oven: Oven, clock: OvenClock, now: Duration) -> P
       :remember_slip(key) => adds_refusal(old oven.sessions, oven.sessions, key, none, none)
       :clear_refusals(key) => oven.accepts(key) and not oven.has_refused_piece(key)
       :close(key) => not oven.accepts(key)
-      :correct(correction, soaks) => oven.sessions == old oven.sessions
-        and corrects(present, oven.pieces, correction, soaks)
-        and result == oven.pieces[correction.number - 1]
+      :correct(correction, soaks) =>
+        oven.sessions == old oven.sessions and corrects(present, oven.pieces, correction, soaks)
       :start_countdown => not oven.awaits_countdown()
       :next_cycle(finished) => oven.cycle == finished + 1 and oven.pieces.size == 0
       :skip(time) => oven.now == present.now + max(time, 0s)
@@ -157,16 +155,14 @@ pub fn Change.apply(self, edit oven: Oven, clock: OvenClock, now: Duration) -> P
   match self {
     :wait => {}
     :open(owner, key) => oven.open(owner, key)
-    :add_piece(key, label, thickness, soaks) => _ = oven.add_piece(key, label, thickness, soaks)
+    :add_piece(key, label, thickness, soaks) => oven.add_piece(key, label, thickness, soaks)
     :remember_slip(key) => oven.remember_slip(key)
     :clear_refusals(key) => oven.clear_refusals(key)
     :close(key) => oven.close(key)
     :take_over(owner, key) => oven.take_over(owner, key)
-    :correct(correction, soaks) => return oven.correct(correction, soaks)
+    :correct(correction, soaks) => oven.correct(correction, soaks)
     :start_countdown => oven.start_countdown()
     :next_cycle(finished) => oven.start_next_cycle(finished)
     :skip(time) => clock.skip(edit oven, time)
   }
-
-  none
 }

@@ -18,14 +18,14 @@ pub data Studio { soaks: SoakTable, clock: OvenClock, stewards: config.Tokens }
 
 pub fn run(request: Request, studio: Studio, socket: net.Conn) -> Text {
   // **It saves only the change that was asked for,** and at most once.
-  claim before state.save(change, clock) {
+  claim before state.save_and_read(change, clock, _) {
     asks_for(request, change, studio.soaks) and clock == studio.clock
   }
 
-  claim state.save.calls.size <= 1
+  claim state.save_and_read.calls.size <= 1
 
   // **Only a steward takes over a session, corrects a piece or starts the next cycle.**
-  claim before state.save(change, _) {
+  claim before state.save_and_read(change, _, _) {
     if change is :take_over(_, _) | :correct(_, _) | :next_cycle(_) {
       request is :steward(token, _)
         and auth_throttle.verify_token_text(socket, token, studio.stewards) returned :valid(_)
@@ -33,7 +33,7 @@ pub fn run(request: Request, studio: Studio, socket: net.Conn) -> Text {
   }
 
   // **A session gets a newly made key,** and the reply has that key.
-  claim before state.save(change, _) {
+  claim before state.save_and_read(change, _, _) {
     if change is :open(_, hash) | :take_over(_, hash) {
       any session_key.generate returned key { session_key.hash(key) == hash }
     }
@@ -61,14 +61,14 @@ pub fn run(request: Request, studio: Studio, socket: net.Conn) -> Text {
 
   // **A change gets OK only once it has been saved.**
   claim if succeeds and request is not :status | :list(_) | :soak(_) | :cool(_) {
-    state.save returned _
+    state.save_and_read returned _
   }
 
   // **A mistyped piece gets its error only once that has been saved,** if its key opens a session.
   claim if request is :mistyped_piece(_, _) { fails }
   claim if request is :mistyped_piece(key, reason) and fails Refusal(given) {
     given == reason
-      and (state.save returned _
+      and (state.save_and_read returned _
         or any saved_state.Database<State>.state(_) returned saved { not saved.oven.accepts(key) })
   }
 
@@ -81,38 +81,42 @@ pub fn run(request: Request, studio: Studio, socket: net.Conn) -> Text {
       saved = database.state()
       contents.report(saved.oven, studio.clock.now(saved.oven), owner)
     }
-    :soak(thickness) => soak_reply(studio.soaks, thickness)
+    :soak(thickness) => {
+      soak = studio.soaks.soak_for(thickness) else fail Refusal.too_thick
+      "OK soak={soak.seconds()}"
+    }
     :cool(thickness) => {
       cool = studio.soaks.cool_for(thickness) else fail Refusal.too_thick
       "OK cool={cool.seconds()}"
     }
     :open(owner) => {
       key = session_key.generate()
-      _ = state.save(:open(owner, session_key.hash(key)), studio.clock)
+      state.save(:open(owner, session_key.hash(key)), studio.clock)
       "OK key={key}"
     }
     :piece(key, thickness, label) => {
-      _ = state.save(:add_piece(key, label, thickness, studio.soaks), studio.clock)
-      soak_reply(studio.soaks, thickness)
+      change = Change.add_piece(key, label, thickness, studio.soaks)
+      soak = state.save_and_read(change, studio.clock, oven => oven.newest_piece().soak)
+      "OK soak={soak.seconds()}"
     }
     :mistyped_piece(key, reason) => {
       // Any other key has nothing to save, so it gets its error even if the disk is failing.
       if database.state().oven.has_session_with(key) {
-        _ = state.save(:remember_slip(key), studio.clock)
+        state.save(:remember_slip(key), studio.clock)
       }
 
       fail reason
     }
     :clear(key) => {
-      _ = state.save(:clear_refusals(key), studio.clock)
+      state.save(:clear_refusals(key), studio.clock)
       "OK"
     }
     :close(key) => {
-      _ = state.save(:close(key), studio.clock)
+      state.save(:close(key), studio.clock)
       "OK"
     }
     :advance(time) => {
-      _ = state.save(:skip(time), studio.clock)
+      state.save(:skip(time), studio.clock)
       "OK"
     }
     :steward(token, command) => match auth_throttle.verify_token_text(
@@ -140,28 +144,23 @@ spec fn asks_for(request: Request, change: Change, table: SoakTable) -> Bool {
   }
 }
 
-fn soak_reply(soaks: SoakTable, thickness: Millimeters) -> Text {
-  soak = soaks.soak_for(thickness) else fail Refusal.too_thick
-  "OK soak={soak.seconds()}"
-}
-
 fn run_as_steward(steward: Str, command: StewardCommand, studio: Studio) -> Text {
   match command {
     :take_over(owner) => {
       key = session_key.generate()
-      _ = state.save(:take_over(owner, session_key.hash(key)), studio.clock)
+      state.save(:take_over(owner, session_key.hash(key)), studio.clock)
       Log.line("steward {steward} took over the session of {owner}")
       "OK key={key}"
     }
     :correct(correction) => {
-      piece = state.save(:correct(correction, studio.soaks), studio.clock)
-        else panic("a correction returns its piece")
+      change = Change.correct(correction, studio.soaks)
+      piece = state.save_and_read(change, studio.clock, oven => copy oven.piece(correction.number))
       Log.line("steward {steward} corrected piece {correction.number} to {correction.thickness} mm")
       mark = contents.short_soak_mark(piece)
       "OK soak={piece.soak.seconds()} cool={piece.cool.seconds()}{mark}"
     }
     :next_cycle(finished) => {
-      _ = state.save(:next_cycle(finished), studio.clock)
+      state.save(:next_cycle(finished), studio.clock)
       cycle = finished + 1
       Log.line("steward {steward} started cycle {cycle}")
       "OK cycle={cycle}"

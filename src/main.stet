@@ -20,8 +20,8 @@ import ./talk
 import ./timekeeper
 
 // **Only a request changes the oven,** apart from the passing of time and its countdown.
-claim never uses saved_state.Database.change except [state.save, state.resume_clock]
-claim never uses state.save except [commands.run, timekeeper.run]
+claim never uses saved_state.Database.change except [state.save_and_read, state.resume_clock]
+claim never uses state.save_and_read except [commands.run, timekeeper.run]
 claim never uses commands.run except [talk.handle_connection]
 
 // Nothing goes around the claims of Change.apply.

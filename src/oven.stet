@@ -118,3 +118,16 @@ pub type Oven {
 pub Oven is store.Row
 
 pub fn Oven.new() -> Oven { Oven {} }
+
+// Pieces are numbered from 1, in the order that they entered.
+pub fn Oven.piece(self, number: Int) -> read Piece {
+  require 1 <= number <= @pieces.size
+
+  @pieces[number - 1]
+}
+
+pub fn Oven.newest_piece(self) -> read Piece {
+  require not @pieces.is_empty()
+
+  @piece(@pieces.size)
+}

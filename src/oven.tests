@@ -8,11 +8,11 @@ fn key_of(owner: Str) -> KeyHash { session_key.hash(owner) }
 // Opens a session, puts one piece in, and closes it.
 fn Oven.load(edit self, owner: Name, thickness: Millimeters) {
   @open(owner, key_of(owner))
-  _ = @add_piece(key_of(owner), "cup", thickness, soaks())
+  @add_piece(key_of(owner), "cup", thickness, soaks())
   @close(key_of(owner))
 }
 
-fn Oven.correct_first_piece(edit self, thickness: Millimeters) -> Piece {
+fn Oven.correct_first_piece(edit self, thickness: Millimeters) {
   @correct(Correction { cycle: 1, number: 1, thickness }, soaks())
 }
 
@@ -20,7 +20,7 @@ fn Oven.correct_first_piece(edit self, thickness: Millimeters) -> Piece {
 fn cooling_from(closed: Duration) -> Oven {
   var oven = Oven()
   oven.open("ann", key_of("ann"))
-  _ = oven.add_piece(key_of("ann"), "cup", 6, soaks())
+  oven.add_piece(key_of("ann"), "cup", 6, soaks())
   oven.advance_to(closed)
   oven.close(key_of("ann"))
   oven.start_countdown()
@@ -87,14 +87,14 @@ test "the oven's cooling time is its slowest piece's, which on a tie is the thic
 
   // A thinner piece may be slower, if it went in under another table.
   oven.open("ed", key_of("ed"))
-  _ = oven.add_piece(key_of("ed"), "bead", 3, soak_table.parse("6 30 601"))
+  oven.add_piece(key_of("ed"), "bead", 3, soak_table.parse("6 30 601"))
   expect oven.cooling_time() == 601m and oven.slowest_piece()?.owner == "ed"
 }
 
 test "the start of cooling is recorded even if no piece has a cooling time" {
   var oven = Oven()
   oven.open("ann", key_of("ann"))
-  _ = oven.add_piece(key_of("ann"), "cup", 6, soak_table.parse("6 30"))
+  oven.add_piece(key_of("ann"), "cup", 6, soak_table.parse("6 30"))
   oven.advance_to(1h)
   oven.close(key_of("ann"))
   expect oven.is_ready()
@@ -107,7 +107,7 @@ test "a corrected piece counts the time that it has already soaked" {
   oven.advance_to(5m)
   oven.load("ann", 6)
   oven.advance_to(20m)
-  _ = oven.correct_first_piece(thickness: 12)
+  oven.correct_first_piece(thickness: 12)
   expect oven.pieces
     == [Piece { owner: "ann", label: "cup", thickness: 12, entered: 5m, soak: 1h, cool: 4h }]
   expect oven.longest_soak_left() == 45m
@@ -125,7 +125,8 @@ test "a corrected piece is marked unless it had had its new soak when cooling st
   (closed, is_short) = each((1h - 1us, true), (1h, false))
   var oven = cooling_from(closed)
   oven.advance_to(closed + 1h)
-  expect oven.correct_first_piece(thickness: 12).has_short_soak == is_short
+  oven.correct_first_piece(thickness: 12)
+  expect oven.pieces[0].has_short_soak == is_short
   expect oven.is_cooling() and oven.cooling_left() == 3h
 }
 
@@ -133,20 +134,21 @@ test "a short soak doesn't end cooling whose countdown is yet to start" {
   var oven = Oven()
   oven.load("ann", 6)
   oven.advance_to(30m)
-  expect oven.correct_first_piece(thickness: 25).has_short_soak
+  oven.correct_first_piece(thickness: 25)
+  expect oven.pieces[0].has_short_soak
   expect oven.awaits_countdown() and oven.longest_soak_left() == 0s and oven.cooling_left() == 10h
 }
 
 test "a correction can make the glass wait longer, but only until it may come out" {
   var oven = cooling_from(1h)
   var still_hot = oven.at(3h - 1us)
-  _ = still_hot.correct_first_piece(thickness: 12)
+  still_hot.correct_first_piece(thickness: 12)
   expect still_hot.cooling_left() == 2h + 1us
 
   oven.advance_to(each(3h, 5h - 1us))
   expect oven.correct_first_piece(thickness: 12) fails :already_ready
   oven.advance_to(5h)
-  _ = oven.correct_first_piece(thickness: 12)
+  oven.correct_first_piece(thickness: 12)
   expect oven.is_ready()
 }
 
@@ -174,6 +176,6 @@ test "a full oven refuses more" {
 
   key = key_of("p0")
   table = soaks()
-  for _ in 0..2_000 { _ = oven.add_piece(key, "bead", 3, table) }
+  for _ in 0..2_000 { oven.add_piece(key, "bead", 3, table) }
   expect oven.add_piece(key, "bead", 3, table) fails :full
 }

@@ -37,6 +37,6 @@ fn with_key(take oven: Oven, owner: Name, key: KeyHash) -> Oven? {
 }
 
 fn refusal_of(change: Change, take oven: Oven, clock: OvenClock, now: Duration) -> Refusal? {
-  _ = change.apply(edit oven, clock, now) catch reason { return reason }
+  change.apply(edit oven, clock, now) catch reason { return reason }
   none
 }

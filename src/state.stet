@@ -3,7 +3,7 @@ import server/rules
 import server/saved_state
 import server/store
 import ./change { Change }
-import ./oven { Oven, Piece, corrects }
+import ./oven { Oven, corrects }
 import ./oven_clock { ClockKind, OvenClock }
 import ./refusal { Refusal }
 import ./saved_rules
@@ -123,16 +123,25 @@ pub fn resume_clock(kind: ClockKind) -> OvenClock? {
   if saved.clock_kind == kind { oven_clock.resume(kind, saved.oven) } else { none }
 }
 
-type Outcome = accepted(corrected: Piece?) | refused(reason: Refusal)
-
-// Brings the oven up to the present, makes the change, and waits until it's on disk. A correction
-// returns its piece as it left it, since another change may have followed by then.
+// Brings the oven up to the present, makes the change, and waits until it's on disk.
 //
 // The new time is saved even if the change is refused. Otherwise a client could be told that the
 // oven is cooling, and a restart could take that back.
-pub fn save(change: Change, clock: OvenClock) -> Piece? {
+pub fn save(change: Change, clock: OvenClock) {
+  save_and_read(change, clock, _ => {})
+}
+
+type Outcome<T> = accepted(seen: T) | refused(reason: Refusal)
+
+// Like `save`, but returns what `look` sees in the oven as this change left it. By the time that
+// it's on disk, another change may have followed.
+pub fn save_and_read<T: Owned + Copy>(
+  change: Change,
+  clock: OvenClock,
+  look: pure fn(Oven) -> T,
+) -> T {
   // It saves that change once, and then at most the start of the countdown.
-  claim before commit(committed, its_clock) {
+  claim before commit(committed, its_clock, _) {
     its_clock == clock
       and if commit never called {
         identical(committed, change)
@@ -142,31 +151,37 @@ pub fn save(change: Change, clock: OvenClock) -> Piece? {
   }
 
   // **The countdown starts only after the start of cooling is on disk.**
-  claim before commit(_, _) {
+  claim before commit(_, _, _) {
     commit never called
       or any saved_state.Database<State>.state(_) returned saved { saved.oven.is_cooling() }
   }
 
   // It returns only once the change has been accepted and saved. A refusal is passed on only after
   // a save too, since a session remembers a refused piece.
-  claim if succeeds { commit(change, clock) returned :accepted(result) }
-  claim if fails Refusal(reason) { commit(change, clock) returned :refused(reason) }
+  claim if succeeds { commit<T>(change, clock, _) returned :accepted(result) }
+  claim if fails Refusal(reason) { commit<T>(change, clock, _) returned :refused(reason) }
 
-  outcome = commit(change, clock)
-
-  // A write can stall for any length of time, and until it ends the status says "soaking". So the
-  // countdown starts in a write of its own. If that fails, the timekeeper tries again.
-  if database.state().oven.awaits_countdown() {
-    _ = commit(:start_countdown, clock) catch _ {}
-  }
-
-  match outcome {
-    :accepted(corrected) => corrected
+  outcome = commit(change, clock, look)
+  start_countdown_if_due(clock)
+  match take outcome {
+    :accepted(seen) => seen
     :refused(reason) => fail reason
   }
 }
 
-fn commit(change: Change, clock: OvenClock) -> Outcome {
+// A write can stall for any length of time, and until it ends the status says "soaking". So the
+// countdown starts in a write of its own. If that fails, the timekeeper tries again.
+fn start_countdown_if_due(clock: OvenClock) {
+  if database.state().oven.awaits_countdown() {
+    _ = commit(:start_countdown, clock, _ => {}) catch _ {}
+  }
+}
+
+fn commit<T: Owned + Copy>(
+  change: Change,
+  clock: OvenClock,
+  look: pure fn(Oven) -> T,
+) -> Outcome<T> {
   claim before Change.apply(applied, _, its_clock, now) {
     identical(applied, change) and its_clock == clock and OvenClock.now(clock, _) returned now
   }
@@ -198,12 +213,8 @@ fn commit(change: Change, clock: OvenClock) -> Outcome {
         :remember_slip(key) => state.oven.has_refused_piece(key) == (old state.oven).accepts(key)
         :clear_refusals(key) => not state.oven.has_refused_piece(key)
         :close(key) => not state.oven.accepts(key)
-        :correct(correction, soaks) => corrects(
-          (old state.oven).at(state.oven.now),
-          state.oven.pieces,
-          correction,
-          soaks,
-        ) and result == :accepted(state.oven.pieces[correction.number - 1])
+        :correct(correction, soaks) =>
+          corrects((old state.oven).at(state.oven.now), state.oven.pieces, correction, soaks)
         :start_countdown => not state.oven.awaits_countdown()
         :next_cycle(finished) => state.oven.cycle == finished + 1
         :wait | :skip(_) => true
@@ -215,13 +226,19 @@ fn commit(change: Change, clock: OvenClock) -> Outcome {
       state.oven.has_refused_piece(key) == (old state.oven).accepts(key)
     }
 
+    // What's returned was seen in the oven that this change saves.
+    claim if result is :accepted(seen) { identical(seen, look(state.oven)) }
+
     claim clock is :manual
       or any OvenClock.now returned now { state.oven.now == max(old state.oven.now, now) }
 
     was_cooling = state.oven.is_cooling()
     time = clock.now(state.oven)
-    outcome = Outcome.accepted(change.apply(edit state.oven, clock, time)) catch reason {
-      Outcome.refused(reason)
+    outcome: Outcome<T> = {
+      change.apply(edit state.oven, clock, time)
+      :accepted(look(state.oven))
+    } catch reason {
+      :refused(reason)
     }
 
     if state.oven.is_cooling() and not was_cooling { tx.log_after_commit("cooling has started") }

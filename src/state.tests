@@ -28,12 +28,12 @@ fn saved(loading: [Name] = [], labels: [Name] = [], now: Duration = 0s, cycle: I
 fn Oven.load(edit self, labels: [Name], rows: Str = "6 30") {
   key = session_key.hash("loader")
   @open("loader", key)
-  for label in labels { _ = @add_piece(key, label, 6, soak_table.parse(rows)) }
+  for label in labels { @add_piece(key, label, 6, soak_table.parse(rows)) }
   @close(key)
 }
 
 fn Oven.correct_piece(edit self, number: Int, thickness: Millimeters, rows: Str) {
-  _ = @correct(Correction { cycle: 1, number, thickness }, soak_table.parse(rows))
+  @correct(Correction { cycle: 1, number, thickness }, soak_table.parse(rows))
 }
 
 test "time can't go back" {
@@ -50,7 +50,7 @@ test "a piece can't be given another owner or time of entry" {
   (owner, entered): (Name, Duration) = each(("ann", 0s), ("loader", 1us))
   var after = saved(now: entered)
   after.oven.open(owner, session_key.hash(owner))
-  _ = after.oven.add_piece(session_key.hash(owner), "cup", 6, soak_table.parse("6 30"))
+  after.oven.add_piece(session_key.hash(owner), "cup", 6, soak_table.parse("6 30"))
   expect broken_rule(saved(labels: ["cup"]), after) == "no piece is forgotten during its cycle"
 }
 
@@ -86,7 +86,7 @@ test "a session can't open once the last soak has ended, even if that hadn't bee
 
 test "a piece can't get into a cooling oven" {
   var after = saved(["ann"], ["cup"], now: 30m)
-  _ = after.oven.add_piece(session_key.hash("ann"), "late", 6, soak_table.parse("6 30"))
+  after.oven.add_piece(session_key.hash("ann"), "late", 6, soak_table.parse("6 30"))
   after.oven.close(session_key.hash("ann"))
   expect broken_rule(saved(labels: ["cup"], now: 30m), after) == "nothing gets into a cooling oven"
 }

@@ -6,10 +6,10 @@ fn loaded_oven(rows: Str = "6 30\n12 60") -> Oven {
   soaks = soak_table.parse(rows)
   var oven = Oven()
   oven.open("ann", session_key.hash("ann"))
-  _ = oven.add_piece(session_key.hash("ann"), "vase", 12, soaks)
+  oven.add_piece(session_key.hash("ann"), "vase", 12, soaks)
   oven.open("bo", session_key.hash("bo"))
   oven.advance_to(40m)
-  _ = oven.add_piece(session_key.hash("bo"), "bead", 3, soaks)
+  oven.add_piece(session_key.hash("bo"), "bead", 3, soaks)
   oven
 }
 

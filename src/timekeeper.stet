@@ -44,13 +44,13 @@ fn needs_saving(saved: Oven, clock: OvenClock) -> Bool {
 // Runs until the server stops. If the disk fails, the oven stays at the soak, or shut, while this
 // retries.
 pub fn run(clock: OvenClock) {
-  claim before state.save(change, its_clock) { change is :wait and its_clock == clock }
-  claim after needs_saving(_, _) returned true { state.save called }
+  claim before state.save_and_read(change, its_clock, _) { change is :wait and its_clock == clock }
+  claim after needs_saving(_, _) returned true { state.save_and_read called }
 
   var is_failing = false
   while tasks.sleep(check_interval) is :woke {
     if not needs_saving(database.state().oven, clock) { continue }
-    _ = state.save(:wait, clock) catch e {
+    state.save(:wait, clock) catch e {
       if not is_failing { Log.line("can't save the oven's time: {e}") }
       is_failing = true
       continue

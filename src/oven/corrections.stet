@@ -1,11 +1,10 @@
 // Giving an accepted piece another thickness.
 part of oven
 
-// Gives a piece another thickness, and returns it with its new times.
-pub fn Oven.correct(edit self, correction: Correction, soaks: SoakTable) -> Piece {
+// Gives a piece another thickness, and the times that go with it.
+pub fn Oven.correct(edit self, correction: Correction, soaks: SoakTable) {
   claim succeeds == (old self).can_correct(correction, soaks)
   claim if succeeds { corrects(old self, @pieces, correction, soaks) }
-  claim if succeeds { result == @pieces[correction.number - 1] }
   claim @sessions == old @sessions
   claim if fails { identical(self, old self) }
 
@@ -27,7 +26,6 @@ pub fn Oven.correct(edit self, correction: Correction, soaks: SoakTable) -> Piec
   corrected = @with_thickness(@pieces[number - 1], thickness, row)
   if @is_too_late_for(corrected) { fail Refusal.already_ready }
   @pieces[number - 1] = corrected
-  corrected
 }
 
 // A correction may itself be a slip, so it never shortens cooling that's under way. Time spent

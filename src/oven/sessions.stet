@@ -51,15 +51,14 @@ pub fn Oven.open(edit self, owner: VisibleName, key: KeyHash) {
   @sessions.push(Session { owner, key, last_used: @now })
 }
 
-// Returns the soak that the piece needs, which starts now. If the piece is refused, its session
-// remembers that.
+// The piece's soak starts now. If it's refused, its session remembers that.
 pub fn Oven.add_piece(
   edit self,
   key: KeyHash,
   label: Name,
   thickness: Millimeters,
   soaks: SoakTable,
-) -> Duration {
+) {
   claim succeeds
     == ((old self).accepts(key)
       and soaks.soak_for(thickness) is not none
@@ -70,8 +69,7 @@ pub fn Oven.add_piece(
       and piece.label == label
       and piece.thickness == thickness
       and piece.entered == @now
-      and piece.soak == result
-      and soaks.soak_for(thickness) == result
+      and soaks.soak_for(thickness) == piece.soak
       and soaks.cool_for(thickness) == piece.cool
       and any session in old @sessions { session.key == key and session.owner == piece.owner }
   }
@@ -104,7 +102,6 @@ pub fn Oven.add_piece(
   owner = @sessions[index].owner
   @pieces.push(Piece { owner, label, thickness, entered: @now, soak, cool })
   @sessions[index].last_used = @now
-  soak
 }
 
 // Counts a mistyped piece as refused. Does nothing if the key opens no session.
