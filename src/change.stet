@@ -44,7 +44,7 @@ pub fn Change.apply(self, edit oven: Oven, clock: OvenClock, now: Duration) fail
   }
 
   // It ends or edits one session at most, as the store requires.
-  claim saved_rules.keeps_other_sessions(old oven.sessions, oven.sessions)
+  claim saved_rules.one_session_changes_at_most(old oven.sessions, oven.sessions)
 
   // **A piece that's declared with an open session's key is recorded,** even if it's refused.
   claim if self is :add_piece(key, _, _, _) and (old oven).accepts(key) {

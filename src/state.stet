@@ -18,92 +18,93 @@ pub State is store.Tables
 pub State is saved_state.Stored {
   // These are proved of every change, and the store also refuses one that breaks them.
   fn rules(before: State, after: State, edit tx: saved_state.Tx) {
-    kept_time = tx.keeps_rule("the oven's time never goes back", after.oven.now >= before.oven.now)
-    proved require kept_time
+    time_never_goes_back =
+      tx.keeps_rule("the oven's time never goes back", after.oven.now >= before.oven.now)
+    proved require time_never_goes_back
 
-    kept_pieces = tx.keeps_rule(
+    no_piece_is_forgotten = tx.keeps_rule(
       "no piece is forgotten during its cycle",
-      saved_rules.keeps_pieces(before.oven, after.oven),
+      saved_rules.no_piece_is_forgotten(before.oven, after.oven),
     )
-    proved require kept_pieces
+    proved require no_piece_is_forgotten
 
-    kept_other_pieces = tx.keeps_rule(
+    correction_changes_one_piece_alone = tx.keeps_rule(
       "a correction changes one piece and no session",
-      saved_rules.alters_one_piece_alone(before.oven, after.oven),
+      saved_rules.correction_changes_one_piece_alone(before.oven, after.oven),
     )
-    proved require kept_other_pieces
+    proved require correction_changes_one_piece_alone
 
-    kept_entries = tx.keeps_rule(
+    soak_starts_as_piece_is_saved = tx.keeps_rule(
       "a soak starts as its piece is saved",
-      saved_rules.dates_new_pieces_now(before.oven, after.oven),
+      saved_rules.soak_starts_as_piece_is_saved(before.oven, after.oven),
     )
-    proved require kept_entries
+    proved require soak_starts_as_piece_is_saved
 
-    kept_soaks = tx.keeps_rule(
+    only_cooling_oven_has_short_soak = tx.keeps_rule(
       "only a cooling oven has a piece with a short soak",
-      saved_rules.marks_short_soaks_only_in_cooling(before.oven, after.oven),
+      saved_rules.only_cooling_oven_has_short_soak(before.oven, after.oven),
     )
-    proved require kept_soaks
+    proved require only_cooling_oven_has_short_soak
 
-    kept_cooling = tx.keeps_rule(
+    nothing_gets_into_cooling_oven = tx.keeps_rule(
       "nothing gets into a cooling oven",
-      saved_rules.keeps_cooling(before.oven, after.oven),
+      saved_rules.nothing_gets_into_cooling_oven(before.oven, after.oven),
     )
-    proved require kept_cooling
+    proved require nothing_gets_into_cooling_oven
 
-    kept_phase = tx.keeps_rule(
+    oven_never_goes_back_to_soak = tx.keeps_rule(
       "a cooling oven doesn't go back to the soak",
-      saved_rules.stays_out_of_soak(before.oven, after.oven),
+      saved_rules.oven_never_goes_back_to_soak(before.oven, after.oven),
     )
-    proved require kept_phase
+    proved require oven_never_goes_back_to_soak
 
-    kept_piece_cooling = tx.keeps_rule(
+    no_cooling_time_is_shortened = tx.keeps_rule(
       "no cooling time is shortened once the oven is cooling",
-      saved_rules.keeps_cooling_times(before.oven, after.oven),
+      saved_rules.no_cooling_time_is_shortened(before.oven, after.oven),
     )
-    proved require kept_piece_cooling
+    proved require no_cooling_time_is_shortened
 
-    kept_ready = tx.keeps_rule(
+    ready_glass_stays_ready = tx.keeps_rule(
       "glass that may come out stays that way",
-      saved_rules.stays_ready(before.oven, after.oven),
+      saved_rules.ready_glass_stays_ready(before.oven, after.oven),
     )
-    proved require kept_ready
+    proved require ready_glass_stays_ready
 
-    kept_cycle = tx.keeps_rule(
+    next_cycle_starts_empty_and_in_turn = tx.keeps_rule(
       "the next cycle starts empty, and only from cooling",
-      saved_rules.changes_cycle_after_cooling(before.oven, after.oven),
+      saved_rules.next_cycle_starts_empty_and_in_turn(before.oven, after.oven),
     )
-    proved require kept_cycle
+    proved require next_cycle_starts_empty_and_in_turn
 
-    kept_cooling_time = tx.keeps_rule(
+    next_cycle_waits_until_glass_has_cooled = tx.keeps_rule(
       "the next cycle waits until every piece has cooled",
-      saved_rules.changes_cycle_once_cool(before.oven, after.oven),
+      saved_rules.next_cycle_waits_until_glass_has_cooled(before.oven, after.oven),
     )
-    proved require kept_cooling_time
+    proved require next_cycle_waits_until_glass_has_cooled
 
-    kept_countdown = tx.keeps_rule(
+    countdown_is_never_moved = tx.keeps_rule(
       "the countdown is never moved or backdated",
-      saved_rules.keeps_countdown(before.oven, after.oven),
+      saved_rules.countdown_is_never_moved(before.oven, after.oven),
     )
-    proved require kept_countdown
+    proved require countdown_is_never_moved
 
-    kept_sessions = tx.keeps_rule(
+    one_session_changes_at_most = tx.keeps_rule(
       "a change ends or edits one session at most",
-      saved_rules.keeps_other_sessions(before.oven.sessions, after.oven.sessions),
+      saved_rules.one_session_changes_at_most(before.oven.sessions, after.oven.sessions),
     )
-    proved require kept_sessions
+    proved require one_session_changes_at_most
 
-    kept_refused = tx.keeps_rule(
+    session_with_refused_piece_stays_open = tx.keeps_rule(
       "a session with a refused piece stays open",
-      saved_rules.keeps_sessions_with_refused_pieces(before.oven, after.oven),
+      saved_rules.session_with_refused_piece_stays_open(before.oven, after.oven),
     )
-    proved require kept_refused
+    proved require session_with_refused_piece_stays_open
 
-    kept_clock = tx.keeps_rule(
+    kind_of_clock_never_changes = tx.keeps_rule(
       "the kind of clock never changes",
       before.clock_kind is none or after.clock_kind == before.clock_kind,
     )
-    proved require kept_clock
+    proved require kind_of_clock_never_changes
   }
 }
 
