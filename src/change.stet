@@ -15,7 +15,7 @@ pub type Change =
   | wait  // Only time passes.
   | open(owner: VisibleName, key: KeyHash)
   | add_piece(key: KeyHash, label: Name, thickness: Millimeters, soaks: SoakTable)
-  | remember_slip(key: KeyHash)
+  | refuse_mistyped_piece(key: KeyHash)
   | clear_refusals(key: KeyHash)
   | close(key: KeyHash)
   | take_over(owner: Name, key: KeyHash)
@@ -99,7 +99,7 @@ pub fn Change.apply(self, edit oven: Oven, clock: OvenClock, now: Duration) fail
 
   // A change is refused only for the reasons that README.md and NOTES.md give.
   claim succeeds == match self {
-    :wait | :remember_slip(_) | :start_countdown => true
+    :wait | :refuse_mistyped_piece(_) | :start_countdown => true
     :open(owner, _) => not present.is_cooling()
       and not (old oven).has_session_for(owner)
       and old oven.sessions.size < max_sessions
@@ -120,7 +120,7 @@ pub fn Change.apply(self, edit oven: Oven, clock: OvenClock, now: Duration) fail
         and oven.now == present.now
         and oven.pieces == present.pieces
         and oven.cooling_since == present.cooling_since
-        and adds_refusal(old oven.sessions, oven.sessions, key, label, thickness)
+        and adds_refusal(old oven.sessions, oven.sessions, key, :well_formed(label, thickness))
     } else {
       identical(oven, present)
     }
@@ -140,7 +140,7 @@ pub fn Change.apply(self, edit oven: Oven, clock: OvenClock, now: Duration) fail
         and soaks.soak_for(thickness) == piece.soak
         and soaks.cool_for(thickness) == piece.cool
         and any session in oven.sessions { session.key == key and session.owner == piece.owner }
-      :remember_slip(key) => adds_refusal(old oven.sessions, oven.sessions, key, none, none)
+      :refuse_mistyped_piece(key) => adds_refusal(old oven.sessions, oven.sessions, key, :mistyped)
       :clear_refusals(key) => oven.accepts(key) and not oven.has_refused_piece(key)
       :close(key) => not oven.accepts(key)
       :correct(correction, soaks) =>
@@ -156,7 +156,7 @@ pub fn Change.apply(self, edit oven: Oven, clock: OvenClock, now: Duration) fail
     :wait => {}
     :open(owner, key) => oven.open(owner, key)
     :add_piece(key, label, thickness, soaks) => oven.add_piece(key, label, thickness, soaks)
-    :remember_slip(key) => oven.remember_slip(key)
+    :refuse_mistyped_piece(key) => oven.refuse_mistyped_piece(key)
     :clear_refusals(key) => oven.clear_refusals(key)
     :close(key) => oven.close(key)
     :take_over(owner, key) => oven.take_over(owner, key)

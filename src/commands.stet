@@ -102,7 +102,7 @@ pub fn run(request: Request, studio: Studio, socket: net.Conn) -> Text {
     :mistyped_piece(key, reason) => {
       // Any other key has nothing to save, so it gets its error even if the disk is failing.
       if database.state().oven.has_session_with(key) {
-        state.save(:remember_slip(key), studio.clock)
+        state.save(:refuse_mistyped_piece(key), studio.clock)
       }
 
       fail reason
@@ -134,7 +134,7 @@ spec fn asks_for(request: Request, change: Change, table: SoakTable) -> Bool {
     :status | :list(_) | :soak(_) | :cool(_) => false
     :open(owner) => change is :open(name, _) and name == owner
     :piece(key, thickness, label) => change == :add_piece(key, label, thickness, table)
-    :mistyped_piece(key, _) => change == :remember_slip(key)
+    :mistyped_piece(key, _) => change == :refuse_mistyped_piece(key)
     :clear(key) => change == :clear_refusals(key)
     :close(key) => change == :close(key)
     :advance(time) => change == :skip(time)

@@ -27,7 +27,7 @@ claim never uses commands.run except [talk.handle_connection]
 // Nothing goes around the claims of Change.apply.
 claim never uses Oven.open except [Change.apply]
 claim never uses Oven.add_piece except [Change.apply]
-claim never uses Oven.remember_slip except [Change.apply]
+claim never uses Oven.refuse_mistyped_piece except [Change.apply]
 claim never uses Oven.clear_refusals except [Change.apply]
 claim never uses Oven.close except [Change.apply]
 claim never uses Oven.take_over except [Change.apply]

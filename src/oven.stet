@@ -10,16 +10,13 @@ import server/store
 import ./correction { Correction }
 import ./names { Name, VisibleName }
 import ./refusal { Refusal }
+import ./refused_pieces { RefusedPiece, RefusedPieces }
 import ./session_key { KeyHash }
 import ./soak_table { Millimeters, Row, SoakTable }
 
 // Each change saves the whole oven, so it has to stay small. No real one holds this much.
 pub const max_sessions = 200
 pub const max_pieces = 2_000
-
-// A piece is declared after it has gone in, so one that's refused is in the oven with no soak. The
-// label and the thickness are the latest one's, and both are none if it was mistyped.
-pub data RefusedPieces { count: Int, label: Name?, thickness: Millimeters? }
 
 pub data Session { owner: Name, key: KeyHash, last_used: Duration, refused: RefusedPieces? = none }
 

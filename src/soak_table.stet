@@ -116,7 +116,7 @@ fn parse_minutes(word: Str) -> Duration? {
   1m * minutes
 }
 
-// A row that's out of order is probably a typing slip, and could cut a soak or the cooling short.
+// A row that's out of order is probably a mistake, and could cut a soak or the cooling short.
 fn SoakTable.add_row(edit self, row: Row, line: Int) {
   if @rows.last() is some(above) {
     if row.up_to <= above.up_to { fail InvalidTable.not_thicker(line) }

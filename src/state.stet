@@ -211,7 +211,8 @@ fn commit<T: Owned + Copy>(
         :open(owner, key) => state.oven.has_key_for(owner, key)
         :take_over(owner, key) => state.oven.has_key_for(owner, key)
         :add_piece(_, _, _, _) => state.oven.pieces.size == old state.oven.pieces.size + 1
-        :remember_slip(key) => state.oven.has_refused_piece(key) == (old state.oven).accepts(key)
+        :refuse_mistyped_piece(key) =>
+          state.oven.has_refused_piece(key) == (old state.oven).accepts(key)
         :clear_refusals(key) => not state.oven.has_refused_piece(key)
         :close(key) => not state.oven.accepts(key)
         :correct(correction, soaks) =>

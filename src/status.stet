@@ -1,6 +1,7 @@
 // Says what the oven is waiting for.
 import ./names { Name }
-import ./oven { Oven, Piece, RefusedPieces, Session }
+import ./oven { Oven, Piece, Session }
+import ./refused_pieces { RefusedPieces }
 
 // The first line says how many follow it, and each of those is one thing that the oven waits for.
 //
@@ -74,8 +75,14 @@ fn session_line(owner: Name, quiet: Duration) -> Text {
 }
 
 fn refused_line(owner: Name, refused: RefusedPieces) -> Text {
-  label = refused.label else "?"
-  "refused owner={owner} count={refused.count} label={label} mm={refused.thickness else 0}"
+  latest: Text = match refused.latest() {
+    :well_formed(label, thickness) => "label={label} mm={thickness}"
+    // The line keeps its fields, so that a client reads it like any other. A label can really be
+    // "?", but no piece is 0 mm thick.
+    :mistyped => "label=? mm=0"
+  }
+
+  "refused owner={owner} count={refused.count} {latest}"
 }
 
 fn piece_line(piece: Piece, left: Duration) -> Text {

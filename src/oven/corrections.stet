@@ -28,7 +28,7 @@ pub fn Oven.correct(edit self, correction: Correction, soaks: SoakTable) {
   @pieces[number - 1] = corrected
 }
 
-// A correction may itself be a slip, so it never shortens cooling that's under way. Time spent
+// A correction may itself be wrong, so it never shortens cooling that's under way. Time spent
 // cooling doesn't count toward a soak.
 fn Oven.with_thickness(self, piece: Piece, thickness: Millimeters, row: Row) -> Piece {
   has_short_soak = @is_cooling() and @time_soaked(piece) < row.soak

@@ -84,18 +84,18 @@ pub fn Oven.add_piece(
 
   claim if fails {
     identical(self, Oven { ..old self, sessions: @sessions })
-      and adds_refusal(old @sessions, @sessions, key, label, thickness)
+      and adds_refusal(old @sessions, @sessions, key, :well_formed(label, thickness))
   }
 
   if @is_cooling() { fail Refusal.cooling }
   index = @find_session(key) else fail Refusal.no_session
   Row { soak, cool, .. } = soaks.row_for(thickness) else {
-    @sessions[index].remember_refusal(label, thickness)
+    @sessions[index].remember_refusal(:well_formed(label, thickness))
     fail Refusal.too_thick
   }
 
   if @pieces.size >= max_pieces {
-    @sessions[index].remember_refusal(label, thickness)
+    @sessions[index].remember_refusal(:well_formed(label, thickness))
     fail Refusal.full
   }
 
@@ -105,17 +105,17 @@ pub fn Oven.add_piece(
 }
 
 // Counts a mistyped piece as refused. Does nothing if the key opens no session.
-pub fn Oven.remember_slip(edit self, key: KeyHash) {
-  claim adds_refusal(old @sessions, @sessions, key, none, none)
+pub fn Oven.refuse_mistyped_piece(edit self, key: KeyHash) {
+  claim adds_refusal(old @sessions, @sessions, key, :mistyped)
 
   index = @find_session(key) else return
-  @sessions[index].remember_refusal(none, none)
+  @sessions[index].remember_refusal(:mistyped)
 }
 
-fn Session.remember_refusal(edit self, label: Name?, thickness: Millimeters?) {
-  var refused = RefusedPieces { count: @refused?.count else 0, label, thickness }
-  refused.count += 1
-  @refused = refused
+fn Session.remember_refusal(edit self, take piece: RefusedPiece) {
+  var count = @refused?.count else 0
+  count += 1
+  @refused = RefusedPieces(count, piece)
 }
 
 // True if the key's session, when there is one, has gained this refusal, and nothing else differs.
@@ -123,16 +123,14 @@ pub spec fn adds_refusal(
   before: [Session],
   after: [Session],
   key: KeyHash,
-  label: Name?,
-  thickness: Millimeters?,
+  piece: RefusedPiece,
 ) -> Bool {
   after.size == before.size and every i, was in before {
     if was.key == key {
       after[i] == Session { ..was, refused: after[i].refused }
         and after[i].refused is some(refused)
         and refused.count == (was.refused?.count else 0) + 1
-        and refused.label == label
-        and refused.thickness == thickness
+        and refused.latest() == piece
     } else {
       after[i] == was
     }
