@@ -15,15 +15,15 @@ table Glass | mm: Int | soak: Int? | cool: Int {
 }
 
 // What follows the key in a mistyped PIECE.
-table Slip    | words: Str     | error: Str {
-  nothing     | ""             | "usage"
-  no_label    | "25"           | "usage"
-  two_labels  | "25 big vase"  | "usage"
-  fraction    | "25.5 vase"    | "bad_thickness"
-  zero        | "0 vase"       | "bad_thickness"
-  swapped     | "vase 25"      | "bad_thickness"
-  unprintable | "25 \u{1b}[2J" | "bad_name"
-  huge        | "10001 vase"   | "too_thick"
+table Mistyping | words: Str     | error: Str {
+  nothing       | ""             | "usage"
+  no_label      | "25"           | "usage"
+  two_labels    | "25 big vase"  | "usage"
+  fraction      | "25.5 vase"    | "bad_thickness"
+  zero          | "0 vase"       | "bad_thickness"
+  swapped       | "vase 25"      | "bad_thickness"
+  unprintable   | "25 \u{1b}[2J" | "bad_name"
+  huge          | "10001 vase"   | "too_thick"
 }
 
 table Pause | seconds: Int {
@@ -43,11 +43,11 @@ type PieceNumber = Int where 0 <= it <= 3
 type Step =
   | open(Person)
   | piece(Person, Glass)
-  | slip(Person, Slip)
+  | mistyped_piece(Person, Mistyping)
   | clear(Person)
   | close(Person)
   | piece_by_old_key(Person)
-  | slip_by_old_key(Person, Slip)
+  | mistyped_piece_by_old_key(Person, Mistyping)
   | clear_by_old_key(Person)
   | close_by_old_key(Person)
   | take_over(Person)
@@ -105,9 +105,9 @@ fn Model.run(edit self, step: Step) -> Text {
       @loaders[place].quiet = 0
       reply = "OK soak={soak}"
     }
-    :slip(person, slip) => {
+    :mistyped_piece(person, mistyping) => {
       if @place_of(person) is some(place) { @loaders[place].refused.push("label=? mm=0") }
-      return slip.error
+      return mistyping.error
     }
     :clear(person) => {
       place = @place_of(person) else return "no_session"
@@ -119,7 +119,7 @@ fn Model.run(edit self, step: Step) -> Text {
       _ = @loaders.remove(place)
     }
     :piece_by_old_key(_) => return if @is_cooling { "cooling" } else { "no_session" }
-    :slip_by_old_key(_, slip) => return slip.error
+    :mistyped_piece_by_old_key(_, mistyping) => return mistyping.error
     :clear_by_old_key(_) | :close_by_old_key(_) => return "no_session"
     :take_over(person) => {
       place = @place_of(person) else return "not_open"
@@ -247,11 +247,12 @@ fn Client.run(edit self, step: Step, cycle: Int) -> Text {
   reply = send_and_hang_up(match step {
     :open(person) => "OPEN {person.name}"
     :piece(person, glass) => "PIECE {@keys[Int(person)]} {glass.mm} {glass.name}"
-    :slip(person, slip) => "PIECE {@keys[Int(person)]} {slip.words}"
+    :mistyped_piece(person, mistyping) => "PIECE {@keys[Int(person)]} {mistyping.words}"
     :clear(person) => "CLEAR {@keys[Int(person)]}"
     :close(person) => "CLOSE {@keys[Int(person)]}"
     :piece_by_old_key(person) => "PIECE {@old_keys[Int(person)]} 6 stray"
-    :slip_by_old_key(person, slip) => "PIECE {@old_keys[Int(person)]} {slip.words}"
+    :mistyped_piece_by_old_key(person, mistyping) =>
+      "PIECE {@old_keys[Int(person)]} {mistyping.words}"
     :clear_by_old_key(person) => "CLEAR {@old_keys[Int(person)]}"
     :close_by_old_key(person) => "CLOSE {@old_keys[Int(person)]}"
     :take_over(person) => "TAKEOVER {token} {person.name}"
@@ -282,9 +283,9 @@ const opening: List<Step> = [
   :pause(:instant),
   :open(:di),
   :piece(:di, :slab),
-  :slip(:di, :fraction),
+  :mistyped_piece(:di, :fraction),
   :take_over(:ann),
-  :slip_by_old_key(:ann, :two_labels),
+  :mistyped_piece_by_old_key(:ann, :two_labels),
   :correct_in_other_cycle(:following, 1, :vase),
 ]
 

@@ -58,7 +58,7 @@ test "a table is read as it was written, whatever its comments and line endings"
   if rows.is_empty() { expect parse(text) fails :no_rows } else { expect parse(text).rows == rows }
 }
 
-test "a table with a slip in it is refused" {
+test "a table with a mistake in it is refused" {
   expect parse(each("", "# nothing\n")) fails :no_rows
   expect parse("6 30\n6 40") fails :not_thicker(2)
   expect parse("12 60\n\n6 90") fails :not_thicker(3)
@@ -79,7 +79,7 @@ test "a cooling time is 1 to 1,000,000 whole minutes" {
   expect parse("6 30 {minutes}").cool_for(6) == 1m * minutes
 }
 
-test "a refusal says where the slip is" {
+test "a refusal says where the mistake is" {
   (text, message) = each(
     ("# nothing", "it has no rows"),
     (
@@ -94,5 +94,5 @@ test "a refusal says where the slip is" {
       "line 2 differs from the row above it: either every row has a cooling time or none does",
     ),
   )
-  expect parse(text) fails slip and "{slip}" == message
+  expect parse(text) fails mistake and "{mistake}" == message
 }
