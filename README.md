@@ -1,22 +1,88 @@
 # Annealer
 
-A TCP line server for a glass studio's shared annealing oven. Each person opens a session, declares pieces as they go in, and closes it. Cooling starts when every session is closed and every piece has soaked, counting from its own entry. The glass may come out once the longest cooling time of any piece has passed since then. The server keeps the record and doesn't drive the oven: a person or a controller acts on `STATUS`. It reads no thermometer, so it knows only how much time has passed.
+This is a server for a glass studio where several people share one annealer. An annealer is an oven that holds hot glass at a steady temperature, and then cools it slowly so that it won't crack. The server keeps track of who is loading the oven and what's inside, and says when it may start to cool and when the glass may come out. People talk to it over TCP, a line at a time.
 
-## Running it
+The server doesn't drive the oven, and it reads no thermometer. It knows only what it's told and how much time has passed, so a person or a controller has to act on what it says.
+
+- The **soak** is the time that a piece has to spend at the steady temperature. It counts from that piece's own entry. The studio's table gives each thickness a soak and a cooling time.
+- A **session** is one person's turn at loading. You open it, declare each piece as it goes in, and close it when you've finished. Opening it gives you a **key**, which shows that the session is yours.
+- A **cycle** is one load of the oven. Cooling starts when there's glass inside, every session is closed and every piece has had its soak. After that nothing more gets in. The **countdown** then runs for the longest cooling time of any piece, and when it ends the glass is **ready** to come out.
+- A **steward** is someone whom the studio trusts with a secret **token**. Stewards take over abandoned sessions, correct thicknesses, and start the next cycle once the oven has been unloaded.
+
+## Trying it
+In this folder, build the server, make a token for a steward called Sam, and start it. This trial has a data folder of its own, and a test clock, so that you don't have to wait for hours.
 
     stet build
-    export STEWARDS="sam:$(od -An -N16 -tx1 /dev/urandom | tr -d ' ')"
-    tmp/main --listen 127.0.0.1:7000 --soak-table soak-table.example
+    TOKEN=$(od -An -N16 -tx1 /dev/urandom | tr -d ' ')
+    echo "Sam's token is $TOKEN"
+    STEWARDS="sam:$TOKEN" DATA=$(mktemp -d) tmp/main --listen 127.0.0.1:7000 --soak-table soak-table.example --test-clock
 
-- `--soak-table` names the studio's table. Each line has a thickness in millimeters, its soak in minutes and its cooling time in minutes, from thinnest to thickest, and `#` begins a comment. A piece between two rows gets the thicker row's times. The cooling time may be left out of every row, and is then 0, as it is for pieces that were saved before the server timed cooling. A piece keeps the time that it was given, so **add the column between cycles**: the oven won't wait for those already inside to cool, unless a steward corrects each of them before cooling starts. Glass with no cooling time is ready as soon as it does, and adding the column can't hold glass that's already ready. Keep the oven shut yourself then, for as long as `COOL` says.
-- `STEWARDS` lists `name:token` pairs, with commas between them. It can also be a JSON object that maps each token to a name. Stewards recover abandoned sessions, correct thicknesses and start the next cycle. There has to be at least one, and each token has to be one word of 16 to 256 bytes, or the server exits with 2 before it listens or touches its data. Length alone doesn't make a token random, so make each one as above.
-- `DATA` names the folder where the oven is saved, which is `data` by default. If that's missing, the server starts with an empty oven. So after the first start, set `DATA_THERE=1`, and it will refuse to.
+It warns that it's starting with no data and has no backup, and prints `listening on 127.0.0.1:7000`. Connect to it from a second terminal. `nc 127.0.0.1 7000` will do if you have netcat, and this needs only bash:
+
+    exec 3<>/dev/tcp/127.0.0.1/7000; cat <&3 & cat >&3
+
+Now type each line that follows a `>`. In place of `ANN_KEY` and `BO_KEY`, use the keys that you're given, and in place of `TOKEN`, use the one that was printed in the first terminal.
+
+Ann puts in a thick vase, which needs a soak of two hours. All times are in seconds.
+
+    > OPEN ann
+    OK key=ANN_KEY
+    > PIECE ANN_KEY 25 vase
+    OK soak=7200
+    > CLOSE ANN_KEY
+    OK
+
+Just before that's up, Bo adds a thin bead. The oven now has to wait for Bo and the bead, even once the vase has had its soak.
+
+    > ADVANCE 7000
+    OK
+    > OPEN bo
+    OK key=BO_KEY
+    > PIECE BO_KEY 3 bead
+    OK soak=1800
+    > ADVANCE 600
+    OK
+    > STATUS
+    OK cycle=1 phase=soaking pieces=2 soak_left=1200 waiting=2
+    session owner=bo quiet=600
+    piece owner=bo label=bead mm=3 left=1200
+
+When Bo has closed the session and the bead has soaked, cooling starts. This is the moment to turn the oven down.
+
+    > CLOSE BO_KEY
+    OK
+    > ADVANCE 1200
+    OK
+    > STATUS
+    OK cycle=1 phase=cooling pieces=2 soak_left=0 waiting=1
+    cooling owner=ann label=vase mm=25 total=36000 left=36000
+
+Ten hours later the glass is ready. Sam unloads it, brings the oven back up to heat, and starts the next cycle.
+
+    > ADVANCE 36000
+    OK
+    > LIST
+    OK cycle=1 ready=yes ready_in=0 pieces=2
+    piece number=1 owner=ann label=vase mm=25 soak_left=0 cool=36000
+    piece number=2 owner=bo label=bead mm=3 soak_left=0 cool=7200
+    > NEXT TOKEN 1
+    OK cycle=2
+
+If you get an `ERR` on the way, the server closes the connection, so press Ctrl-C and connect again. Your keys will still work. To stop the server, press Ctrl-C in the first terminal.
+
+## Running it in a studio
+Start it as above, but without `--test-clock`, with your own table, and with a data folder that you keep.
+
+- `--listen` is the address that people connect to. Anyone who can connect can open a session, and nothing is encrypted, so listen only on the studio's own network.
+- `--soak-table` names the studio's table, which looks like soak-table.example. Each line has a thickness in millimeters, its soak in minutes and its cooling time in minutes. The lines go from thinnest to thickest, and `#` begins a comment. A piece between two rows gets the thicker row's times. The cooling time may be left out of every row, and is then 0. A piece keeps the times that it was given until it's corrected, even if the server restarts with another table.
+- `STEWARDS` lists `name:token` pairs, with commas between them. It can also be a JSON object that maps each token to a name. Whoever starts the server makes the tokens and gives each steward theirs, since the server never shows them. Make each one as above, because length alone doesn't make a token hard to guess. There has to be at least one steward, and each token has to be one word of 16 to 256 bytes, or the server exits with 2 before it listens or touches its data.
+- `DATA` names the folder where the oven is saved, which is `data` by default. If that's missing, the server starts with an empty oven. So after the first start, set `DATA_THERE=1`, and it will refuse to start without its data.
 - `--test-clock` stops time, so that only `ADVANCE` moves it. A data folder is used always with this flag, or never.
 
-Anyone who can connect can open a session, and nothing is encrypted, so listen only on the studio's own network.
+The server exits with 2 for a bad setting, 3 if another server is using its data, 4 if the data is damaged, and 1 for any other failure, such as a port that's in use.
 
 ## The protocol
-A request is one line of words, of up to 1,024 bytes. The reply is `OK …`, which for a change means that it's on disk, or `ERR word explanation`, after which the server closes the connection. Times are in seconds.
+A request is one line of words, of up to 1,024 bytes. The reply is `OK …`, which for a change means that it's on disk, or `ERR word explanation`, after which the server closes the connection. Times are in seconds. NOTES.md has the finer rules, such as how a name may be spelled.
 
 | Request | Reply | What it does |
 |-|-|-|
@@ -50,117 +116,73 @@ The first line of a list is `OK cycle=1 ready=no ready_in=37800 pieces=2`, and t
 - Before cooling, `ready_in` is the longest soak left plus the oven's cooling time, which is the earliest that the glass could come out. After that it's the cooling time left. It rounds up.
 - `LIST name` gives and counts only that person's lines, with the same numbers. `ready` and `ready_in` are still the whole oven's.
 
-Here a thin latecomer holds up a thick vase. The server has `--test-clock`, and `>` marks what the client sends.
+A name or a label can be any word, even `unloading` or `ready=yes`. So a controller should read each field in its place, and not search a reply for those words.
 
-    > OPEN ann
-    OK key=ANN_KEY
-    > PIECE ANN_KEY 25 vase
-    OK soak=7200
-    > CLOSE ANN_KEY
-    OK
-    > ADVANCE 7000
-    OK
-    > OPEN bo
-    OK key=BO_KEY
-    > PIECE BO_KEY 3 bead
-    OK soak=1800
-    > ADVANCE 600
-    OK
-    > STATUS
-    OK cycle=1 phase=soaking pieces=2 soak_left=1200 waiting=2
-    session owner=bo quiet=600
-    piece owner=bo label=bead mm=3 left=1200
-    > CLOSE BO_KEY
-    OK
-    > ADVANCE 1200
-    OK
-    > OPEN cy
-    ERR cooling the oven is cooling, so wait for the next cycle
-    > STATUS
-    OK cycle=1 phase=cooling pieces=2 soak_left=0 waiting=1
-    cooling owner=ann label=vase mm=25 total=36000 left=36000
-    > ADVANCE 36000
-    OK
-    > LIST bo
-    OK cycle=1 ready=yes ready_in=0 pieces=1
-    piece number=2 owner=bo label=bead mm=3 soak_left=0 cool=7200
+## Limits, and what to do about them
 
-### When something goes wrong
+### If you're loading glass
 - **Your connection drops.** Your session is still open. Connect again, and use the same key.
+- **You lose your key.** Ask a steward to take over your session and give you the new key.
 - **You get `ERR down`, or no reply.** The change may or may not have been saved, so look at `STATUS`. It's safe to send it again, but a repeated `PIECE` counts as a second piece or a second refusal, and a repeated `ADVANCE` moves the clock again. If a repeated `OPEN` gets `ERR already_open`, its key is lost.
-- **Your piece gets `ERR too_thick` or `ERR full`.** Your session remembers that, on disk, and can't be closed. Take the piece out or declare it again, and then send `CLEAR`. Nothing else forgets a refusal: not an accepted piece, a `TAKEOVER` or a restart with another table. `SOAK` tells you beforehand whether a piece is too thick, and records nothing.
+- **Your piece gets `ERR too_thick` or `ERR full`.** The table has no row for it, or the cycle already has 2,000 pieces. Your session remembers that, on disk, and can't be closed. Take the piece out or declare it again, and then send `CLEAR`. Nothing else forgets a refusal: not an accepted piece, a `TAKEOVER` or a restart with another table. `SOAK` tells you beforehand whether a piece is too thick, and records nothing.
 - **You mistype a `PIECE`.** If it has your open session's key, and gets `ERR usage`, `bad_thickness`, `bad_name` or `too_thick`, it counts as a refused piece too. Send the line again, and then `CLEAR`. But nothing is recorded if the key is wrong or isn't the word after `PIECE`, or if the line is too long or isn't UTF-8. The oven won't wait for that piece, so make sure that each one has got `OK` before you close.
-- **A piece was accepted with the wrong thickness.** Don't declare it again, and it can't be withdrawn. Find its cycle and its number in `LIST`, and ask a steward to send `CORRECT`, whether or not your session is still open. If that leaves nothing to wait for, cooling starts at once and can't be undone, so check the number and the thickness first.
-- **The wrong thickness is noticed once the oven is cooling.** `CORRECT` still works, and the countdown keeps its start. The piece gets the longer of its present cooling time and the table's, which is the reply's `cool`. If it hadn't had its new soak when cooling started, the reply and its line in `LIST` end with `short_soak=yes`, and it has to be annealed again. Its `soak_left` stays 0. Each correction decides that mark afresh.
-- **A piece is corrected to a longer cooling time after cooling has started.** It may already have cooled too fast, since the oven was following the old time, and neither `OK` nor `ready=yes` says that it hasn't. Slow the oven to the new time, and have the piece annealed again unless you know that it cooled slowly enough, even if it has no mark.
-- **It's noticed once the glass may come out.** That's never taken back. If the glass hasn't cooled for the new time, `CORRECT` gets `ERR cooling` and changes nothing. Keep the oven shut, warn whoever unloads, and send the correction again until it gets `OK`.
-- **A piece's cooling time is too long.** It can be shortened only before cooling starts. After that you have to wait it out, even if it came from a slip in a correction. So correct early, and if cooling is nearly due, open a session to hold the oven at the soak until `LIST` is right.
+- **Your piece was accepted with the wrong thickness.** It can't be withdrawn, and you shouldn't declare it again. Find its cycle and its number in `LIST`, and ask a steward to correct it, whether or not your session is still open.
+
+### If you're a steward
+- **Someone loses their key, or leaves without closing.** Send `TAKEOVER`. Either hand them the new key, or look in the oven, declare anything that they hadn't, clear any refused pieces, and close the session. `STATUS` names only their latest refused piece, so look for the others yourself.
+- **A thickness is wrong, and the oven is still at the soak.** Send `CORRECT`. If that leaves nothing to wait for, cooling starts at once and can't be undone, so check the number and the thickness first.
+- **A thickness is wrong, and the oven is cooling.** `CORRECT` still works, and the countdown keeps its start. The piece gets the longer of its present cooling time and the table's, which is the reply's `cool`. If it hadn't had its new soak when cooling started, the reply and its line in `LIST` end with `short_soak=yes`, and it has to be annealed again. Its `soak_left` stays 0. Each correction decides that mark afresh.
+- **You lengthen a piece's cooling time after cooling has started.** It may already have cooled too fast, since the oven was following the old time, and neither `OK` nor `ready=yes` says that it hasn't. Slow the oven to the new time, and have the piece annealed again unless you know that it cooled slowly enough, even if it has no mark.
+- **A thickness is wrong, and the glass has been called ready.** That's never taken back. If the glass hasn't cooled for the new time, `CORRECT` gets `ERR cooling` and changes nothing. Keep the oven shut, warn whoever unloads, and send the correction again until it gets `OK`.
+- **A piece's cooling time is too long.** It can be shortened only before cooling starts. After that you have to wait it out, even if it came from a mistake in a correction. So correct early, and if cooling is nearly due, open a session to hold the oven at the soak until `LIST` is right.
 - **A piece turns out to be thicker than the table's last row.** `CORRECT` gets `ERR too_thick`, and doesn't hold the oven. Open a session to hold it at the soak, or if it's already cooling, correct the piece to the last row and keep the oven shut. Then restart with a table that covers the piece, and correct it again.
+
+### If you look after the oven or the server
 - **Nobody turns the oven down.** The countdown runs whether or not anyone did, so a hot oven can be called ready. If nobody will be there when the soak ends, leave a session open, and close it as you turn the oven down. If it was turned down late, ignore `unloading`, and keep it shut for the longest `cool` in `LIST` from then.
-- **Someone loses their key, or leaves without closing.** A steward sends `TAKEOVER`, and either hands them the new key, or looks in the oven, declares anything that they hadn't, clears any refused pieces, and closes the session.
 - **The power is cut.** Downtime doesn't count toward a soak or toward cooling, which go on from where they stopped. But nothing shows that there was a power cut, and the server can't see that it has chilled the oven. So check the oven's own thermometer, and tell the others. Open a session before cooling starts, which may be seconds after the restart, and declare the pieces again once the oven is hot. If it's already cooling, let the cycle finish, and anneal the glass again.
+- **Pieces went in with no cooling time.** That happens if the table has no third column, or if they were saved before the server timed cooling. Such glass is ready as soon as cooling starts, so add the column between cycles. If you add it sooner, a steward has to correct each piece that's inside before cooling starts, or the oven won't wait for it. Adding the column can't hold glass that's already ready, so then keep the oven shut yourself, for as long as `COOL` says.
 
 ## What's proved
-These rules go by the time that the server has counted, and a restart forgets any that wasn't saved. That's normally up to 10 seconds.
+The compiler proves these for every input. They go by the thicknesses that people declare and the time that the server has counted, and not by the oven's real temperature.
 
-**The oven**
-- It's cooling exactly when no session is open, it has a piece, and every piece has had its whole soak since its own entry or is marked as short of it. Only a cooling oven has such a mark, so when cooling starts, every piece has had the whole soak that's then on record.
-- Once it's cooling, nothing shortens its cooling time before the next cycle.
-- It's ready exactly when it's cooling, and its countdown has run for every piece's cooling time. Only then is `NEXT` accepted, and nothing else takes that back.
-- The countdown never starts before the oven is cooling. An `ADVANCE` starts it at the moment that cooling is due.
-- A name has one open session, and a key opens one session.
-- A new session's name has no character that Unicode lists as invisible or unprintable.
-- `OPEN` and `TAKEOVER` give the session a key that's made of 16 new random bytes, and reply with that key.
-- A session ends only by a `CLOSE` with its key, and gets another key only by a `TAKEOVER` of its name. Either way, the old key stops working.
-- An accepted piece is recorded with its label, its thickness, the present time and the name that its key belongs to. It gets the table's shortest soak and cooling time for glass at least that thick, and never less than a thinner row's.
-- An accepted correction gives that piece its thickness and the table's times for it. In a cooling oven, it keeps its cooling time if that's longer, and is marked exactly when it hadn't had its new soak by the start of the countdown. The piece keeps its number, owner, label and time of entry, and no other piece or session changes. Nothing else alters a piece.
-- A correction is accepted exactly when it names the current cycle, the piece exists, the table covers the thickness, and it isn't too late. It's too late only if the oven is ready and the countdown hasn't run for the new cooling time. So one for another cycle never changes a piece.
-- A correction that was accepted would be accepted again straight afterward.
-- The oven's rules refuse a change only for the reasons given here and in NOTES.md, and then nothing changes but the time and a session's record of its refused piece.
-- A `PIECE` with an open session's key is either accepted or remembered as refused, however the words after the key are mistyped. That leaves out a line that's too long or isn't UTF-8, and one that can't be saved. A session with a refused piece can't end, and the oven doesn't cool, until after a `CLEAR` with that session's key.
+- **Cooling never starts early.** It starts only when no session is open and every piece has had the whole soak that's then on record. The oven waits for nothing else, unless it's empty.
+- **Glass is never called ready early.** It's ready exactly when the oven is cooling and the countdown has run for every piece's cooling time. Only then is `NEXT` accepted, and nothing else takes that back. The countdown never starts before the cooling, and its start never moves.
+- **A cooling oven stays shut.** Until the next cycle nothing gets in, it doesn't go back to the soak, and no cooling time is shortened.
+- **A refused piece holds up the oven.** A `PIECE` with an open session's key is either accepted or remembered as refused, however the words after the key are mistyped. The oven then doesn't cool until a `CLEAR` with that session's key. This leaves out a line that's too long, isn't UTF-8 or can't be saved.
+- **A session ends only by a `CLOSE` with its key,** and gets another key only by a `TAKEOVER`. Either way, the old key stops working. A name has one open session, and a key opens one session.
+- **An accepted piece gets the table's times for its thickness,** and its soak counts from its entry. It stays on record for the whole cycle, and only a correction alters it.
+- **A correction changes only the piece that it names,** in the current cycle. That piece keeps its number, owner, label and time of entry. Until the glass is ready, a steward can make the oven wait for the table's cooling time for any piece. A corrected piece is marked as short of its soak exactly when the oven is cooling, and it hadn't had its new soak by the start of the countdown.
+- **Only a steward's token can take over a session, correct a piece or start the next cycle.** The server starts only if there's a steward, and each token that it found is one word of 16 to 256 bytes.
+- **`OK` means that a change is saved.** A line is only ever read as the request that it spells, or as a mistyped `PIECE`. It saves only the change that it asks for, besides the time and the start of the countdown. Nothing runs after an error on its connection.
+- **`STATUS` and `LIST` give the saved phase.** They say `phase=cooling` exactly when the saved oven is cooling, and `ready=yes` exactly when it's ready.
+- **Keys are random, and what others are told doesn't give them away.** Each has 16 new random bytes. No status or list depends on a key, and nor does the refusal of a change that doesn't present it. This says nothing about how long a reply takes.
+- **No request hurries a real oven,** and data never moves between the real clock and the test clock.
 
-**Whatever is saved.** These hold for every change to the store, which also checks them as it runs.
-- Within a cycle no piece is dropped, or gets another number, owner, label or time of entry, and no new one is dated in the past.
-- A change that alters a piece changes no other piece, and no session.
-- No piece is marked as short of its soak before the oven is cooling.
-- Nothing gets into a cooling oven. Within a cycle it doesn't go back to the soak, no piece's cooling time is shortened, and glass that may come out stays that way. The next cycle starts only once the countdown has run for every piece's cooling time, and has no pieces.
-- Within a cycle the start of the countdown never moves, and it isn't dated before the last save.
-- A session that has a refused piece doesn't end.
-- One change ends or edits one session at most.
-- The saved time never goes back, and data never moves between the real clock and the test clock.
-
-**Starting**
-- The server opens its data and listens only after checking that there's a steward, and that each token it found in `STEWARDS` is one word of 16 to 256 bytes. Finding them is only tested.
-
-**From a line to the disk**
-- A line is only ever read as the request that it spells, or as a mistyped `PIECE` with the key that it gives. None is skipped or run twice, and none is run after an error on its connection.
-- A request saves only the change that it asks for, and gets `OK` only after the store has confirmed it. Nothing else changes the oven, apart from the passing of time and the start of the countdown.
-- On the real clock, the countdown starts only after the store has shown that cooling is on disk.
-- A refused piece, even a mistyped one, is in what's saved, and its refusal is passed on only after the store has confirmed that.
-- `TAKEOVER`, `CORRECT` and `NEXT` change nothing unless the library's check has passed their token.
-- The real clock counts the machine's steady time from the last time that was saved, and no request moves it further.
-- Whenever the server's timer finds that cooling is due to start or to end, it tries to save that. It also tries to save the time once 10 seconds are unsaved, if the oven has any session or any piece. Otherwise, losing them changes no `STATUS`.
-- A soak table that's accepted has exactly the rows on the file's lines. They all have a cooling time or none does, and a thicker row's times are never shorter. Reading the file and splitting it into lines are only tested.
-
-**Replies.** For the lines after a reply's first, what they say and that they all reach the reply are only tested.
-- `STATUS` says `phase=cooling` exactly when the saved oven is cooling, and `LIST` says `ready=yes` exactly when it's ready.
-- For `STATUS`, the server makes a line for each open session, each session with refused pieces and each unfinished soak. It makes the line `unloading` exactly when the saved oven is ready.
-- For `LIST`, it makes one line for each piece that was asked for.
-- A status or a list doesn't depend on anyone's key. Nor does whether a change is refused, or why, unless it presents that key. This says nothing about how long a reply takes.
-
-The proofs take the library's word for the store, the splitting of lines, the clock, random bytes, Unicode's tables, SHA-256 and the check of a token. That a new key isn't already in use is checked on every call: a repeat would panic, and save nothing.
+The proofs take the library's word for the store, the splitting of lines, the clock, random bytes, Unicode's tables, SHA-256 and the check of a token. That a new key isn't already in use is checked on every call: a repeat would panic, and save nothing. `stet prove --list-claims` lists every claim, including finer ones about the table, the timer and what the store may save.
 
 ## What's only tested
-- That a well-formed request or table gets past its parser and isn't taken for a slip, whatever the table's line endings, and that `main` passes on the right table and clock.
-- That the tokens that are checked are the ones that the library reads from `STEWARDS`, that each can be sent, and that a refusal to start prints none of them.
-- That each request gets its reply, which error a refusal gets, how the other replies are worded, and the figures and lines of `STATUS` and `LIST`, such as `quiet`, `left`, `ready_in`, the count of refusals and the order of the lines. So are the times in the replies to `PIECE`, `SOAK`, `COOL` and `CORRECT`, that `short_soak=yes` is shown for a marked piece, and a correction's line in the log.
-- That cooling and its countdown start, and end, within about a second without a request, and that soaks, silences and cooling go on from where they were after a restart, even once the glass may come out.
-- That dropped connections, crashes and disk faults lose nothing that was confirmed, and that requests at the same time take turns.
-- That data from before the server timed cooling, or marked short soaks, still opens.
-- That keys and tokens stay out of the log, that keys stay off the disk, and that a near miss at either is told no more than a wild guess.
-- `ERR throttled`, `ERR busy`, and closing a connection after a silent hour.
-
-The tests run the real `main` on a simulated network, disk and clock, and compare its replies to four people, and each whole `STATUS` and `LIST`, with a plain model. test/run.py fills the built server from 200 clients at once, has it refuse a piece and a slip from each, corrects every piece before and during cooling, and runs it out of connections.
+- Crashes, power cuts, disk faults and dropped connections lose nothing that was confirmed, and requests at the same time take turns.
+- Cooling starts and ends within about a second, without anyone asking. After a restart, soaks and cooling go on from where they were, less about 10 seconds.
+- The figures and the wording of replies are right. That covers which error a refusal gets, the times in a reply, `short_soak=yes`, and all of `STATUS` and `LIST` but the phase and `ready`.
+- A well-formed request is understood, isn't taken for a mistyped piece, and gets its reply.
+- The server reads the right table from its file, whatever its line endings, and uses the right clock.
+- The server finds the tokens in `STEWARDS`, and each one that it accepts can be sent.
+- Keys and tokens stay out of the log and the messages at startup, and keys stay off the disk. A near miss at either is told no more than a wild guess. The log says which steward did what.
+- Data that earlier builds saved still opens.
+- The server throttles wrong tokens, turns clients away when it's busy, and closes a connection after a silent hour.
 
 ## The code
-In src/, talk.stet reads each line, protocol.stet parses it, and commands.stet carries it out. The rules are in oven.stet, change.stet lists the changes that a command can ask for, and state.stet saves each one, under the rules in saved_rules.stet. status.stet and contents.stet word `STATUS` and `LIST`. timekeeper.stet starts and ends cooling when nobody is asking, and stewards.stet checks the tokens at the start. refusal.stet lists the reasons for refusing a request, and secrecy.stet has only a proof.
+A request passes through these files in src/, in this order.
+
+| File | Its job |
+|-|-|
+| talk.stet | It reads each line of a connection, and sends the reply. |
+| protocol.stet | It parses a line into a request. |
+| commands.stet | It carries out a request. status.stet and contents.stet word the replies to `STATUS` and `LIST`. |
+| state.stet | It saves a change, under the store's rules in saved_rules.stet. |
+| change.stet | It lists the changes that can be asked for, and applies one to the oven. |
+| oven.stet | It has the oven, and what always holds of it. The rules for changing it are in oven/, as sessions.stet, phases.stet and corrections.stet. |
+
+main.stet starts the server, with the table from soak_table.stet, the tokens from stewards.stet and the clock from oven_clock.stet. timekeeper.stet starts and ends cooling when nobody is asking. names.stet, session_key.stet, correction.stet, refused_pieces.stet and refusal.stet each define a small type that the others share, and secrecy.stet has only a proof.
+
+A module's own tests are in the .tests file beside it. The scenes in src/scenes/ run the real `main` on a simulated network, disk and clock, and src/model.tests compares its replies with a plain model's. test/run.py runs the built server at its largest size, out of connections, and on the old data that's beside it. To check everything, run `stet prove --thorough` and then `stet test --thorough --scripts`.
